@@ -2,7 +2,11 @@
 // themselves. An export that takes `Staff` is only for editors and admins.
 import server/backend { User }
 import ../share/word_list { Rule }
+import ./roles { Role }
 import ./state { State }
+
+pub fn is_editor(user: User) -> Bool { user.role >= Role.editor.rank() }
+pub fn is_admin(user: User) -> Bool { user.role >= Role.admin.rank() }
 
 // Everyone who is signed in may read the rules.
 pub fn rules(db: State, _reader: User) -> List<Rule> {

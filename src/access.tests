@@ -48,7 +48,7 @@ fn set_up_users(name: Str) -> Customer {
     people: [user],
     staff: [copy admin, copy editor],  // They may see every user's data.
     staff_only: ["/_calls/people/*", "/_calls/rules/add"],
-    refused: [(signed_out, "/_calls/account/my_name"), (editor, only_for_admins)],
+    refused: [(signed_out, "/_calls/account/me"), (editor, only_for_admins)],
     leavers: [(leaver, admin.new_call(Server.people.set_disabled(leaver_id, true)))],
   }
 }

@@ -1,17 +1,19 @@
 // A user's own account.
 import ../../src/account
-import ./layout { Field, Layout }
+import ./layout { Field, Heading, Shell }
 
-view AccountScreen() at "/account" in Layout {
-  live is_editor = await Server.account.is_editor()
+view AccountScreen() at "/account" in Shell {
+  live me = await Server.account.me()
+
+  <main class="flow narrow">
+    <Heading title="Your account" about="You're signed in as {@me.name}."/>
+    <PasswordForm/>
+  </main>
+}
+
+view PasswordForm() {
   var is_changed = false
 
-  <title>"Your account"</title>
-  <nav class="row">
-    <a href="/">"Back"</a>
-    if @is_editor { <a href="/people">"People"</a> }
-  </nav>
-  <h1>"Your account"</h1>
   <form
     class="card"
     on.submit={

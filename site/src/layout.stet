@@ -1,18 +1,75 @@
 // What the screens share.
+import avatar { Avatar }
+import icons { Icon }
+import router
+import widgets/dialog
+import widgets/menus
+import widgets/toasts
+import ../../src/account
 import ./sign_in { SignInAgain }
 
-// Goes around every screen.
+// Goes around every screen, including the sign-in form.
 pub view Layout(children: view()) {
   <title>"The House Word List"</title>
   if Server.session_ended { <SignInAgain/> }
 
-  // Put any header in here too. An invisible screen keeps its typing and its scroll position.
-  <div class.signed-out={Server.session_ended}>
-    <main class="flow narrow">children()</main>
-  </div>
+  // An invisible screen keeps its typing and its scroll position.
+  <div class.signed-out={Server.session_ended}>children()</div>
 
   // The last title wins, and the screen's may be private.
   if Server.session_ended { <title>"Sign in again"</title> }
+}
+
+// Goes around the screens that need an account.
+pub view Shell(children: view()) in Layout {
+  live me = await Server.account.me()
+
+  task live { await Server.follow_changes() }
+
+  <div class="shell">
+    <header>
+      <a class="brand" href="/"><Icon name={icons.book_a}/>"The House Word List"</a>
+      <nav>
+        <a href="/" aria-current={current("")}><Icon name={icons.book_open}/>"Word list"</a>
+      </nav>
+      <AccountMenu me={@me}/>
+    </header>
+    children()
+  </div>
+  <dialog.ConfirmDialog/>
+  <toasts.ToastList/>
+}
+
+fn current(section: Str) -> Literal? {
+  if (router.segments().first() else "") == section { "page" } else { none }
+}
+
+view AccountMenu(me: account.Me) {
+  <div class="row">
+    <menus.Menu class="ghost" aria-label="Account menu">
+      view label() {
+        <Avatar name={me.name}/>
+        <span class="wide-only">{me.name}</span>
+      }
+      <menus.MenuLink href="/account">"Your account"</menus.MenuLink>
+      if me.is_editor { <menus.MenuLink href="/people">"People"</menus.MenuLink> }
+      <menus.MenuItem on.click={Server.sign_out("/")}>"Sign out"</menus.MenuItem>
+    </menus.Menu>
+  </div>
+}
+
+// Goes around the small forms that a visitor can reach.
+pub view VisitorLayout(children: view()) in Layout {
+  <main class="flow narrow">children()</main>
+}
+
+// A screen's title and what it's for. The children are its buttons.
+pub view Heading(title: Str, about: Str, children: view()) {
+  <title>"{title} · The House Word List"</title>
+  <header>
+    <hgroup><h1>{title}</h1><p>{about}</p></hgroup>
+    children()
+  </header>
 }
 
 // An input and its label. If what's typed is refused, Stet puts the reason after the label, inside

@@ -1,15 +1,14 @@
 // The list of rules.
 import ../../src/rules
-import ./layout { Layout }
+import ./layout { Heading, Shell }
 
-view RulesScreen() at "/" in Layout {
+view RulesScreen() at "/" in Shell {
   live all_rules = await Server.rules.list()
 
-  <header>
-    <h1>"Word list"</h1>
-    <button on.click={Server.sign_out("/")}>"Sign out"</button>
-  </header>
-  <ul class="list">
-    for rule in @all_rules { <li>"{rule.advice.avoid} → {rule.advice.prefer}"</li> }
-  </ul>
+  <main class="flow">
+    <Heading title="Word list" about="What we avoid, what we write in its place, and why."/>
+    <ul class="list">
+      for rule in @all_rules { <li>"{rule.advice.avoid} → {rule.advice.prefer}"</li> }
+    </ul>
+  </main>
 }
