@@ -1,8 +1,9 @@
 // The word list as everyone sees it, and the limits on what may be typed into it. A form shows the
 // message that follows each `where`.
+import ./tokens
 
 pub type Phrase = Text
-  where not it.is_blank() and it.char_count() <= 120,
+  where it.char_count() <= 120 and not tokens.phrase_key(it).is_blank(),
     "Enter a word or a phrase of up to 120 characters."
 
 pub type Reason = Text
@@ -10,5 +11,9 @@ pub type Reason = Text
 
 // What an editor records: a wording to avoid, what to write in its place, and why.
 pub data Advice { avoid: Phrase, prefer: Phrase, reason: Reason }
+
+pub fn Advice.tidied(self) -> Advice {
+  Advice { avoid: tokens.tidy(@avoid), prefer: tokens.tidy(@prefer), reason: @reason.trim() }
+}
 
 pub data Rule { key id: Text, advice: Advice }

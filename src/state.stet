@@ -3,6 +3,7 @@
 import server/members
 import server/saved_state
 import server/store
+import ../share/tokens
 import ../share/word_list { Advice }
 import ./roles { Role }
 
@@ -13,10 +14,18 @@ pub type UserName = Text
 // `editor_id` and `edited_at` are those of the latest change.
 pub data SavedRule { advice: Advice, editor_id: Text, edited_at: Moment }
 
+pub data RuleIndexes { wording: store.Index<Text> }
+
+pub RuleIndexes is store.Indexes<Text, SavedRule> {
+  fn add_keys(edit self, _id: Text, rule: SavedRule) {
+    @wording.add_unique(tokens.phrase_key(rule.advice.avoid))
+  }
+}
+
 pub type State {
   // By user id. Show these to others, and not email addresses.
   pub names: store.Table<Text, UserName> = store.Table(),
-  pub rules: store.Table<Text, SavedRule> = store.Table(),  // by id
+  pub rules: store.Table<Text, SavedRule, store.InMemory, RuleIndexes> = store.Table(),  // by id
 }
 
 pub State is store.Tables

@@ -1,0 +1,134 @@
+// Splits text into the units that phrases are matched by. A phrase only ever matches whole tokens,
+// so a rule for "man" leaves "manual" alone.
+import unicode
+
+pub type Kind = word | address | space | paragraph_break | sign
+
+// `start` is a byte offset. Two tokens match if their keys are equal.
+pub data Token { text: Text, start: Size, kind: Kind, key: Text }
+
+// The part of an email address before its @ can't be longer than this (RFC 5321).
+const max_mailbox_size = 64
+
+// Every character of the text is in exactly one of the tokens.
+pub fn split(text: Str) -> List<Token> {
+  var chars = List<Char>(), offsets = List<Size>()
+  for (offset, char) in unicode.char_indices(text) {
+    chars.push(char)
+    offsets.push(offset)
+  }
+
+  offsets.push(text.size)
+
+  var found = List<Token>(), at = 0
+  while at < chars.size {
+    (kind, size) = first_token(chars[at..])
+    piece = text[offsets[at]..offsets[at + size]]
+    found.push(Token { text: piece, start: offsets[at], kind, key: key_of(kind, piece) })
+    at += size
+  }
+
+  found
+}
+
+pub fn join(run: [Token]) -> Text { run.map(token => token.text).join("") }
+
+// The keys that a draft has to have, one after another, to match this phrase.
+pub fn keys(phrase: Str) -> List<Text> { split(trim(phrase)).map(token => token.key) }
+
+// Phrases that match the same text have the same key.
+pub fn phrase_key(phrase: Str) -> Text { keys(phrase).join("") }
+
+// Returns the phrase on one line, with single spaces.
+pub fn tidy(phrase: Str) -> Text { unicode.words(trim(phrase)).join(" ") }
+
+fn trim(phrase: Str) -> Str { unicode.trim_where(phrase, is_gap) }
+
+// Returns the kind of token that `rest` begins with, and how many characters it has.
+fn first_token(rest: [Char]) -> (Kind, Int) {
+  if rest[0].is_space() {
+    size = run_size(rest, is_gap)
+    is_break = rest[..size].count(char => char == '\n') > 1
+    return (if is_break { :paragraph_break } else { :space }, size)
+  }
+
+  if not unicode.is_word_char(rest[0]) { return (:sign, 1 + run_size(rest[1..], is_invisible)) }
+  if starts_address(rest) { (:address, address_size(rest)) } else { (:word, word_size(rest)) }
+}
+
+fn run_size(rest: [Char], belongs: fn(Char) -> Bool) -> Int {
+  rest.find_where(char => not belongs(char)) else rest.size
+}
+
+// Word processors leave characters such as soft hyphens in the text that's copied from them.
+fn is_invisible(char: Char) -> Bool { unicode.is_default_ignorable(char) }
+
+fn is_gap(char: Char) -> Bool { char.is_space() or is_invisible(char) }
+
+fn word_size(rest: [Char]) -> Int {
+  var size = 1
+  while size < rest.size and continues_word(rest, size) { size += 1 }
+  size
+}
+
+// "can't", "3.5" and "white_list" are each one word. A possessive's ending is split off, so that a
+// rule for "chairman" also finds "chairman's".
+fn continues_word(chars: [Char], at: Int) -> Bool {
+  next = chars.get(at + 1) else ' '
+  match chars[at] {
+    '\'' | '’' => {
+      is_possessive = next is 's' | 'S' and not unicode.is_word_char(chars.get(at + 2) else ' ')
+      unicode.is_word_char(next) and not is_possessive
+    }
+    '.' | ',' | ':' => chars[at - 1].is_digit() and next.is_digit()
+    '_' => unicode.is_word_char(next)
+    else => unicode.is_word_char(chars[at]) or is_invisible(chars[at])
+  }
+}
+
+// A web or email address is one token, since correcting a word inside it would break it.
+fn starts_address(rest: [Char]) -> Bool {
+  if ["http://", "https://", "www."].any(prefix => starts_with(rest, prefix)) { return true }
+  mailbox_size = run_size(rest[..min(rest.size, max_mailbox_size)], char => {
+    unicode.is_word_char(char) or char is '.' | '-' | '_' | '+'
+  })
+
+  rest.get(mailbox_size) == '@' and unicode.is_word_char(rest.get(mailbox_size + 1) else ' ')
+}
+
+fn starts_with(rest: [Char], ascii_prefix: Str) -> Bool {
+  for i, byte in ascii_prefix.bytes {
+    if i >= rest.size or unicode.lower_char(rest[i]) != Char(byte) { return false }
+  }
+
+  true
+}
+
+// Punctuation at the end of an address belongs to the sentence.
+fn address_size(rest: [Char]) -> Int {
+  size = run_size(rest, char => not (char.is_space() or char is '"' | '<' | '>' | '—'))
+  (rest[..size].find_last_where(unicode.is_word_char) else 0) + 1
+}
+
+fn key_of(kind: Kind, text: Str) -> Text {
+  match kind {
+    :space => " "
+    :paragraph_break => "\n"
+    else => if text.is_ascii() { text.lower_ascii() } else { unicode.name_key(plain(text)) }
+  }
+}
+
+// Undoes the typography that a word processor adds by itself.
+fn plain(text: Str) -> Text {
+  var typed = ""
+  for char in text.chars {
+    match char {
+      '‘' | '’' => typed.push('\'')
+      '“' | '”' => typed.push('"')
+      '\u{2010}' | '\u{2011}' => typed.push('-')
+      else => if not is_invisible(char) { typed.push_char(char) }
+    }
+  }
+
+  typed
+}

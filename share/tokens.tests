@@ -1,0 +1,42 @@
+fn parts(text: Str) -> Text { split(text).map(token => token.text).join("|") }
+
+test "words, spaces and signs are tokens of their own" {
+  expect parts("") == ""
+  expect parts("An  e-mail, (café)!") == "An|  |e|-|mail|,| |(|café|)|!"
+}
+
+test "a contraction, a number or an identifier is one word, and a possessive isn't" {
+  expect parts("can't o’clock O'Shea") == "can't| |o’clock| |O'Shea"
+  expect parts("chair's chairs' 'chair'") == "chair|'|s| |chairs|'| |'|chair|'"
+  expect parts("1,000.5 at 9:30.") == "1,000.5| |at| |9:30|."
+  expect parts("white_list _very_") == "white_list| |_|very|_"
+}
+
+test "an address is one token, without the punctuation that follows it" {
+  expect parts("(HTTPS://a.example/white-list).") == "(|HTTPS://a.example/white-list|)|."
+  expect parts("www.a.example—or") == "www.a.example|—|or"
+  expect parts("vice.chairman@a.example, @home") == "vice.chairman@a.example|,| |@|home"
+}
+
+test "capitals, spacing and typography make no difference to a phrase's key" {
+  expect phrase_key(" In\u{a0}ORDER \r\n to ") == "in order to"
+  expect phrase_key("Workman’s e\u{2011}mail") == "workman's e-mail"
+  expect phrase_key("\u{200b}man\u{ad}power") == "manpower"
+  expect phrase_key("CAFE\u{301}") == "café"
+}
+
+test "accents, hyphens and paragraph breaks do" {
+  expect phrase_key("résumé") != phrase_key("resume")
+  expect phrase_key("e-mail") != phrase_key("e mail")
+  expect phrase_key("prior\n\nto") != phrase_key("prior to")
+}
+
+expect tidy(" Manpower \n\n Group\u{a0}") == "Manpower Group"
+
+test "the tokens put together are the text, and each knows where it starts" (text: Text) {
+  found = split(text)
+  expect join(found) == text
+  for i, token in found {
+    expect token.start == join(found[..i]).size and token.text != ""
+  }
+}
