@@ -1,5 +1,6 @@
 // The word list as everyone sees it, and the limits on what may be typed into it. A form shows the
 // message that follows each `where`.
+import fields
 import ./tokens
 
 pub type Phrase = Text
@@ -17,3 +18,6 @@ pub fn Advice.tidied(self) -> Advice {
 }
 
 pub data Rule { key id: Text, advice: Advice }
+
+pub Advice is fields.Fields
+pub Rule is fields.Fields

@@ -32,3 +32,9 @@ ins { color: var(--prefer); background: var(--prefer-wash); text-decoration: non
 .sign-in-again > .row { order: -1 }
 .sign-in-again::backdrop { background: var(--background) }
 fieldset[name=code] { display: contents }
+
+.wording { font: 1.1rem var(--font-prose); overflow-wrap: anywhere }
+.wording.avoid { color: var(--avoid) }
+.wording.prefer { color: var(--prefer); font-weight: 600 }
+td .wording, .reason { white-space: pre-line; overflow-wrap: anywhere }
+dialog.roomy { width: 38rem }

@@ -1,18 +1,48 @@
 // The rules of the house style. Everyone reads them, and editors change them.
-import calls
+import calls { Edit, Seen }
 import server/backend { Staff, Tx, User }
 import ../share/tokens
 import ../share/word_list { Advice, Rule }
 import ./access
+import ./account
 import ./state { SavedRule, State }
 
 export query list(user: User, db: State) -> List<Rule> { access.rules(db, user) }
+
+pub data LastEdit { editor: Text, at: Moment }
+
+export query last_edit(editor: Staff, db: State, id: Text) -> LastEdit {
+  saved = access.rule(db, editor, id)
+  LastEdit { editor: account.name_of(db, saved.editor_id), at: saved.edited_at }
+}
 
 export mutation add(editor: Staff, edit db: State, edit tx: Tx, typed: Advice) -> Text {
   id = tx.new_id()
   advice = checked(db, id, typed)
   db.rules.insert(id, SavedRule { advice, editor_id: editor.id, edited_at: tx.now })
   id
+}
+
+export mutation update(
+  editor: Staff,
+  edit db: State,
+  edit tx: Tx,
+  id: Text,
+  change: Edit<Advice>,
+) -> Advice {
+  saved = access.rule(db, editor, id)
+  advice = checked(db, id, change.over(saved.advice))
+  if advice != saved.advice {
+    db.rules.put(id, SavedRule { advice, editor_id: editor.id, edited_at: tx.now })
+  }
+
+  advice
+}
+
+export mutation remove(editor: Staff, edit db: State, seen: Seen<Rule>) {
+  id = seen.value.id
+  seen.check_unchanged(Rule { id, advice: access.rule(db, editor, id).advice })
+  db.rules.remove(id)
 }
 
 // Returns the advice as it should be saved in the rule with this id, or says what's wrong with it.

@@ -1,5 +1,6 @@
 import tasks
-import server/scenarios { anonymous, kill, start }
+import test_tabs { css }
+import server/scenarios { TestClient, anonymous, becomes_true, kill, start }
 import ./account { joined, signed_in }
 import ./main { play }
 import ./people { invited }
@@ -8,6 +9,10 @@ with scenarios
 
 pub fn advice(avoid: Str, prefer: Str) -> Advice {
   Advice { avoid, prefer, reason: "It's plainer." }
+}
+
+pub fn add_rule(editor: TestClient, avoid: Str, prefer: Str) -> Rule {
+  Rule { id: editor.send(Server.rules.add(advice(avoid, prefer))), advice: advice(avoid, prefer) }
 }
 
 test "only an editor adds a rule, and only someone who is signed in reads it" {
@@ -52,5 +57,61 @@ test "a rule has to change something, if only a capital" {
     expect editor.send(Server.rules.add(advice("web", " web "))) fails e
       and e.message == "That's the same as the wording to avoid."
     _ = editor.send(Server.rules.add(advice("Web", "web")))
+  })
+}
+
+test "a rule isn't edited or removed by a writer, or from a screen that's out of date" {
+  play(() => {
+    (editor, writer) = (signed_in("admin"), joined("wren"))
+    rule = add_rule(editor, "manpower", "staff")
+    editing = Server.rules.update(rule.id, Edit.of(rule.advice, advice("manpower", "people")))
+    removing = Server.rules.remove(Seen.of(rule))
+    expect writer.send(editing) fails e and e.kind is :forbidden
+    expect writer.send(removing) fails e and e.kind is :forbidden
+
+    _ = editor.send(Server.rules.update(rule.id, Edit.of(rule.advice, advice("manpower", "crew"))))
+    expect editor.send(editing) fails e and e.code == "changed_elsewhere"
+    expect editor.send(removing) fails e and e.code == "changed_elsewhere"
+  })
+}
+
+// ## Through the page
+
+test "an editor adds, edits and removes a rule" with test_tabs {
+  play(() => {
+    editor = signed_in("admin")
+    _ = add_rule(editor, "whilst", "while")
+    tab = editor.open_tab("/")
+    tab.click("Add a rule")
+    tab.type("Wording to avoid", "utilize")
+    tab.type("Write in its place", "employ")
+    tab.type("Reason", "It's shorter.")
+    tab.click("Save rule")
+    expect tab.texts(css("td .wording")) == ["utilize", "employ", "whilst", "while"]
+
+    tab.click("Edit utilize")
+    expect tab.has_text(css("dialog"), "Last changed by Admin")
+    tab.type("Wording to avoid", "Whilst")
+    tab.click("Save rule")
+    expect tab.is_visible("There's already a rule for “whilst”.")
+    tab.type("Wording to avoid", "utilize")
+    tab.type("Write in its place", "use")
+    tab.click("Save rule")
+
+    tab.click("Remove whilst")
+    tab.click("Remove rule")
+    expect tab.texts(css("td .wording")) == ["utilize", "use"] and tab.is_visible("It's shorter.")
+  })
+}
+
+test "a writer follows the list and searches it, but gets no buttons" with test_tabs {
+  play(() => {
+    (editor, tab) = (signed_in("admin"), joined("wren").open_tab("/"))
+    expect tab.is_visible("There are no rules yet")
+    _ = (add_rule(editor, "whilst", "while"), add_rule(editor, "utilize", "use"))
+    expect becomes_true(15s, () => tab.count(css("td .wording")) == 4)
+    tab.type("Search the rules", "whil")
+    expect becomes_true(2s, () => tab.texts(css("td .wording")) == ["whilst", "while"])
+    expect not tab.is_visible("Add a rule") and not tab.is_visible("Edit whilst")
   })
 }

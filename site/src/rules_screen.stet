@@ -1,14 +1,95 @@
-// The list of rules.
+// The list of rules, which everyone can search and editors can change.
+import calls
+import icons { Icon }
+import extra/data_table
+import widgets/dialog
+import ../../share/word_list { Rule }
+import ../../src/account
 import ../../src/rules
 import ./layout { Heading, Shell }
+import ./rule_forms { EditRuleDialog, NewRuleDialog }
 
 view RulesScreen() at "/" in Shell {
+  live me = await Server.account.me()
   live all_rules = await Server.rules.list()
+  var is_adding = false
 
   <main class="flow">
-    <Heading title="Word list" about="What we avoid, what we write in its place, and why."/>
-    <ul class="list">
-      for rule in @all_rules { <li>"{rule.advice.avoid} → {rule.advice.prefer}"</li> }
-    </ul>
+    <Heading title="Word list" about="What we avoid, what we write in its place, and why.">
+      if @me.is_editor {
+        <button class="primary" on.click={@is_adding = true}>
+          <Icon name={icons.plus}/>"Add a rule"
+        </button>
+      }
+    </Heading>
+    if @all_rules.is_empty() {
+      <div class="empty">
+        <Icon name={icons.book_open}/>
+        <h2>"There are no rules yet"</h2>
+        <p>"Each rule that an editor adds is listed here, and drafts are checked against it."</p>
+      </div>
+    } else {
+      <RuleTable all_rules={@all_rules} may_edit={@me.is_editor}/>
+    }
+    if @is_adding { <NewRuleDialog on.close={@is_adding = false}/> }
   </main>
+}
+
+view RuleTable(all_rules: List<Rule>, may_edit: Bool) {
+  live table =
+    data_table.table(all_rules, rule => rule.id, columns(may_edit), default_sort: "advice.avoid")
+  var editing_id: Text? = none
+
+  <data_table.Search table={@table} label="Search the rules"/>
+  <data_table.Table table={@table} label="Rules">
+    view cell(rule, field) {
+      match field {
+        "advice.avoid" => <span class="wording avoid">{rule.advice.avoid}</span>
+        "advice.prefer" => <span class="wording prefer">{rule.advice.prefer}</span>
+        "advice.reason" => <span class="reason">{rule.advice.reason}</span>
+        else => <RuleButtons rule={rule} on.change={@editing_id = rule.id}/>
+      }
+    }
+  </data_table.Table>
+  <data_table.Footer table={@table}/>
+  if all_rules.first_where(it => it.id == @editing_id) is some(rule) {
+    <EditRuleDialog rule={rule} key={rule.id} on.close={@editing_id = none}/>
+  }
+}
+
+fn columns(may_edit: Bool) -> List<data_table.Column> {
+  var shown: List<data_table.Column> = [
+    data_table.column("advice.avoid", "Avoid", width: 230),
+    data_table.column("advice.prefer", "Write", width: 230),
+    data_table.column("advice.reason", "Why", sortable: false),
+  ]
+
+  if may_edit { shown.push(data_table.actions_column("Changes", width: 96)) }
+  shown
+}
+
+view RuleButtons(rule: Rule, on.change) {
+  live decision = calls.deciding_on(rule)
+
+  fn remove() {
+    is_sure = await dialog.confirm(
+      "Remove the rule for “{rule.advice.avoid}”?",
+      detail: "Drafts will no longer be checked for it.",
+      accept: "Remove rule",
+      is_destructive: true,
+    )
+
+    if is_sure { await Server.rules.remove(@decision.seen) }
+  }
+
+  <button class="ghost icon small" aria-label="Edit {rule.advice.avoid}" on.click={on.change()}>
+    <Icon name={icons.pencil}/>
+  </button>
+  <button
+    class="ghost icon small"
+    aria-label="Remove {rule.advice.avoid}"
+    on.click={await remove()}
+  >
+    <Icon name={icons.trash_2}/>
+  </button>
 }

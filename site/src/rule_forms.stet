@@ -1,0 +1,80 @@
+// The dialogs in which an editor adds a rule or edits one.
+import editing { Draft }
+import widgets/dialog
+import widgets/relative_time { RelativeTime }
+import widgets/toasts
+import ../../share/word_list { Advice, Rule }
+import ../../src/rules
+import ./layout { Field }
+
+pub view NewRuleDialog(on.close) {
+  var draft = Draft<Advice>.blank()
+
+  <dialog.AlertDialog aria-label="New rule" class="roomy" on.close={on.close()}>
+    <form
+      edits={edit @draft}
+      key={1}
+      on.submit={
+        _ = await Server.rules.add(form)
+        toasts.show("The rule has been added.", kind: :success)
+        on.close()
+      }
+    >
+      <h2>"New rule"</h2>
+      <AdviceFields advice={edit @draft}/>
+      <Buttons on.cancel={on.close()}/>
+    </form>
+  </dialog.AlertDialog>
+}
+
+// If another editor changes the rule meanwhile, the form shows their text and asks which to keep.
+pub view EditRuleDialog(rule: Rule, on.close) {
+  live last_edit = Server.rules.last_edit(rule.id)
+  var draft = Draft.of(rule.advice)
+
+  <dialog.AlertDialog aria-label="Edit rule" class="roomy" on.close={on.close()}>
+    <form
+      edits={edit @draft}
+      key={rule.id}
+      on.submit={
+        await Server.rules.update(rule.id, form)
+        await on.close()
+      }
+    >
+      <h2>"Edit rule"</h2>
+      <AdviceFields advice={edit @draft}/>
+      if @last_edit is some(last) {
+        <small class="muted">
+          "Last changed by {last.editor}, " <RelativeTime at={last.at} is_past={true}/>
+        </small>
+      }
+      <Buttons on.cancel={on.close()}/>
+    </form>
+  </dialog.AlertDialog>
+}
+
+view AdviceFields(edit advice: Draft<Advice>) {
+  <div class="pair">
+    <Field
+      label="Wording to avoid"
+      value={edit @advice.avoid}
+      required
+      autocapitalize="none"
+      autofocus
+    />
+    <Field label="Write in its place" value={edit @advice.prefer} required autocapitalize="none"/>
+  </div>
+  <small class="muted">
+    "Type both as they'd appear in the middle of a sentence. A correction gets a capital where it needs one."
+  </small>
+  <div>
+    <label>"Reason" <textarea rows="3" value={edit @advice.reason} required></textarea></label>
+  </div>
+}
+
+view Buttons(on.cancel) {
+  <footer>
+    <button type="button" on.click={on.cancel()}>"Cancel"</button>
+    <button class="primary">"Save rule"</button>
+  </footer>
+}
