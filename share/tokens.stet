@@ -22,6 +22,8 @@ pub fn split(text: Str) -> List<Token> {
 
   var found = List<Token>(), at = 0
   while at < chars.size {
+    decreases chars.size - at
+
     (kind, size) = first_token(chars[at..])
     piece = text[offsets[at]..offsets[at + size]]
     found.push(Token { text: piece, start: offsets[at], kind, key: key_of(kind, piece) })
@@ -46,6 +48,8 @@ fn trim(phrase: Str) -> Str { unicode.trim_where(phrase, is_gap) }
 
 // Returns the kind of token that `rest` begins with, and how many characters it has.
 fn first_token(rest: [Char]) -> (Kind, Int) {
+  claim result.1 >= 1
+
   if rest[0].is_space() {
     size = run_size(rest, is_gap)
     is_break = rest[..size].count(char => char == '\n') > 1

@@ -1,0 +1,86 @@
+// Finds where any of a list of phrases occurs in a text. Both are given as their tokens' keys.
+
+// The phrase at position `phrase` in its list covers the tokens from `start` up to `end`.
+// `length` is the number of characters in the phrase, however the text happens to be spaced.
+pub data Match { phrase: Size, start: Size, end: Size, length: Int } where start < end
+
+pub fn Match.overlaps(self, other: Match) -> Bool {
+  claim result == any at in @start..@end { other.start <= at < other.end }
+
+  @start < other.end and other.start < @end
+}
+
+fn length_of(phrase: [Text]) -> Int { phrase.sum(key => Int(key.char_count())) }
+
+pub fn occurs_at(keys: [Text], start: Int, phrase: [Text]) -> Bool {
+  claim result
+    == (0 <= start
+      and start + phrase.size <= keys.size
+      and every i in 0..phrase.size { keys[start + i] == phrase[i] })
+
+  0 <= start <= keys.size - phrase.size and keys[start..start + phrase.size] == phrase
+}
+
+// The phrases are indexed by their first keys, so that a long list doesn't slow a search.
+pub type Phrases { pub readonly all: List<List<Text>>, by_first_key: Map<Text, List<Size>> }
+  claim every i, phrase in @all {
+    if phrase.size > 0 {
+      @by_first_key.get(phrase[0]) is some(indexes) and indexes.has(i)
+    }
+  }
+
+pub fn Phrases.new(take all: List<List<Text>>) -> Phrases {
+  claim result.all == old all
+
+  var by_first_key = Map<Text, List<Size>>()
+  for i, phrase in all {
+    if phrase.first() is some(key) { by_first_key.get_or_insert(key, []).push(i) }
+  }
+
+  Phrases { all, by_first_key }
+}
+
+pub spec fn Phrases.is_match(self, keys: [Text], found: Match) -> Bool {
+  @all.get(found.phrase) is some(phrase)
+    and found.end == found.start + phrase.size
+    and found.length == length_of(phrase)
+    and occurs_at(keys, found.start, phrase)
+}
+
+// Returns every match and nothing else, including matches that overlap.
+pub fn Phrases.find_in(self, keys: [Text]) -> List<Match> {
+  claim every found in result { @is_match(keys, found) }
+  claim every found: Match {
+    if @is_match(keys, found) { result.has(found) }
+  }
+
+  var matches = List<Match>()
+  for start, key in keys {
+    invariant every found: Match {
+      if @is_match(keys, found) and found.start < start { matches.has(found) }
+    }
+
+    indexes = @by_first_key.get(key) else continue
+    for done, index in indexes {
+      invariant every found: Match {
+        is_tried =
+          found.start < start or (found.start == start and indexes[..done].has(found.phrase))
+        if @is_match(keys, found) and is_tried { matches.has(found) }
+      }
+
+      phrase = @all[index]
+      if occurs_at(keys, start, phrase) {
+        end = start + phrase.size
+        matches.push(Match { phrase: index, start, end, length: length_of(phrase) })
+      }
+    }
+  }
+
+  matches
+}
+
+test "every match is found, even where they overlap" {
+  phrases = Phrases([["a", "a"], ["a"], ["b", "c"], []])
+  found = phrases.find_in(["a", "a", "a", "b"]).map(it => (it.phrase, it.start, it.end))
+  expect found == [(0, 0, 2), (1, 0, 1), (0, 1, 3), (1, 1, 2), (1, 2, 3)]
+}
