@@ -47,26 +47,35 @@ pub spec fn Phrases.is_match(self, keys: [Text], found: Match) -> Bool {
     and occurs_at(keys, found.start, phrase)
 }
 
+// If the phrase at `index` occurs at `start`, then one of the matches says so.
+spec fn Phrases.is_covered(self, keys: [Text], index: Int, start: Int, matches: [Match]) -> Bool {
+  if @all.get(index) is some(phrase) and phrase.size > 0 and occurs_at(keys, start, phrase) {
+    any found in matches { found.phrase == index and found.start == start }
+  } else {
+    true
+  }
+}
+
 // Returns every match and nothing else, including matches that overlap.
 pub fn Phrases.find_in(self, keys: [Text]) -> List<Match> {
   claim every found in result { @is_match(keys, found) }
-  claim every found: Match {
-    if @is_match(keys, found) { result.has(found) }
+  claim every start in 0..keys.size {
+    every index in 0..@all.size { @is_covered(keys, index, start, result) }
   }
 
   var matches = List<Match>()
   for start, key in keys {
-    invariant every found: Match {
-      if @is_match(keys, found) and found.start < start { matches.has(found) }
+    invariant every earlier in 0..start {
+      every index in 0..@all.size { @is_covered(keys, index, earlier, matches) }
     }
 
     indexes = @by_first_key.get(key) else continue
     for done, index in indexes {
-      invariant every found: Match {
-        is_tried =
-          found.start < start or (found.start == start and indexes[..done].has(found.phrase))
-        if @is_match(keys, found) and is_tried { matches.has(found) }
+      invariant every earlier in 0..start {
+        every other in 0..@all.size { @is_covered(keys, other, earlier, matches) }
       }
+
+      invariant every tried in indexes[..done] { @is_covered(keys, tried, start, matches) }
 
       phrase = @all[index]
       if occurs_at(keys, start, phrase) {

@@ -44,6 +44,11 @@ pub fn phrase_key(phrase: Str) -> Text { keys(phrase).join("") }
 // Returns the phrase on one line, with single spaces.
 pub fn tidy(phrase: Str) -> Text { unicode.words(trim(phrase)).join(" ") }
 
+// Unlike a comparison of keys, this tells capitals apart.
+pub fn are_spelled_alike(first: Str, second: Str) -> Bool {
+  unicode.nfc(plain(tidy(first))) == unicode.nfc(plain(tidy(second)))
+}
+
 fn trim(phrase: Str) -> Str { unicode.trim_where(phrase, is_gap) }
 
 // Returns the kind of token that `rest` begins with, and how many characters it has.

@@ -48,7 +48,7 @@ export mutation remove(editor: Staff, edit db: State, seen: Seen<Rule>) {
 // Returns the advice as it should be saved in the rule with this id, or says what's wrong with it.
 fn checked(db: State, id: Str, typed: Advice) -> Advice {
   advice = typed.tidied()
-  if advice.prefer == advice.avoid {
+  if tokens.are_spelled_alike(advice.prefer, advice.avoid) {
     fail calls.invalid("That's the same as the wording to avoid.", field: "prefer")
   }
 

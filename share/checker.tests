@@ -1,0 +1,130 @@
+import ./word_list { Advice, Exception }
+
+// Each rule is written as "avoid>prefer", and its id is the wording to avoid.
+pub fn list_of(rules: [Str], exceptions: [Str] = []) -> WordList {
+  WordList {
+    rules: rules.map(line => {
+      (avoid, prefer) = line.cut('>')
+      Rule {
+        id: avoid,
+        advice: Advice { avoid, prefer: prefer else never, reason: "It's plainer." },
+      }
+    }),
+    exceptions: exceptions.map(phrase => Exception { id: phrase, phrase }),
+  }
+}
+
+fn correct(text: Str, rules: [Str], exceptions: [Str] = []) -> Text {
+  Checker(list_of(rules, exceptions)).check(text).corrected()
+}
+
+test "a rule matches whole words, however they're spaced" {
+  expect correct("a manual for the man's men", ["man>person"]) == "a manual for the person's men"
+  expect correct("é  prior\n to\tnoon ", ["prior to>before"]) == "é  before\tnoon "
+  expect correct("prior\n\nto", ["prior to>before"]) == "prior\n\nto"
+  expect correct("man@a.example www.a.example/man", ["man>x"]) == "man@a.example www.a.example/man"
+  expect correct("", ["man>person"]) == "" and correct("man", []) == "man"
+}
+
+test "the longest phrase wins, whichever rule was added first" {
+  rules: [Str] = each(["order>sequence", "in order to>to"], ["in order to>to", "order>sequence"])
+  expect correct("in order to keep order", rules) == "to keep sequence"
+}
+
+test "a phrase's length is in characters, and the draft's spacing doesn't add to it" {
+  expect correct("a          b c lengthy", ["a b c>x", "c lengthy>y"]) == "a          b y"
+  expect correct("ééé b cccc", ["ééé b>x", "b cccc>y"]) == "ééé y"
+}
+
+test "an exception protects its own words, and not the same word elsewhere" {
+  text = "MANPOWER\n group’s manpower"
+  expect correct(text, ["manpower>staff"], ["Manpower Group"]) == "MANPOWER\n group’s staff"
+}
+
+test "an exception holds against a longer rule, which then doesn't hide a shorter one" {
+  rules: [Str] = ["due to the fact that>because", "due to>owing to"]
+  expect correct("due to the Fact that", rules, ["The Fact"]) == "owing to the Fact that"
+}
+
+test "exceptions that overlap each protect all of their words" {
+  expect correct("a b c d", ["a>x", "c>x", "d>x"], ["a b", "b c"]) == "a b c x"
+}
+
+test "a correction isn't corrected again" { expect correct("a b", ["a>b", "b>a"]) == "b a" }
+
+test "a correction keeps the capitals that the writer added" {
+  expect correct("Utilize it. UTILIZE IT.", ["utilize>use"]) == "Use it. USE IT."
+  expect correct("Top people", ["top>élite"]) == "Élite people"
+  expect correct("Apple phone", ["apple phone>iPhone"]) == "iPhone"
+  expect correct("Do it ASAP. “ASAP?”", ["ASAP>soon"]) == "Do it soon. “Soon?”"
+}
+
+test "a rule about capitals only reports what it would change" {
+  checker = Checker(list_of(["Internet>internet", "Github>GitHub"]))
+  checked = checker.check("Internet use: the Internet, the internet, GitHub, github")
+  expect checked.findings.map(finding => finding.offset) == [18, 50]
+  expect checked.corrected() == "Internet use: the internet, the internet, GitHub, GitHub"
+}
+
+test "a word that replaces a sign gets the spaces that it needs" {
+  expect correct("R&D, salt & 5%.", ["&>and", "%>per cent"]) == "R and D, salt and 5 per cent."
+}
+
+test "a rule leaves its own recommended wording alone" {
+  expect correct("Covid and Covid-19", ["Covid>Covid-19"]) == "Covid-19 and Covid-19"
+  expect correct("in Gambia, the Gambia", ["Gambia>the Gambia"]) == "in the Gambia, the Gambia"
+}
+
+test "a match that the writer keeps stays as it was written" {
+  expect Checker(list_of(["a>x"])).check("a a a").corrected([2]) == "x a x"
+}
+
+// ## A slow, plain model
+// Its words are single letters, of which there are so few that phrases often overlap.
+
+type Letter = a | b | c
+type Letters = (Letter, Letter?, Letter?)
+
+fn spaced(letters: Str) -> Text { letters.bytes.map(letter => "{Char(letter)}").join(" ") }
+
+fn word(letters: Letters) -> Text {
+  "{letters.0.name}{letters.1?.name else ""}{letters.2?.name else ""}"
+}
+
+// Each rule recommends its own number.
+fn model(text: Str, wordings: [Text], exceptions: [Text]) -> Text {
+  var words = text.bytes.map(letter => "{Char(letter)}"), is_taken = List.filled(text.size, false)
+  for phrase in exceptions {
+    for at in 0..text.size {
+      if text[at..].starts_with(phrase) { is_taken[at..at + phrase.size].fill(true) }
+    }
+  }
+
+  for size in [3, 2, 1] {
+    for at in 0..text.size {
+      number =
+        wordings.find_where(it => it.size == size and text[at..].starts_with(it)) else continue
+      if is_taken[at..at + size].has(true) { continue }
+      is_taken[at..at + size].fill(true)
+      words[at..at + size].fill("")
+      words[at] = "{number}"
+    }
+  }
+
+  words.filter(it => it != "").join(" ")
+}
+
+test "the corrected copy is the model's" (
+  draft: List<Letters>,
+  avoided: List<Letters>,
+  excepted: Letters?,
+  also_excepted: Letters?,
+) {
+  text = draft.map(word).join("")
+  wordings = Set.of(avoided.map(word)).keys()
+  exceptions = [excepted, also_excepted].filter_map(it => it.map(word))
+  rules = List.filled_by(wordings.size, i => "{spaced(wordings[i])}>{i}")
+  phrases = exceptions.map(it => spaced(it))
+  expect correct(spaced(text), rules.map(it => it[..]), phrases.map(it => it[..]))
+    == model(text, wordings, exceptions)
+}

@@ -1,0 +1,59 @@
+// Fits a rule's recommended wording into the place of a match.
+import unicode
+import ./phrases { Match }
+import ./tokens { Token }
+import ./word_list { Advice }
+
+// Returns what to write in the match's place, or none if that's what is there already. That happens
+// with a rule that only changes capitals, since matching ignores those.
+pub fn fitted(advice: Advice, draft: [Token], place: Match) -> Text? {
+  (before, after) = (draft[..place.start], draft[place.end..])
+  written = tokens.join(draft[place.start..place.end])
+  wording = with_capitals(advice, written, before)
+  if tokens.are_spelled_alike(wording, written) { return none }
+
+  // A word that replaces a sign needs room, as when "5%" becomes "5 per cent".
+  chars = wording.char_list()
+  opening = gap(before.last()?.kind, chars.first())
+  closing = gap(after.first()?.kind, chars.last())
+  "{opening}{wording}{closing}"
+}
+
+fn gap(neighbor: tokens.Kind?, edge: Char?) -> Literal {
+  if neighbor == :word and unicode.is_word_char(edge else ' ') { " " } else { "" }
+}
+
+// Capitals that the writer added are carried over. Those that are in the rule's own wording, as in
+// "ASAP", are carried over only to start a sentence.
+fn with_capitals(advice: Advice, written: Str, before: [Token]) -> Text {
+  if is_all_capitals(written) and not is_all_capitals(advice.avoid) {
+    return unicode.upper(advice.prefer)
+  }
+
+  needs_capital =
+    is_capitalized(written) and (not is_capitalized(advice.avoid) or ends_sentence(before))
+  if needs_capital { capitalized(advice.prefer) } else { advice.prefer }
+}
+
+pub fn is_capitalized(text: Str) -> Bool { unicode.is_upper(text.char_list().first() else ' ') }
+
+fn is_all_capitals(text: Str) -> Bool {
+  text.char_list().count(unicode.is_upper) > 1 and not text.chars.any(unicode.is_lower)
+}
+
+// A word with a capital inside it, such as "iPhone", stays as it is.
+fn capitalized(text: Str) -> Text {
+  first = text.char_list().first() else return ""
+  if text.cut(' ').0.chars.any(unicode.is_upper) { return text }
+  "{unicode.title_char(first)}{text[first.utf8_size()..]}"
+}
+
+// A line's end counts too, since it may be that of a heading or of an item in a list.
+fn ends_sentence(run: [Token]) -> Bool {
+  for token in reverse run {
+    if token.kind is :word | :address { return false }
+    if token.key is "." | "!" | "?" or token.text.has('\n') { return true }
+  }
+
+  true
+}

@@ -1,0 +1,35 @@
+// What a check found in a draft, and the corrected copy that follows from it.
+import ./phrases { Match }
+import ./tokens { Token }
+import ./word_list { Rule }
+
+// A match that the writer is shown. `offset` is where it starts in the draft, in bytes.
+pub data Finding { offset: Size, place: Match, rule: Rule, written: Text, replacement: Text }
+
+// `findings` is in the order of the draft, and `protected` has each place where an exception
+// occurs.
+pub data Report { draft: List<Token>, findings: List<Finding>, protected: List<Match> }
+
+// `kept` has the offsets of the findings that the writer wants left as she wrote them.
+pub fn Report.corrected(self, kept: [Size] = []) -> Text { @corrected_tokens(kept).join("") }
+
+// Returns what each of the draft's tokens becomes. A replacement stands in for its match's first
+// token, and the rest become empty.
+pub fn Report.corrected_tokens(self, kept: [Size]) -> List<Text> {
+  claim result.size == @draft.size
+  claim every at, token in @draft {
+    result[at] == token.text or any finding in @findings {
+      finding.place.start <= at < finding.place.end and not kept.has(finding.offset)
+    }
+  }
+
+  var texts = @draft.map(token => token.text)
+  for finding in @findings {
+    if kept.has(finding.offset) { continue }
+    for at in finding.place.start..finding.place.end {
+      texts[at] = if at == finding.place.start { finding.replacement } else { "" }
+    }
+  }
+
+  texts
+}
