@@ -10,7 +10,12 @@ pub fn list_of(rules: [Str], exceptions: [Str] = []) -> WordList {
         advice: Advice { avoid, prefer: prefer else never, reason: "It's plainer." },
       }
     }),
-    exceptions: exceptions.map(phrase => Exception { id: phrase, phrase }),
+    exceptions: exceptions.map(phrase => Exception {
+      id: phrase,
+      phrase,
+      editor: "Edie",
+      approved_at: Moment.epoch(),
+    }),
   }
 }
 

@@ -10,6 +10,11 @@ pub data Finding { offset: Size, place: Match, rule: Rule, written: Text, replac
 // occurs.
 pub data Report { draft: List<Token>, findings: List<Finding>, protected: List<Match> }
 
+// Returns each rule that has a finding, once.
+pub fn Report.rules(self) -> List<Rule> {
+  Map.of(@findings, finding => (finding.rule.id, finding.rule)).values()
+}
+
 // `kept` has the offsets of the findings that the writer wants left as she wrote them.
 pub fn Report.corrected(self, kept: [Size] = []) -> Text { @corrected_tokens(kept).join("") }
 

@@ -36,7 +36,7 @@ pub fn split(text: Str) -> List<Token> {
 pub fn join(run: [Token]) -> Text { run.map(token => token.text).join("") }
 
 // The keys that a draft has to have, one after another, to match this phrase.
-pub fn keys(phrase: Str) -> List<Text> { split(trim(phrase)).map(token => token.key) }
+pub fn keys(phrase: Str) -> List<Text> { split(tidy(phrase)).map(token => token.key) }
 
 // Phrases that match the same text have the same key.
 pub fn phrase_key(phrase: Str) -> Text { keys(phrase).join("") }

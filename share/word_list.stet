@@ -20,10 +20,11 @@ pub fn Advice.tidied(self) -> Advice {
 pub data Rule { key id: Text, advice: Advice }
 
 // A phrase that an editor has approved, and that no rule may alter.
-pub data Exception { key id: Text, phrase: Phrase }
+pub data Exception { key id: Text, phrase: Phrase, editor: Text, approved_at: Moment }
 
 // This is all that a check depends on, apart from the draft.
 pub data WordList { rules: List<Rule>, exceptions: List<Exception> }
 
 pub Advice is fields.Fields
 pub Rule is fields.Fields
+pub Exception is fields.Fields

@@ -13,6 +13,7 @@ test "each route keeps users apart" with scenarios {
     :shared("/_calls/account/join"),
     :shared("/_calls/reset/*"),
     :shared("/_calls/rules/list"),
+    :shared("/_calls/checking/current_list"),
   ])
 }
 
@@ -48,8 +49,8 @@ fn set_up_users(name: Str) -> Customer {
     people: [user],
     staff: [copy admin, copy editor],  // They may see every user's data.
     staff_only: [
-      "/_calls/people/*", "/_calls/rules/add", "/_calls/rules/last_edit", "/_calls/rules/remove",
-      "/_calls/rules/update",
+      "/_calls/people/*", "/_calls/exceptions/*", "/_calls/rules/add", "/_calls/rules/last_edit",
+      "/_calls/rules/remove", "/_calls/rules/update",
     ],
     refused: [(signed_out, "/_calls/account/me"), (editor, only_for_admins)],
     leavers: [(leaver, admin.new_call(Server.people.set_disabled(leaver_id, true)))],

@@ -3,6 +3,8 @@ import server/backend
 import server/http
 import ./account
 import ./account_mail
+import ./checking
+import ./exceptions
 import ./people
 import ./reset
 import ./rules
@@ -18,6 +20,8 @@ pub fn config() -> http.Config {
 // A file's add_routes serves its queries and mutations.
 pub fn add(edit router: backend.Router) {
   account.add_routes(edit router)
+  checking.add_routes(edit router)
+  exceptions.add_routes(edit router)
   people.add_routes(edit router)
   reset.add_routes(edit router)
   rules.add_routes(edit router)

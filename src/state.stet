@@ -4,7 +4,7 @@ import server/members
 import server/saved_state
 import server/store
 import ../share/tokens
-import ../share/word_list { Advice }
+import ../share/word_list { Advice, Phrase }
 import ./roles { Role }
 
 // A form shows the message that follows each `where`.
@@ -22,13 +22,19 @@ pub RuleIndexes is store.Indexes<Text, SavedRule> {
   }
 }
 
+pub data SavedException { phrase: Phrase, editor_id: Text, approved_at: Moment }
+
 pub type State {
   // By user id. Show these to others, and not email addresses.
   pub names: store.Table<Text, UserName> = store.Table(),
   pub rules: store.Table<Text, SavedRule, store.InMemory, RuleIndexes> = store.Table(),  // by id
+  // By `tokens.phrase_key`, so no phrase is here twice. Only approved exceptions are here.
+  pub exceptions: store.Table<Text, SavedException> = store.Table(),
 }
 
 pub State is store.Tables
+
+pub fn State.has_exception(self, phrase: Str) -> Bool { @exceptions.has(tokens.phrase_key(phrase)) }
 
 pub const database = saved_state.Database<State>.new()
 
@@ -51,7 +57,7 @@ pub State is saved_state.Stored {
   // This runs after every change, whichever mutation, job or sign-up made it. If a rule is broken,
   // nothing is saved. Each `proved require` shows that no mutation can break that rule.
   fn rules(before: State, after: State, edit tx: saved_state.Tx) {
-    State { names, rules } = after
+    State { names, rules, exceptions } = after
     is_editor = tx.role >= Role.editor.rank()
 
     only_own_name = names.all_changes(before.names, (user_id, _, _) => user_id == tx.user_id)
@@ -60,5 +66,9 @@ pub State is saved_state.Stored {
     rules_by_editor = rules.all_changes(before.rules, (_, _, _) => is_editor)
     kept_rules = tx.keeps_rule("only an editor changes the rules", rules_by_editor)
     proved require kept_rules
+
+    exceptions_by_editor = exceptions.all_changes(before.exceptions, (_, _, _) => is_editor)
+    kept_exceptions = tx.keeps_rule("only an editor changes the exceptions", exceptions_by_editor)
+    proved require kept_exceptions
   }
 }

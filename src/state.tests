@@ -6,9 +6,15 @@ fn saved_rule(avoid: Str) -> SavedRule {
   SavedRule { advice: advice(avoid, "staff"), editor_id: "edie", edited_at: Moment.epoch() }
 }
 
+fn add_exception(edit db: State, phrase: Phrase) {
+  saved = SavedException { phrase, editor_id: "edie", approved_at: Moment.epoch() }
+  db.exceptions.put(tokens.phrase_key(phrase), saved)
+}
+
 fn sample_state() -> State {
   var sample = State {}
   sample.rules.insert("1", saved_rule("manpower"))
+  add_exception(edit sample, "Manpower Group")
   sample
 }
 
@@ -32,4 +38,11 @@ test "only an editor changes the rules" {
   is_editor = user_id == "edie"
   expect is_allowed(user_id, db => db.rules.put(each("1", "2"), saved_rule("crew"))) == is_editor
   expect is_allowed(user_id, db => db.rules.remove("1")) == is_editor
+}
+
+test "only an editor changes the exceptions" {
+  user_id = each("edie", "wren", "")
+  is_editor = user_id == "edie"
+  expect is_allowed(user_id, db => add_exception(edit db, "Manpower Ltd")) == is_editor
+  expect is_allowed(user_id, db => db.exceptions.remove("manpower group")) == is_editor
 }

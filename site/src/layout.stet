@@ -31,6 +31,9 @@ pub view Shell(children: view()) in Layout {
       <a class="brand" href="/"><Icon name={icons.book_a}/>"The House Word List"</a>
       <nav>
         <a href="/" aria-current={current("")}><Icon name={icons.book_open}/>"Word list"</a>
+        <a href="/exceptions" aria-current={current("exceptions")}>
+          <Icon name={icons.shield_check}/>"Exceptions"
+        </a>
       </nav>
       <AccountMenu me={@me}/>
     </header>
@@ -70,6 +73,15 @@ pub view Heading(title: Str, about: Str, children: view()) {
     <hgroup><h1>{title}</h1><p>{about}</p></hgroup>
     children()
   </header>
+}
+
+// Takes the place of a list that has nothing in it.
+pub view Empty(icon: icons.Drawing, title: Str, children: view()) {
+  <div class="empty">
+    <Icon name={icon}/>
+    <h2>{title}</h2>
+    children()
+  </div>
 }
 
 // An input and its label. If what's typed is refused, Stet puts the reason after the label, inside

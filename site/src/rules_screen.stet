@@ -6,7 +6,7 @@ import widgets/dialog
 import ../../share/word_list { Rule }
 import ../../src/account
 import ../../src/rules
-import ./layout { Heading, Shell }
+import ./layout { Empty, Heading, Shell }
 import ./rule_forms { EditRuleDialog, NewRuleDialog }
 
 view RulesScreen() at "/" in Shell {
@@ -23,11 +23,9 @@ view RulesScreen() at "/" in Shell {
       }
     </Heading>
     if @all_rules.is_empty() {
-      <div class="empty">
-        <Icon name={icons.book_open}/>
-        <h2>"There are no rules yet"</h2>
+      <Empty icon={icons.book_open} title="There are no rules yet">
         <p>"Each rule that an editor adds is listed here, and drafts are checked against it."</p>
-      </div>
+      </Empty>
     } else {
       <RuleTable all_rules={@all_rules} may_edit={@me.is_editor}/>
     }
