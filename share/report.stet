@@ -15,6 +15,27 @@ pub fn Report.rules(self) -> List<Rule> {
   Map.of(@findings, finding => (finding.rule.id, finding.rule)).values()
 }
 
+// Returns the position of the finding that has this offset in it, or at its end.
+pub fn Report.finding_at(self, offset: Int) -> Size? {
+  @findings.find_where(finding => finding.offset <= offset <= finding.offset + finding.written.size)
+}
+
+// Returns each exception that occurs, once, as the draft has it.
+pub fn Report.protected_phrases(self) -> List<Text> {
+  places = Map.of(@protected, place => (place.phrase, place)).values()
+  places.map(place => tokens.join(@draft[place.start..place.end]))
+}
+
+// As in a word processor, a word is whatever lies between spaces.
+pub fn Report.word_count(self) -> Int {
+  var count = 0
+  for at, token in @draft {
+    if not token.is_gap() and (at == 0 or @draft[at - 1].is_gap()) { count += 1 }
+  }
+
+  count
+}
+
 // `kept` has the offsets of the findings that the writer wants left as she wrote them.
 pub fn Report.corrected(self, kept: [Size] = []) -> Text { @corrected_tokens(kept).join("") }
 

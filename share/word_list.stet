@@ -10,6 +10,9 @@ pub type Phrase = Text
 pub type Reason = Text
   where not it.is_blank() and it.char_count() <= 600, "Give a reason, in up to 600 characters."
 
+// A writer's note on a proposal, or an editor's reply. Either may be empty.
+pub type Remark = Text where it.char_count() <= 300, "Keep this to 300 characters."
+
 // What an editor records: a wording to avoid, what to write in its place, and why.
 pub data Advice { avoid: Phrase, prefer: Phrase, reason: Reason }
 

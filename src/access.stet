@@ -2,10 +2,11 @@
 // themselves. An export that takes `Staff` is only for editors and admins.
 import calls
 import server/backend { Staff, User }
+import server/private_rows { Private }
 import ../share/word_list { Exception, Rule }
 import ./account
 import ./roles { Role }
-import ./state { SavedException, SavedRule, State }
+import ./state { SavedException, SavedProposal, SavedRule, State }
 
 pub fn is_editor(user: User) -> Bool { user.role >= Role.editor.rank() }
 pub fn is_admin(user: User) -> Bool { user.role >= Role.admin.rank() }
@@ -17,7 +18,7 @@ pub fn rules(db: State, _reader: User) -> List<Rule> {
   db.rules.all().map(row => Rule { id: row.key(), advice: row.value().advice })
 }
 
-pub fn rule(db: State, _editor: Staff, id: Str) -> SavedRule {
+pub fn rule(db: State, id: Str) -> SavedRule {
   db.rules.get(id) else fail calls.not_found("That rule has been removed.")
 }
 
@@ -34,3 +35,33 @@ fn shown_exception(db: State, id: Str, saved: SavedException) -> Exception {
   editor = account.name_of(db, saved.editor_id)
   Exception { id, phrase: saved.phrase, editor, approved_at: saved.approved_at }
 }
+
+// ## Proposals
+// A writer sees her own, and an editor sees them all.
+
+pub data OpenedProposal { id: Text, writer_id: Text, saved: SavedProposal }
+
+// Returns none if the proposal is someone else's.
+pub fn open_own(user: User, id: Str, stored: Private<SavedProposal>) -> OpenedProposal? {
+  claim (result is not none) == (stored.owner == user.id)
+
+  OpenedProposal {
+    id,
+    writer_id: stored.owner,
+    saved: try stored.read(private_rows.read_as(user.id)),
+  }
+}
+
+// The newest comes first.
+pub fn own_proposals(db: State, user: User) -> List<OpenedProposal> {
+  rows = db.proposals.all_with_key(it => it.writer, user.id).reversed().to_list()
+  rows.filter_map(((id, stored)) => open_own(user, id, stored))
+}
+
+// Someone else's proposal gets the same answer as one that doesn't exist.
+pub fn own_proposal(db: State, user: User, id: Str) -> OpenedProposal {
+  stored = db.proposals.get(id) else fail withdrawn()
+  open_own(user, id, stored) else fail withdrawn()
+}
+
+fn withdrawn() -> calls.CallError { calls.not_found("That proposal has been withdrawn.") }

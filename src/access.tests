@@ -4,6 +4,8 @@ import server/two_worlds
 import ./account { joined, signed_in }
 import ./main { play }
 import ./people { invited }
+import ./proposals { proposed }
+import ./rules { add_rule }
 
 // This fails if a user can see or change what's another's, or use what's only for editors. It finds
 // each export by itself. What everyone is meant to see is listed here.
@@ -32,6 +34,19 @@ test "only editors can tell what a writer's email address is" with scenarios {
   })
 }
 
+test "nothing that another writer reads or does tells him of a proposal" with scenarios {
+  set_time_limit(5m)
+  two_worlds.run(play, worlds => {
+    rule = add_rule(signed_in("admin"), "manpower", "staff")
+    (wren, will) = (joined("wren"), joined("will"))
+    _ = worlds.secretly(owner: wren, outsiders: [will, anonymous()], () => {
+      wren.post_call(Server.proposals.propose(rule.id, "Manpower Group", "It's a name."))
+    })
+
+    _ = proposed(will, rule, "Manpower Group")
+  })
+}
+
 // List what a lower role may use after `except`, so that a route that's added later is refused too.
 const only_for_admins = """
   /_calls/people/* except /_calls/people/list /_calls/people/invite /_calls/people/withdraw
@@ -45,6 +60,7 @@ fn set_up_users(name: Str) -> Customer {
   expect signed_out.post("/_calls/sign_out", "").status() == 204
   ((editor, _), (leaver, leaver_id)) =
     (invited("editor-{name}", :editor), invited("left-{name}", :editor))
+  _ = proposed(user, add_rule(admin, "word {name.size}", "term"), "word {name.size} by {name}")
   Customer {
     people: [user],
     staff: [copy admin, copy editor],  // They may see every user's data.

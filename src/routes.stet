@@ -6,6 +6,7 @@ import ./account_mail
 import ./checking
 import ./exceptions
 import ./people
+import ./proposals
 import ./reset
 import ./rules
 import ./state { database }
@@ -23,6 +24,7 @@ pub fn add(edit router: backend.Router) {
   checking.add_routes(edit router)
   exceptions.add_routes(edit router)
   people.add_routes(edit router)
+  proposals.add_routes(edit router)
   reset.add_routes(edit router)
   rules.add_routes(edit router)
   backend.add_sign_out(edit router, database)

@@ -11,8 +11,8 @@ export query list(user: User, db: State) -> List<Rule> { access.rules(db, user) 
 
 pub data LastEdit { editor: Text, at: Moment }
 
-export query last_edit(editor: Staff, db: State, id: Text) -> LastEdit {
-  saved = access.rule(db, editor, id)
+export query last_edit(_: Staff, db: State, id: Text) -> LastEdit {
+  saved = access.rule(db, id)
   LastEdit { editor: account.name_of(db, saved.editor_id), at: saved.edited_at }
 }
 
@@ -30,7 +30,7 @@ export mutation update(
   id: Text,
   change: Edit<Advice>,
 ) -> Advice {
-  saved = access.rule(db, editor, id)
+  saved = access.rule(db, id)
   advice = checked(db, id, change.over(saved.advice))
   if advice != saved.advice {
     db.rules.put(id, SavedRule { advice, editor_id: editor.id, edited_at: tx.now })
@@ -39,9 +39,9 @@ export mutation update(
   advice
 }
 
-export mutation remove(editor: Staff, edit db: State, seen: Seen<Rule>) {
+export mutation remove(_: Staff, edit db: State, seen: Seen<Rule>) {
   id = seen.value.id
-  seen.check_unchanged(Rule { id, advice: access.rule(db, editor, id).advice })
+  seen.check_unchanged(Rule { id, advice: access.rule(db, id).advice })
   db.rules.remove(id)
 }
 

@@ -8,7 +8,7 @@ import ./people { invited }
 with scenarios
 
 pub fn advice(avoid: Str, prefer: Str) -> Advice {
-  Advice { avoid, prefer, reason: "It's plainer." }
+  Advice { avoid, prefer, reason: "Say {prefer}." }
 }
 
 pub fn add_rule(editor: TestClient, avoid: Str, prefer: Str) -> Rule {
@@ -81,7 +81,7 @@ test "an editor adds, edits and removes a rule" with test_tabs {
   play(() => {
     editor = signed_in("admin")
     _ = add_rule(editor, "whilst", "while")
-    tab = editor.open_tab("/")
+    tab = editor.open_tab("/rules")
     tab.click("Add a rule")
     tab.type("Wording to avoid", "utilize")
     tab.type("Write in its place", "employ")
@@ -106,7 +106,7 @@ test "an editor adds, edits and removes a rule" with test_tabs {
 
 test "a writer follows the list and searches it, but gets no buttons" with test_tabs {
   play(() => {
-    (editor, tab) = (signed_in("admin"), joined("wren").open_tab("/"))
+    (editor, tab) = (signed_in("admin"), joined("wren").open_tab("/rules"))
     expect tab.is_visible("There are no rules yet")
     _ = (add_rule(editor, "whilst", "while"), add_rule(editor, "utilize", "use"))
     expect becomes_true(15s, () => tab.count(css("td .wording")) == 4)

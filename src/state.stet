@@ -1,10 +1,11 @@
 // What the server saves, and the rules that it follows. Rows are held in memory, and each change is
 // synced to a log on disk before the reply is sent.
 import server/members
+import server/private_rows { Private }
 import server/saved_state
 import server/store
 import ../share/tokens
-import ../share/word_list { Advice, Phrase }
+import ../share/word_list { Advice, Phrase, Remark }
 import ./roles { Role }
 
 // A form shows the message that follows each `where`.
@@ -24,12 +25,46 @@ pub RuleIndexes is store.Indexes<Text, SavedRule> {
 
 pub data SavedException { phrase: Phrase, editor_id: Text, approved_at: Moment }
 
+// What a writer asked for. The rule's `wording` is copied, so that this still makes sense if that
+// rule is edited or removed.
+pub data Request { phrase: Phrase, wording: Phrase, note: Remark, proposed_at: Moment }
+
+pub type Verdict = approved | declined
+pub data SavedDecision { verdict: Verdict, reply: Remark, editor_id: Text, at: Moment }
+
+// A proposal is waiting until it has a decision.
+pub data SavedProposal { request: Request, decision: SavedDecision? }
+
+pub fn SavedProposal.is_for(self, phrase: Str) -> Bool {
+  tokens.phrase_key(@request.phrase) == tokens.phrase_key(phrase)
+}
+
+pub data ProposalIndexes {
+  writer: store.Index<Text>,
+  waiting_since: store.Index<Moment>,
+  decided_at: store.Index<Moment>,
+}
+
+pub ProposalIndexes is store.Indexes<Text, Private<SavedProposal>> {
+  fn add_keys(edit self, _id: Text, stored: Private<SavedProposal>) {
+    @writer.add(stored.owner)
+    proposal = stored.read_for_index(@decided_at)
+    match proposal.decision {
+      some(decision) => @decided_at.add(decision.at)
+      none => @waiting_since.add(proposal.request.proposed_at)
+    }
+  }
+}
+
 pub type State {
   // By user id. Show these to others, and not email addresses.
   pub names: store.Table<Text, UserName> = store.Table(),
   pub rules: store.Table<Text, SavedRule, store.InMemory, RuleIndexes> = store.Table(),  // by id
   // By `tokens.phrase_key`, so no phrase is here twice. Only approved exceptions are here.
   pub exceptions: store.Table<Text, SavedException> = store.Table(),
+  // By id. Each is private to its writer and the editors, since its phrase comes from her draft.
+  pub proposals: store.Table<Text, Private<SavedProposal>, store.InMemory, ProposalIndexes> =
+    store.Table(),
 }
 
 pub State is store.Tables
@@ -57,7 +92,7 @@ pub State is saved_state.Stored {
   // This runs after every change, whichever mutation, job or sign-up made it. If a rule is broken,
   // nothing is saved. Each `proved require` shows that no mutation can break that rule.
   fn rules(before: State, after: State, edit tx: saved_state.Tx) {
-    State { names, rules, exceptions } = after
+    State { names, rules, exceptions, proposals } = after
     is_editor = tx.role >= Role.editor.rank()
 
     only_own_name = names.all_changes(before.names, (user_id, _, _) => user_id == tx.user_id)
@@ -70,5 +105,48 @@ pub State is saved_state.Stored {
     exceptions_by_editor = exceptions.all_changes(before.exceptions, (_, _, _) => is_editor)
     kept_exceptions = tx.keeps_rule("only an editor changes the exceptions", exceptions_by_editor)
     proved require kept_exceptions
+
+    by_its_writer = proposals.all_changes(
+      before.proposals,
+      (_, old_row, new_row) => match (old_row, new_row) {
+        (none, some(row)) | (some(row), none) =>
+          row.owner == tx.user_id and contents(row).decision is none
+        else => true
+      },
+    )
+    kept_writers = tx.keeps_rule(
+      "only its writer makes or withdraws a proposal, and only undecided",
+      by_its_writer,
+    )
+    proved require kept_writers
+
+    same_request = proposals.all_changes(before.proposals, (_, old_row, new_row) => {
+      (some(was), some(now)) = (old_row, new_row) else return true
+      was.owner == now.owner and contents(was).request == contents(now).request
+    })
+
+    kept_requests = tx.keeps_rule("nobody rewords a proposal", same_request)
+    proved require kept_requests
+
+    decided_once = proposals.all_changes(before.proposals, (_, old_row, new_row) => {
+      (some(was), some(_)) = (old_row, new_row) else return true
+      is_editor and contents(was).decision is none
+    })
+
+    kept_decisions = tx.keeps_rule("a proposal is decided once, by an editor", decided_once)
+    proved require kept_decisions
+
+    takes_effect = proposals.all_changes(before.proposals, (_, _, new_row) => {
+      proposal = contents(new_row else return true)
+      proposal.decision?.verdict != :approved or after.has_exception(proposal.request.phrase)
+    })
+
+    kept_approvals = tx.keeps_rule("an approved proposal becomes an exception", takes_effect)
+    proved require kept_approvals
   }
+}
+
+// Only the rules above use this, and they show nothing to anyone.
+fn contents(stored: Private<SavedProposal>) -> SavedProposal {
+  stored.read(private_rows.read_as(stored.owner)) else panic("a row's owner can read it")
 }

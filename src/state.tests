@@ -11,10 +11,19 @@ fn add_exception(edit db: State, phrase: Phrase) {
   db.exceptions.put(tokens.phrase_key(phrase), saved)
 }
 
+fn proposal(writer_id: Str, phrase: Phrase, verdict: Verdict? = none) -> Private<SavedProposal> {
+  at = Moment.epoch()
+  request = Request { phrase, wording: "manpower", note: "", proposed_at: at }
+  decision = verdict.map(it => SavedDecision { verdict: it, reply: "", editor_id: "edie", at })
+  Private(writer_id, SavedProposal { request, decision })
+}
+
 fn sample_state() -> State {
   var sample = State {}
   sample.rules.insert("1", saved_rule("manpower"))
   add_exception(edit sample, "Manpower Group")
+  sample.proposals.insert("waiting", proposal("wren", "Manpower Ltd"))
+  sample.proposals.insert("decided", proposal("wren", "Manpower Group", :approved))
   sample
 }
 
@@ -45,4 +54,40 @@ test "only an editor changes the exceptions" {
   is_editor = user_id == "edie"
   expect is_allowed(user_id, db => add_exception(edit db, "Manpower Ltd")) == is_editor
   expect is_allowed(user_id, db => db.exceptions.remove("manpower group")) == is_editor
+}
+
+test "only its writer makes or withdraws a proposal, and only undecided" {
+  expect is_allowed("wren", db => db.proposals.put("new", proposal("wren", "More manpower")))
+  expect is_allowed("wren", db => db.proposals.remove("waiting"))
+  expect not is_allowed("wren", db => db.proposals.remove("decided"))
+  expect not is_allowed(
+    "wren",
+    db => db.proposals.put("new", proposal("wren", "Manpower Group", :approved)),
+  )
+
+  other = each("will", "edie")
+  expect not is_allowed(other, db => db.proposals.put("new", proposal("wren", "More manpower")))
+  expect not is_allowed(other, db => db.proposals.remove("waiting"))
+}
+
+test "nobody rewords a proposal" {
+  changed = each(proposal("wren", "More manpower"), proposal("will", "Manpower Ltd"))
+  expect not is_allowed(each("wren", "edie"), db => db.proposals.put("waiting", changed))
+}
+
+test "a proposal is decided once, by an editor" {
+  declined = proposal("wren", "Manpower Ltd", :declined)
+  expect is_allowed("edie", db => db.proposals.put("waiting", declined))
+  expect not is_allowed("wren", db => db.proposals.put("waiting", declined))
+
+  reversed = proposal("wren", "Manpower Group", :declined)
+  expect not is_allowed("edie", db => db.proposals.put("decided", reversed))
+}
+
+test "an approved proposal becomes an exception" {
+  is_added = each(false, true)
+  expect is_added == is_allowed("edie", db => {
+    db.proposals.put("waiting", proposal("wren", "Manpower Ltd", :approved))
+    if is_added { add_exception(edit db, "Manpower Ltd") }
+  })
 }

@@ -30,10 +30,9 @@ pub view Shell(children: view()) in Layout {
     <header>
       <a class="brand" href="/"><Icon name={icons.book_a}/>"The House Word List"</a>
       <nav>
-        <a href="/" aria-current={current("")}><Icon name={icons.book_open}/>"Word list"</a>
-        <a href="/exceptions" aria-current={current("exceptions")}>
-          <Icon name={icons.shield_check}/>"Exceptions"
-        </a>
+        <NavLink to="/" icon={icons.pen_line}>"Check"</NavLink>
+        <NavLink to="/rules" icon={icons.book_open}>"Word list"</NavLink>
+        <NavLink to="/exceptions" icon={icons.shield_check}>"Exceptions"</NavLink>
       </nav>
       <AccountMenu me={@me}/>
     </header>
@@ -43,8 +42,12 @@ pub view Shell(children: view()) in Layout {
   <toasts.ToastList/>
 }
 
-fn current(section: Str) -> Literal? {
-  if (router.segments().first() else "") == section { "page" } else { none }
+view NavLink(to: Href, icon: icons.Drawing, children: view()) {
+  live is_current = "/{router.segments().first() else ""}" == "{to}"
+
+  <a href={to} aria-current={if @is_current { "page" }}>
+    <Icon name={icon}/>children()
+  </a>
 }
 
 view AccountMenu(me: account.Me) {

@@ -9,7 +9,7 @@ import ../../src/rules
 import ./layout { Empty, Heading, Shell }
 import ./rule_forms { EditRuleDialog, NewRuleDialog }
 
-view RulesScreen() at "/" in Shell {
+view RulesScreen() at "/rules" in Shell {
   live me = await Server.account.me()
   live all_rules = await Server.rules.list()
   var is_adding = false

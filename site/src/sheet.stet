@@ -1,0 +1,68 @@
+// The two versions of a draft, as they look on the page.
+import browser
+import ./draft
+import ./passages { Passage }
+
+// A textarea can't mark its own text. So it lies over an invisible copy, which has the marks.
+pub view DraftEditor(stretches: [Passage], selected: Size?, on.caret: Int) {
+  <div class="editor">
+    <div class="prose marks" aria-hidden="true">
+      for i, passage in stretches key i {
+        match passage.mark {
+          :plain => "{passage.written}"
+          :protected => <span class="protected">{passage.written}</span>
+          :finding(index) => <mark
+            id="mark-{index}"
+            data-number="{index + 1}"
+            class.selected={index == selected}
+            class.kept={passage.corrected == passage.written}
+          >
+            {passage.written}
+          </mark>
+        }
+      }
+      // Without this, an empty last line would have no height.
+      "\n"
+    </div>
+    // Spelling checks are off, since some browsers send the text away for them.
+    <textarea
+      class="prose"
+      aria-label="Draft"
+      placeholder="Paste your draft here, or start typing."
+      spellcheck="false"
+      autocomplete="off"
+      data-never-store=""
+      value={draft.text}
+      on.input={draft.rewrite(value)}
+      on.keyup={if event.selection is some((start, _)) { on.caret(start) }}
+      on.click={if clicked_offset(event) is some(offset) { on.caret(offset) }}
+    ></textarea>
+  </div>
+}
+
+// The browser counts in UTF-16 units, which this turns into bytes.
+fn clicked_offset(click: PointerEvent) -> Int? {
+  field = try browser.event_of(click.handle)?.target?.as<HTMLTextAreaElement>()
+  String.slice(field.value, 0, field.selection_start).size
+}
+
+pub view CorrectedCopy(stretches: [Passage], selected: Size?) {
+  <div class="prose corrected">
+    if stretches.is_empty() {
+      <span class="muted">"Paste a draft, and its corrected copy appears here."</span>
+    }
+    for i, passage in stretches key i {
+      match passage.mark {
+        :plain => "{passage.corrected}"
+        :protected => <span class="protected">{passage.corrected}</span>
+        :finding(index) => <span id="mark-{index}" class.selected={index == selected}>
+          if passage.corrected == passage.written {
+            {passage.written}
+          } else {
+            <ins>{passage.corrected}</ins>
+          }
+        </span>
+      }
+    }
+  </div>
+}

@@ -1,0 +1,116 @@
+import test_tabs { BrowserTab, css }
+import server/scenarios { TestClient, becomes_true, wait }
+import ./account { joined, sign_in_by_form, signed_in }
+import ./exceptions
+import ./main { play }
+import ./rules { add_rule }
+
+with scenarios, test_tabs
+
+pub const sample_draft = "In order to keep order, Manpower Group needs manpower."
+
+// Returns the admin, who has added the rules that the sample draft trips.
+pub fn editor_with_rules() -> TestClient {
+  editor = signed_in("admin")
+  _ = add_rule(editor, "manpower", "staff")
+  _ = add_rule(editor, "order", "calm")
+  _ = add_rule(editor, "in order to", "to")
+  editor
+}
+
+pub fn open_draft(writer: TestClient, text: Str = sample_draft) -> BrowserTab {
+  tab = writer.open_tab("/")
+  tab.type("Draft", text)
+  tab
+}
+
+pub fn corrected_copy(tab: BrowserTab) -> Text? {
+  tab.click("Copy corrected text")
+  tab.copied()
+}
+
+test "a writer sees each match with its reason, and a corrected copy" {
+  play(() => {
+    editor_with_rules().send(Server.exceptions.add("manpower group"))
+    tab = open_draft(joined("wren"))
+    expect tab.texts(css("mark")) == ["In order to", "order", "manpower"]
+    expect tab.texts(css(".note .change"))
+      == ["In order to → To", "order → calm", "manpower → staff"]
+    expect tab.texts(css(".note .reason")) == ["Say to.", "Say calm.", "Say staff."]
+    expect tab.texts(css("aside h2")) == ["3 matches"]
+      and tab.texts(css(".word-count")) == ["9 words"]
+    expect tab.is_visible("Left alone as approved: Manpower Group")
+
+    tab.click("Corrected copy")
+    expect tab.texts(css(".corrected")) == ["To keep calm, Manpower Group needs staff."]
+    expect tab.texts(css(".corrected ins")) == ["To", "calm", "staff"]
+    expect corrected_copy(tab) == "To keep calm, Manpower Group needs staff."
+  })
+}
+
+test "a match that she keeps stays kept while she edits around it" {
+  play(() => {
+    _ = editor_with_rules()
+    tab = open_draft(joined("wren"), "order, order, order")
+    tab.click("Keep as written, match 2")
+    tab.press_in("Draft", "home")
+    tab.paste("Draft", "Café ")
+    expect tab.texts(css("aside h2")) == ["3 matches, 1 kept as written"]
+    expect corrected_copy(tab) == "Café calm, order, calm"
+    tab.click("Keep as written, match 2")
+    expect corrected_copy(tab) == "Café calm, calm, calm"
+  })
+}
+
+test "an open draft follows the word list, and says when there's nothing to report" {
+  play(() => {
+    tab = open_draft(joined("wren"), "We need manpower.")
+    expect tab.is_visible("There are no rules yet")
+    _ = editor_with_rules()
+    expect becomes_true(15s, () => tab.texts(css("aside h2")) == ["1 match"])
+    tab.type("Draft", "We need staff.")
+    expect tab.is_visible("Your draft was checked against 3 rules.")
+  })
+}
+
+test "a draft is checked with no network, and isn't stored on the device" {
+  play(() => {
+    _ = editor_with_rules()
+    tab = joined("wren").open_tab("/")
+    tab.set_network(:offline)
+    tab.type("Draft", "Secret manpower")
+    expect corrected_copy(tab) == "Secret staff"
+    wait(1m)
+    tab.hide()
+    for area in test_tabs.TabStorageArea.all {
+      expect not tab.stored_keys(area).any(key => tab.stored(area, key)?.contains("Secret") == true)
+    }
+  })
+}
+
+test "a draft lasts while she looks at the rules, but the next person at her desk doesn't get it" {
+  play(() => {
+    (_, tab) = (joined("will"), open_draft(joined("wren")))
+    tab.click("Word list")
+    tab.click("Check")
+    expect tab.value("Draft") == sample_draft
+    tab.click("Account menu")
+    tab.click("Sign out")
+    sign_in_by_form(tab, "will", "a-password")
+    expect tab.value("Draft") == "" and not tab.has_text(css("body"), "Manpower")
+  })
+}
+
+test "putting the caret in a match picks out its note" {
+  play(() => {
+    _ = editor_with_rules()
+    tab = open_draft(joined("wren"), "“Éé” order, manpower and more")
+    (mark, field) = (tab.bounding_box(css("#mark-1")), tab.bounding_box("Draft"))
+    tab.point_at("Draft", mark.x - field.x + 15.0, mark.y - field.y + 10.0)
+    tab.pointer_down()
+    tab.pointer_up()
+    expect tab.texts(css(".note.selected .change")) == ["manpower → staff"]
+    tab.click("order → calm")
+    expect tab.texts(css("mark.selected")) == ["order"]
+  })
+}
