@@ -49,7 +49,7 @@ fn capitalized(text: Str) -> Text {
 }
 
 // A line's end counts too, since it may be that of a heading or of an item in a list.
-fn ends_sentence(run: [Token]) -> Bool {
+pub fn ends_sentence(run: [Token]) -> Bool {
   for token in reverse run {
     if token.kind is :word | :address { return false }
     if token.key is "." | "!" | "?" or token.text.has('\n') { return true }

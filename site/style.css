@@ -38,3 +38,4 @@ fieldset[name=code] { display: contents }
 .wording.prefer { color: var(--prefer); font-weight: 600 }
 td .wording, .reason { white-space: pre-line; overflow-wrap: anywhere }
 dialog.roomy { width: 38rem }
+main.reading { max-width: 54rem }

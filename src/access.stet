@@ -64,4 +64,26 @@ pub fn own_proposal(db: State, user: User, id: Str) -> OpenedProposal {
   open_own(user, id, stored) else fail withdrawn()
 }
 
+// Only an editor's call comes with a `Staff`.
+pub fn open_as_editor(_editor: Staff, id: Str, stored: Private<SavedProposal>) -> OpenedProposal {
+  saved = stored.read(private_rows.read_as(stored.owner)) else panic("a row's owner can read it")
+  OpenedProposal { id, writer_id: stored.owner, saved }
+}
+
+pub fn proposal(db: State, editor: Staff, id: Str) -> OpenedProposal {
+  open_as_editor(editor, id, db.proposals.get(id) else fail withdrawn())
+}
+
+// The one that has waited longest comes first.
+pub fn waiting_proposals(db: State, editor: Staff) -> List<OpenedProposal> {
+  ids = db.proposals.all_by(it => it.waiting_since).keys()
+  ids.map(id => proposal(db, editor, id))
+}
+
+// The latest decision comes first.
+pub fn decided_proposals(db: State, editor: Staff, count: Size) -> List<OpenedProposal> {
+  ids = db.proposals.all_by(it => it.decided_at).reversed().limit(count).keys()
+  ids.map(id => proposal(db, editor, id))
+}
+
 fn withdrawn() -> calls.CallError { calls.not_found("That proposal has been withdrawn.") }

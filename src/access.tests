@@ -31,6 +31,8 @@ test "only editors can tell what a writer's email address is" with scenarios {
       () => admin.post_call(Server.people.invite("Ann", "ann@example.com", :writer)),
       () => admin.post_call(Server.people.invite("Ann", "amy@example.com", :writer)),
     )
+
+    _ = proposed(bo, add_rule(admin, "example", "sample"), "ann example")
   })
 }
 
@@ -38,7 +40,7 @@ test "nothing that another writer reads or does tells him of a proposal" with sc
   set_time_limit(5m)
   two_worlds.run(play, worlds => {
     rule = add_rule(signed_in("admin"), "manpower", "staff")
-    (wren, will) = (joined("wren"), joined("will"))
+    (wren, (will, _)) = (joined("wren"), invited("will"))
     _ = worlds.secretly(owner: wren, outsiders: [will, anonymous()], () => {
       wren.post_call(Server.proposals.propose(rule.id, "Manpower Group", "It's a name."))
     })
@@ -60,12 +62,17 @@ fn set_up_users(name: Str) -> Customer {
   expect signed_out.post("/_calls/sign_out", "").status() == 204
   ((editor, _), (leaver, leaver_id)) =
     (invited("editor-{name}", :editor), invited("left-{name}", :editor))
-  _ = proposed(user, add_rule(admin, "word {name.size}", "term"), "word {name.size} by {name}")
+  rule = add_rule(admin, "word {name.size}", "term")
+  for writer in [copy user, copy leaver] {
+    _ = proposed(writer, rule, "{rule.advice.avoid} by {name}")
+  }
+
   Customer {
     people: [user],
     staff: [copy admin, copy editor],  // They may see every user's data.
     staff_only: [
-      "/_calls/people/*", "/_calls/exceptions/*", "/_calls/rules/add", "/_calls/rules/last_edit",
+      "/_calls/people/*", "/_calls/exceptions/*", "/_calls/proposals/decide",
+      "/_calls/proposals/queue", "/_calls/rules/add", "/_calls/rules/last_edit",
       "/_calls/rules/remove", "/_calls/rules/update",
     ],
     refused: [(signed_out, "/_calls/account/me"), (editor, only_for_admins)],

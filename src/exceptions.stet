@@ -4,12 +4,14 @@ import server/backend { Staff, Tx }
 import ../share/tokens
 import ../share/word_list { Exception, Phrase }
 import ./access
+import ./proposals
 import ./state { SavedException, State }
 
 // An editor needn't wait for a false alarm to protect a name.
 export mutation add(editor: Staff, edit db: State, edit tx: Tx, phrase: Phrase) {
-  check_is_new(db, phrase)
-  save(edit db, phrase, editor, tx.now)
+  id = tokens.phrase_key(phrase)
+  check_is_new(db, id)
+  approve(edit db, id, tokens.tidy(phrase), editor, tx.now)
 }
 
 export mutation remove(editor: Staff, edit db: State, seen: Seen<Exception>) {
@@ -17,13 +19,15 @@ export mutation remove(editor: Staff, edit db: State, seen: Seen<Exception>) {
   db.exceptions.remove(seen.value.id)
 }
 
-pub fn check_is_new(db: State, phrase: Str) {
-  if db.has_exception(phrase) {
+pub fn check_is_new(db: State, id: Str) {
+  if db.exceptions.has(id) {
     fail calls.invalid("That phrase is already an exception.", field: "phrase")
   }
 }
 
-fn save(edit db: State, phrase: Phrase, editor: Staff, now: Moment) {
-  saved = SavedException { phrase: tokens.tidy(phrase), editor_id: editor.id, approved_at: now }
-  db.exceptions.put(tokens.phrase_key(phrase), saved)
+// Makes the phrase an exception, which also answers everyone who is waiting for it.
+pub fn approve(edit db: State, id: Str, phrase: Phrase, editor: Staff, now: Moment) {
+  saved = SavedException { phrase, editor_id: editor.id, approved_at: now }
+  db.exceptions.put(id, saved)
+  proposals.approve_all_for(edit db, id, editor, now)
 }

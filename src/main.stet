@@ -17,8 +17,12 @@ import ./people
 import ./routes
 import ./state { database }
 
-// A query or a mutation can only look inside a proposal as its writer.
-claim never uses private_rows.read_as except [access.open_own, state.State.rules]
+// A query or a mutation can only look inside a proposal as its writer, or as an editor.
+claim never uses private_rows.read_as except [
+  access.open_own,
+  access.open_as_editor,
+  state.State.rules,
+]
 
 fn main() {
   system.private_file_modes()  // so that this machine's other users can't read what it saves

@@ -1,6 +1,6 @@
 // The exceptions that writers propose, and the editors' decisions on them.
 import calls { Seen }
-import server/backend { Tx, User }
+import server/backend { Staff, Tx, User }
 import server/private_rows { Private }
 import ../share/phrases
 import ../share/tokens
@@ -13,9 +13,13 @@ import ./state { Request, SavedDecision, SavedProposal, State }
 // This keeps one account from burying the editors' queue.
 const max_waiting_per_writer = 50
 
+const recent_decision_count = 20
+
 pub type Verdict = state.Verdict
 pub data Decision { verdict: Verdict, reply: Text, editor: Text, at: Moment }
 
+// `is_in_force` says whether the phrase is an exception now. One that was approved may have been
+// removed since.
 pub data Proposal {
   key id: Text,
   phrase: Text,
@@ -24,10 +28,11 @@ pub data Proposal {
   writer: Text,
   proposed_at: Moment,
   decision: Decision?,
+  is_in_force: Bool,
 }
 
 fn shown(db: State, opened: OpenedProposal) -> Proposal {
-  Request { phrase, wording, note, proposed_at } = opened.saved.request
+  Request { phrase, exception_id, wording, note, proposed_at } = opened.saved.request
   decision = opened.saved.decision.map(it => Decision {
     verdict: it.verdict,
     reply: it.reply,
@@ -36,7 +41,8 @@ fn shown(db: State, opened: OpenedProposal) -> Proposal {
   })
 
   writer = account.name_of(db, opened.writer_id)
-  Proposal { id: opened.id, phrase, wording, note, writer, proposed_at, decision }
+  is_in_force = db.exceptions.has(exception_id)
+  Proposal { id: opened.id, phrase, wording, note, writer, proposed_at, decision, is_in_force }
 }
 
 // ## For writers
@@ -55,9 +61,17 @@ export mutation propose(
 ) {
   wording = access.rule(db, rule_id).advice.avoid
   check_is_longer_phrase(phrase, wording)
-  exceptions.check_is_new(db, phrase)
-  check_may_wait(db, user, phrase)
-  request = Request { phrase: tokens.tidy(phrase), wording, note: note.trim(), proposed_at: tx.now }
+  exception_id = tokens.phrase_key(phrase)
+  exceptions.check_is_new(db, exception_id)
+  check_may_wait(db, user, exception_id)
+  request = Request {
+    phrase: tokens.tidy(phrase),
+    exception_id,
+    wording,
+    note: note.trim(),
+    proposed_at: tx.now,
+  }
+
   db.proposals.insert(tx.new_id(), Private(tx.user_id, SavedProposal { request, decision: none }))
 }
 
@@ -70,9 +84,9 @@ fn check_is_longer_phrase(phrase: Str, wording: Str) {
 }
 
 // This looks only at her own proposals, so a refusal tells her nothing about anyone else's.
-fn check_may_wait(db: State, user: User, phrase: Str) {
+fn check_may_wait(db: State, user: User, exception_id: Str) {
   undecided = access.own_proposals(db, user).filter(opened => opened.saved.decision is none)
-  if undecided.any(opened => opened.saved.is_for(phrase)) {
+  if undecided.any(opened => opened.saved.request.exception_id == exception_id) {
     fail calls.invalid(
       "You've already proposed that, and it's waiting for an editor.",
       field: "phrase",
@@ -99,4 +113,58 @@ fn check_is_waiting(db: State, opened: OpenedProposal, seen: Seen<Proposal>) {
   }
 
   seen.check_unchanged(shown(db, opened))
+}
+
+// ## For editors
+
+pub data Queue { waiting: List<Proposal>, recently_decided: List<Proposal> }
+
+export query queue(editor: Staff, db: State) -> Queue {
+  decided = access.decided_proposals(db, editor, recent_decision_count)
+  Queue {
+    waiting: access.waiting_proposals(db, editor).map(opened => shown(db, opened)),
+    recently_decided: decided.map(opened => shown(db, opened)),
+  }
+}
+
+export mutation decide(
+  editor: Staff,
+  edit db: State,
+  edit tx: Tx,
+  seen: Seen<Proposal>,
+  verdict: Verdict,
+  reply: Remark,
+) {
+  opened = access.proposal(db, editor, seen.value.id)
+  check_is_waiting(db, opened, seen)
+  decision = SavedDecision { verdict, reply: reply.trim(), editor_id: editor.id, at: tx.now }
+  record(edit db, opened, decision)
+  if verdict == :approved {
+    request = opened.saved.request
+    exceptions.approve(edit db, request.exception_id, request.phrase, editor, tx.now)
+  }
+}
+
+// Writers can't see each other's proposals, so several may have asked for the same phrase.
+pub fn approve_all_for(edit db: State, exception_id: Str, editor: Staff, now: Moment) {
+  decision = SavedDecision { verdict: :approved, reply: "", editor_id: editor.id, at: now }
+  for id in access.waiting_proposals(db, editor).map(it => it.id) {
+    invariant every key: Text {
+      identical(db.proposals.row(key), old db.proposals.row(key))
+        or ((old db).proposals.row(key) is some(was)
+          and db.proposals.row(key) is some(approved)
+          and state.is_answer_to(approved, was, exception_id))
+    }
+
+    // Reading the row afresh shows the prover that no decision is overwritten.
+    opened = access.proposal(db, editor, id)
+    if opened.saved.decision is none and opened.saved.request.exception_id == exception_id {
+      record(edit db, opened, decision)
+    }
+  }
+}
+
+fn record(edit db: State, opened: OpenedProposal, decision: SavedDecision) {
+  decided = SavedProposal { ..opened.saved, decision }
+  db.proposals.put(opened.id, Private(opened.writer_id, decided))
 }

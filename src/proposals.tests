@@ -1,8 +1,12 @@
-import server/scenarios { TestClient }
+import tasks
+import test_tabs { css }
+import server/scenarios { TestClient, becomes_true, wait, kill, start }
 import ../share/word_list { Rule }
 import ./account { joined, signed_in }
-import ./checking
+import ./checking { corrected_copy, open_draft }
+import ./exceptions { approved_phrases }
 import ./main { play }
+import ./people { invited }
 import ./rules { add_rule }
 
 with scenarios
@@ -69,5 +73,156 @@ test "a writer can have 50 proposals waiting, whatever the others have" {
     expect proposed(wren, rule, "Manpower 51") fails e
       and e.message.contains("50 proposals waiting")
     _ = proposed(joined("will"), rule, "Manpower 1")
+  })
+}
+
+// ## Deciding
+
+fn verdicts(writer: TestClient) -> List<Verdict?> {
+  writer.send(Server.proposals.mine()).map(proposal => proposal.decision?.verdict)
+}
+
+test "only an editor's approval makes an exception, and it lasts through a restart" {
+  play(() => {
+    (editor, rule, wren) = set_up()
+    (name, jargon) = (proposed(wren, rule, "Manpower Group"), proposed(wren, rule, "more manpower"))
+    approving = Server.proposals.decide(name, :approved, "")
+    expect wren.send(approving) fails e and e.kind is :forbidden
+    expect wren.send(Server.proposals.queue()) fails e and e.kind is :forbidden
+    editor.send(Server.proposals.decide(jargon, :declined, ""))
+    expect approved_phrases(wren).is_empty()
+
+    editor.send(approving)
+    kill()
+    start([])
+    expect approved_phrases(wren) == ["Manpower Group"]
+    expect verdicts(wren) == [some(:declined), some(:approved)]
+  })
+}
+
+test "a proposal can't be decided or withdrawn from a screen that's out of date" {
+  play(() => {
+    (editor, rule, wren) = set_up()
+    (first, second) = (proposed(wren, rule, "Manpower Group"), proposed(wren, rule, "Manpower Ltd"))
+    wren.send(Server.proposals.withdraw(first))
+    expect editor.send(Server.proposals.decide(first, :approved, "")) fails e
+      and e.message == "That proposal has been withdrawn."
+
+    editor.send(Server.proposals.decide(second, :declined, ""))
+    expect wren.send(Server.proposals.withdraw(second)) fails e
+      and e.message == "Admin has already declined that proposal."
+    expect approved_phrases(wren).is_empty()
+  })
+}
+
+test "when two editors disagree and the writer withdraws, all at once, just one of them succeeds" {
+  play(() => {
+    (editor, rule, wren) = set_up()
+    (seen, (edie, _)) = (proposed(wren, rule, "Manpower Group"), invited("edie", :editor))
+    simulate(only: [], () => {
+      replies = tasks.map_index(3, i => match i {
+        0 => editor.post_call(Server.proposals.decide(seen, :approved, ""))
+        1 => edie.post_call(Server.proposals.decide(seen, :declined, ""))
+        else => wren.post_call(Server.proposals.withdraw(seen))
+      })
+
+      expect replies.count(reply => reply.status() == 200) == 1
+      is_approved = replies[0].status() == 200
+      expect (approved_phrases(wren) == ["Manpower Group"]) == is_approved
+      expect (verdicts(wren) == [some(:approved)]) == is_approved
+    })
+  })
+}
+
+test "a new exception answers everyone who is waiting for that phrase, and nobody else" {
+  play(() => {
+    (editor, rule, wren) = set_up()
+    will = joined("will")
+    editor.send(Server.proposals.decide(proposed(will, rule, "Manpower Group"), :declined, ""))
+    _ = (proposed(will, rule, "manpower group"), proposed(will, rule, "Manpower Ltd"))
+    seen = proposed(wren, rule, "Manpower Group")
+    editor.send(
+      each(
+        Server.proposals.decide(seen, :approved, "Thanks, Wren."),
+        Server.exceptions.add("Manpower Group"),
+      )
+    )
+
+    expect verdicts(wren) == [some(:approved)]
+    expect verdicts(will) == [none, some(:approved), some(:declined)]
+    expect will.send(Server.proposals.mine())[1].decision?.reply == ""
+  })
+}
+
+test "an approval is saved whole and once, even if the server crashes or its disk fails" {
+  play(() => {
+    (editor, rule, wren) = set_up()
+    approving = Server.proposals.decide(proposed(wren, rule, "Manpower Group"), :approved, "")
+    same_call = editor.with_header("idempotency-key", "approval")
+    _ = simulate(() => same_call.post_call(approving))
+    expect approved_phrases(wren).is_empty() == (verdicts(wren) == [none])
+    same_call.send(approving)
+    expect approved_phrases(wren) == ["Manpower Group"]
+  })
+}
+
+// ## Through the page
+
+test "a writer reports a false alarm, and her results change only when it's approved"
+    with test_tabs {
+  play(() => {
+    (editor, _, wren) = set_up()
+    tab = open_draft(wren, "We buy Manpower Group plc for its manpower.")
+    tab.click("False alarm, match 1")
+    expect tab.value("Phrase") == "Manpower Group"
+    tab.click("plc")
+    tab.type("Note for the editors (optional)", "A company.")
+    tab.set_network(each(:ok, :lost_reply(1)))
+    tab.click("Send to the editors")
+    wait(45s)
+    expect tab.texts(css(".note .badge")) == ["Exception proposed"]
+      and tab.is_visible("False alarm, match 2")
+    expect corrected_copy(tab) == "We buy Staff Group plc for its staff."
+
+    [sent] = editor.send(Server.proposals.queue()).waiting else never
+    expect (sent.phrase, sent.note, sent.writer) == ("Manpower Group plc", "A company.", "wren")
+    editor.send(Server.proposals.decide(Seen.of(sent), :approved, ""))
+    expect becomes_true(15s, () => tab.texts(css("aside h2")) == ["1 match"])
+    expect corrected_copy(tab) == "We buy Manpower Group plc for its staff."
+  })
+}
+
+test "she's told if her phrase is only the wording, and can type a longer one" with test_tabs {
+  play(() => {
+    (_, _, wren) = set_up()
+    tab = open_draft(wren, "A manpower agency")
+    tab.click("False alarm, match 1")
+    tab.click("Send to the editors")
+    expect tab.is_visible("Give a longer phrase that has “manpower” in it.")
+    tab.type("Phrase", "manpower agency")
+    tab.click("Send to the editors")
+    expect wren.send(Server.proposals.mine()).map(it => it.phrase) == ["manpower agency"]
+  })
+}
+
+test "a writer sees what became of each proposal, and withdraws one" with test_tabs {
+  play(() => {
+    (editor, rule, wren) = set_up()
+    tab = wren.open_tab("/proposals")
+    expect tab.is_visible("You haven't proposed anything")
+    seen = ["A", "B", "C", "D"].map(letter => proposed(wren, rule, "Manpower {letter}"))
+    for i in 0..2 { editor.send(Server.proposals.decide(seen[i], :approved, "")) }
+    editor.send(Server.proposals.decide(seen[2], :declined, "That isn't a name."))
+    editor.send(
+      Server.exceptions.remove(Seen.of(editor.send(Server.checking.current_list()).exceptions[0]))
+    )
+
+    tab.reload()
+    expect tab.texts(css("li .wording")) == ["Manpower D", "Manpower C", "Manpower B", "Manpower A"]
+    expect tab.texts(css("li .badge"))
+      == ["Waiting", "Declined", "Approved", "Approved, since removed"]
+    expect tab.is_visible("That isn't a name.") and tab.count(css("li button")) == 1
+    tab.click("Withdraw Manpower D")
+    expect tab.texts(css("li .wording")) == ["Manpower C", "Manpower B", "Manpower A"]
   })
 }

@@ -25,19 +25,22 @@ pub RuleIndexes is store.Indexes<Text, SavedRule> {
 
 pub data SavedException { phrase: Phrase, editor_id: Text, approved_at: Moment }
 
-// What a writer asked for. The rule's `wording` is copied, so that this still makes sense if that
-// rule is edited or removed.
-pub data Request { phrase: Phrase, wording: Phrase, note: Remark, proposed_at: Moment }
+// What a writer asked for. `exception_id` is the phrase's key, under which it's saved if it's
+// approved. The rule's `wording` is copied, so that this still makes sense if that rule is edited
+// or removed.
+pub data Request {
+  phrase: Phrase,
+  exception_id: Text,
+  wording: Phrase,
+  note: Remark,
+  proposed_at: Moment,
+}
 
 pub type Verdict = approved | declined
 pub data SavedDecision { verdict: Verdict, reply: Remark, editor_id: Text, at: Moment }
 
 // A proposal is waiting until it has a decision.
 pub data SavedProposal { request: Request, decision: SavedDecision? }
-
-pub fn SavedProposal.is_for(self, phrase: Str) -> Bool {
-  tokens.phrase_key(@request.phrase) == tokens.phrase_key(phrase)
-}
 
 pub data ProposalIndexes {
   writer: store.Index<Text>,
@@ -68,8 +71,6 @@ pub type State {
 }
 
 pub State is store.Tables
-
-pub fn State.has_exception(self, phrase: Str) -> Bool { @exceptions.has(tokens.phrase_key(phrase)) }
 
 pub const database = saved_state.Database<State>.new()
 
@@ -138,7 +139,7 @@ pub State is saved_state.Stored {
 
     takes_effect = proposals.all_changes(before.proposals, (_, _, new_row) => {
       proposal = contents(new_row else return true)
-      proposal.decision?.verdict != :approved or after.has_exception(proposal.request.phrase)
+      proposal.decision?.verdict != :approved or exceptions.has(proposal.request.exception_id)
     })
 
     kept_approvals = tx.keeps_rule("an approved proposal becomes an exception", takes_effect)
@@ -149,4 +150,17 @@ pub State is saved_state.Stored {
 // Only the rules above use this, and they show nothing to anyone.
 fn contents(stored: Private<SavedProposal>) -> SavedProposal {
   stored.read(private_rows.read_as(stored.owner)) else panic("a row's owner can read it")
+}
+
+// Whether `decided` is `waiting` with a decision added, and asks for this exception.
+pub spec fn is_answer_to(
+  decided: Private<SavedProposal>,
+  waiting: Private<SavedProposal>,
+  exception_id: Str,
+) -> Bool {
+  decided.owner == waiting.owner
+    and identical(contents(decided).request, contents(waiting).request)
+    and contents(waiting).decision is none
+    and contents(decided).decision is not none
+    and contents(decided).request.exception_id == exception_id
 }

@@ -13,7 +13,14 @@ fn add_exception(edit db: State, phrase: Phrase) {
 
 fn proposal(writer_id: Str, phrase: Phrase, verdict: Verdict? = none) -> Private<SavedProposal> {
   at = Moment.epoch()
-  request = Request { phrase, wording: "manpower", note: "", proposed_at: at }
+  request = Request {
+    phrase,
+    exception_id: tokens.phrase_key(phrase),
+    wording: "manpower",
+    note: "",
+    proposed_at: at,
+  }
+
   decision = verdict.map(it => SavedDecision { verdict: it, reply: "", editor_id: "edie", at })
   Private(writer_id, SavedProposal { request, decision })
 }

@@ -7,6 +7,7 @@ import ./account_screen
 import ./check_screen
 import ./exceptions_screen
 import ./people_screen
+import ./proposals_screen
 import ./reset_screens
 import ./rules_screen
 import ./welcome { Welcome }

@@ -33,6 +33,7 @@ pub view Shell(children: view()) in Layout {
         <NavLink to="/" icon={icons.pen_line}>"Check"</NavLink>
         <NavLink to="/rules" icon={icons.book_open}>"Word list"</NavLink>
         <NavLink to="/exceptions" icon={icons.shield_check}>"Exceptions"</NavLink>
+        <NavLink to="/proposals" icon={icons.flag}>"My proposals"</NavLink>
       </nav>
       <AccountMenu me={@me}/>
     </header>

@@ -1,8 +1,13 @@
 // The notes beside a draft, one for each match.
 import icons { Icon }
+import ../../share/phrases { Phrases }
 import ../../share/report { Finding, Report }
+import ../../share/tokens
+import ../../src/proposals
 import ./draft
 import ./layout { Empty }
+import ./propose_dialog { FalseAlarm, ProposeDialog }
+import ./surroundings
 
 // `on.pick` gives the offset of a match that the writer wants to see in her text.
 pub view Margin(checked: Report, rule_count: Int, selected: Size?, on.pick: Int) {
@@ -32,22 +37,39 @@ pub view Margin(checked: Report, rule_count: Int, selected: Size?, on.pick: Int)
           <small class="muted">", {@kept_count} kept as written"</small>
         }
       </h2>
-      <ol>
-        for i, finding in checked.findings key i {
-          <Note
-            finding={finding}
-            index={i}
-            is_selected={i == selected}
-            on.pick={on.pick(finding.offset)}
-          />
-        }
-      </ol>
+      <Notes checked={checked} selected={selected} on.pick={on.pick(value)}/>
     }
     if not checked.protected.is_empty() { <LeftAlone phrases={checked.protected_phrases()}/> }
   </aside>
 }
 
-view Note(finding: Finding, index: Size, is_selected: Bool, on.pick) {
+view Notes(checked: Report, selected: Size?, on.pick: Int) {
+  // Her waiting proposals only label the notes. They have no part in the check.
+  live mine = Server.proposals.mine()
+  live waiting =
+    Phrases((@mine else []).filter(it => it.decision is none).map(it => tokens.keys(it.phrase)))
+  live proposed = @waiting.find_in(checked.draft.map(token => token.key))
+  var alarm: FalseAlarm? = none
+
+  <ol>
+    for i, finding in checked.findings key i {
+      <Note
+        finding={finding}
+        index={i}
+        is_selected={i == selected}
+        is_proposed={@proposed.any(place => place.overlaps(finding.place))}
+        on.pick={on.pick(finding.offset)}
+        on.report={@alarm = FalseAlarm {
+          rule: finding.rule,
+          nearby: surroundings.around(checked.draft, finding.place),
+        }}
+      />
+    }
+  </ol>
+  if @alarm is some(alarm) { <ProposeDialog alarm={alarm} on.close={@alarm = none}/> }
+}
+
+view Note(finding: Finding, index: Size, is_selected: Bool, is_proposed: Bool, on.pick, on.report) {
   live is_kept = draft.kept.has(finding.offset)
   live number = index + 1
 
@@ -69,6 +91,17 @@ view Note(finding: Finding, index: Size, is_selected: Bool, on.pick) {
         />
         "Keep as written"
       </label>
+      if is_proposed {
+        <span class="badge warning">"Exception proposed"</span>
+      } else {
+        <button
+          class="ghost small"
+          aria-label="False alarm, match {@number}"
+          on.click={on.report()}
+        >
+          <Icon name={icons.flag}/>"False alarm"
+        </button>
+      }
     </div>
   </li>
 }

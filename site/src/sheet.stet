@@ -35,7 +35,7 @@ pub view DraftEditor(stretches: [Passage], selected: Size?, on.caret: Int) {
       value={draft.text}
       on.input={draft.rewrite(value)}
       on.keyup={if event.selection is some((start, _)) { on.caret(start) }}
-      on.click={if clicked_offset(event) is some(offset) { on.caret(offset) }}
+      on.pointerup={if clicked_offset(event) is some(offset) { on.caret(offset) }}
     ></textarea>
   </div>
 }

@@ -1,0 +1,80 @@
+// The words around a match, from which a writer picks the phrase to propose.
+import ../../share/phrases { Match }
+import ../../share/replacements { ends_sentence, is_capitalized }
+import ../../share/tokens { Token }
+
+const words_each_side = 6
+
+// The small words that a name can have inside it, as "Ministry of Manpower" does.
+const linking_words: [Str] = ["of", "for", "the", "on", "de"]
+
+// `joint` is the space or punctuation between a word and the one before it.
+pub data Word { joint: Text, text: Text, starts_sentence: Bool }
+
+// The match counts as one word, which is at `center`.
+pub data Surroundings { words: List<Word>, center: Size }
+
+// The positions of the first and last words of a phrase.
+pub data Choice { first: Int, last: Int }
+
+pub fn around(draft: [Token], place: Match) -> Surroundings {
+  var words = List<Word>(), center: Size = 0, joint = "", at = 0
+  while at < draft.size {
+    end = if at == place.start { place.end } else { at + 1 }
+    if at == place.start or draft[at].kind is :word | :address {
+      if at == place.start { center = words.size }
+      text = tokens.join(draft[at..end])
+      words.push(Word { joint, text, starts_sentence: ends_sentence(draft[..at]) })
+      joint = ""
+    } else {
+      joint.add(draft[at].text)
+    }
+
+    at = end
+  }
+
+  first = max(0, center - words_each_side)
+  Surroundings {
+    words: words[first..min(words.size, center + words_each_side + 1)],
+    center: center - first,
+  }
+}
+
+pub fn Surroundings.phrase(self, choice: Choice) -> Text {
+  rest = @words[choice.first + 1..choice.last + 1].map(word => word.joint + word.text)
+  tokens.tidy(@words[choice.first].text + rest.join(""))
+}
+
+// Returns the choice with the word at `index` taken in, or left out if it was in. The match itself
+// always stays.
+pub fn Surroundings.toggled(self, choice: Choice, index: Int) -> Choice {
+  if index < @center {
+    return Choice { ..choice, first: if index < choice.first { index } else { index + 1 } }
+  }
+
+  if index > @center {
+    return Choice { ..choice, last: if index > choice.last { index } else { index - 1 } }
+  }
+
+  choice
+}
+
+// Guesses at the name that the match is part of, by following the capitals on each side of it.
+pub fn Surroundings.likely_name(self) -> Choice {
+  var choice = Choice { first: @center, last: @center }
+  for i in reverse 0..@center {
+    if not @words[i + 1].follows_closely() or not @words[i].may_be_in_name() { break }
+    if @words[i].is_proper() { choice.first = i }
+  }
+
+  for i in @center + 1..@words.size {
+    if not @words[i].follows_closely() or not @words[i].may_be_in_name() { break }
+    if @words[i].is_proper() { choice.last = i }
+  }
+
+  choice
+}
+
+fn Word.follows_closely(self) -> Bool { @joint.trim() is "" | "-" | "&" and not @starts_sentence }
+fn Word.is_proper(self) -> Bool { is_capitalized(@text) and not @starts_sentence }
+fn Word.may_be_in_name(self) -> Bool { @is_proper() or linking_words.has(@text) }
