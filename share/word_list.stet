@@ -3,8 +3,10 @@
 import fields
 import ./tokens
 
+pub const max_phrase_length = 120
+
 pub type Phrase = Text
-  where it.char_count() <= 120 and not tokens.phrase_key(it).is_blank(),
+  where it.char_count() <= max_phrase_length and not tokens.phrase_key(it).is_blank(),
     "Enter a word or a phrase of up to 120 characters."
 
 pub type Reason = Text

@@ -3,7 +3,7 @@
 import calls
 import server/backend { Staff, User }
 import server/private_rows { Private }
-import ../share/word_list { Exception, Rule }
+import ../share/word_list { Exception, Rule, WordList }
 import ./account
 import ./roles { Role }
 import ./state { SavedException, SavedProposal, SavedRule, State }
@@ -14,7 +14,11 @@ pub fn is_admin(user: User) -> Bool { user.role >= Role.admin.rank() }
 // ## The word list
 // Everyone who is signed in may read all of it.
 
-pub fn rules(db: State, _reader: User) -> List<Rule> {
+pub fn current_list(db: State) -> WordList {
+  WordList { rules: rules(db), exceptions: exceptions(db) }
+}
+
+pub fn rules(db: State) -> List<Rule> {
   db.rules.all().map(row => Rule { id: row.key(), advice: row.value().advice })
 }
 
@@ -22,11 +26,11 @@ pub fn rule(db: State, id: Str) -> SavedRule {
   db.rules.get(id) else fail calls.not_found("That rule has been removed.")
 }
 
-pub fn exceptions(db: State, _reader: User) -> List<Exception> {
+fn exceptions(db: State) -> List<Exception> {
   db.exceptions.all().map(row => shown_exception(db, row.key(), row.value()))
 }
 
-pub fn exception(db: State, _editor: Staff, id: Str) -> Exception {
+pub fn exception(db: State, id: Str) -> Exception {
   saved = db.exceptions.get(id) else fail calls.not_found("That exception has been removed.")
   shown_exception(db, id, saved)
 }

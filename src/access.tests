@@ -71,7 +71,7 @@ fn set_up_users(name: Str) -> Customer {
     people: [user],
     staff: [copy admin, copy editor],  // They may see every user's data.
     staff_only: [
-      "/_calls/people/*", "/_calls/exceptions/*", "/_calls/proposals/decide",
+      "/_calls/people/*", "/_calls/exceptions/*", "/_calls/review/*", "/_calls/proposals/decide",
       "/_calls/proposals/queue", "/_calls/rules/add", "/_calls/rules/last_edit",
       "/_calls/rules/remove", "/_calls/rules/update",
     ],

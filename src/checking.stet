@@ -4,6 +4,4 @@ import ../share/word_list { WordList }
 import ./access
 import ./state { State }
 
-export query current_list(user: User, db: State) -> WordList {
-  WordList { rules: access.rules(db, user), exceptions: access.exceptions(db, user) }
-}
+export query current_list(_: User, db: State) -> WordList { access.current_list(db) }

@@ -14,8 +14,8 @@ export mutation add(editor: Staff, edit db: State, edit tx: Tx, phrase: Phrase) 
   approve(edit db, id, tokens.tidy(phrase), editor, tx.now)
 }
 
-export mutation remove(editor: Staff, edit db: State, seen: Seen<Exception>) {
-  seen.check_unchanged(access.exception(db, editor, seen.value.id))
+export mutation remove(_: Staff, edit db: State, seen: Seen<Exception>) {
+  seen.check_unchanged(access.exception(db, seen.value.id))
   db.exceptions.remove(seen.value.id)
 }
 

@@ -7,7 +7,7 @@ import ./access
 import ./account
 import ./state { SavedRule, State }
 
-export query list(user: User, db: State) -> List<Rule> { access.rules(db, user) }
+export query list(_: User, db: State) -> List<Rule> { access.rules(db) }
 
 pub data LastEdit { editor: Text, at: Moment }
 

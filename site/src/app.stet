@@ -5,6 +5,7 @@ import site
 import ./layout { Layout }
 import ./account_screen
 import ./check_screen
+import ./conflicts_screen
 import ./exceptions_screen
 import ./people_screen
 import ./proposals_screen

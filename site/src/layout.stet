@@ -6,6 +6,7 @@ import widgets/dialog
 import widgets/menus
 import widgets/toasts
 import ../../src/account
+import ../../src/review
 import ./sign_in { SignInAgain }
 
 // Goes around every screen, including the sign-in form.
@@ -34,6 +35,7 @@ pub view Shell(children: view()) in Layout {
         <NavLink to="/rules" icon={icons.book_open}>"Word list"</NavLink>
         <NavLink to="/exceptions" icon={icons.shield_check}>"Exceptions"</NavLink>
         <NavLink to="/proposals" icon={icons.flag}>"My proposals"</NavLink>
+        if @me.is_editor { <EditorLinks/> }
       </nav>
       <AccountMenu me={@me}/>
     </header>
@@ -41,6 +43,18 @@ pub view Shell(children: view()) in Layout {
   </div>
   <dialog.ConfirmDialog/>
   <toasts.ToastList/>
+}
+
+view EditorLinks() {
+  live counts = Server.review.counts()
+
+  <NavLink to="/conflicts" icon={icons.git_compare_arrows}>
+    "Conflicts" <Count count={@counts?.conflicts else 0}/>
+  </NavLink>
+}
+
+view Count(count: Int) {
+  if count > 0 { <span class="badge warning count">"{count}"</span> }
 }
 
 view NavLink(to: Href, icon: icons.Drawing, children: view()) {

@@ -3,7 +3,9 @@ import editing { Draft }
 import widgets/dialog
 import widgets/relative_time { RelativeTime }
 import widgets/toasts
-import ../../share/word_list { Advice, Rule }
+import ../../share/conflicts
+import ../../share/word_list { Advice, Rule, WordList }
+import ../../src/checking
 import ../../src/rules
 import ./layout { Field }
 
@@ -21,7 +23,7 @@ pub view NewRuleDialog(on.close) {
       }
     >
       <h2>"New rule"</h2>
-      <AdviceFields advice={edit @draft}/>
+      <AdviceFields rule_id="new" advice={edit @draft}/>
       <Buttons on.cancel={on.close()}/>
     </form>
   </dialog.AlertDialog>
@@ -42,7 +44,7 @@ pub view EditRuleDialog(rule: Rule, on.close) {
       }
     >
       <h2>"Edit rule"</h2>
-      <AdviceFields advice={edit @draft}/>
+      <AdviceFields rule_id={rule.id} advice={edit @draft}/>
       if @last_edit is some(last) {
         <small class="muted">
           "Last changed by {last.editor}, " <RelativeTime at={last.at} is_past={true}/>
@@ -53,7 +55,9 @@ pub view EditRuleDialog(rule: Rule, on.close) {
   </dialog.AlertDialog>
 }
 
-view AdviceFields(edit advice: Draft<Advice>) {
+view AdviceFields(rule_id: Str, edit advice: Draft<Advice>) {
+  live list = Server.checking.current_list()
+
   <div class="pair">
     <Field
       label="Wording to avoid"
@@ -70,6 +74,38 @@ view AdviceFields(edit advice: Draft<Advice>) {
   <div>
     <label>"Reason" <textarea rows="3" value={edit @advice.reason} required></textarea></label>
   </div>
+  if @list is some(list)
+      and @advice.avoid.value() is some(avoid)
+      and @advice.prefer.value() is some(prefer) {
+    <Warnings
+      list={list}
+      typed={Rule { id: rule_id, advice: Advice { avoid, prefer, reason: "Not given yet." } }}
+    />
+  }
+}
+
+// A conflict doesn't stop a save, since the editor may mean to change the other rule next.
+view Warnings(list: WordList, typed: Rule) {
+  live trips = conflicts.trips_involving(typed, list)
+
+  if not @trips.is_empty() {
+    <div class="alert warning" role="status">
+      <div>
+        for trip in @trips key trip.rule.id {
+          advice = trip.rule.advice
+          if trip.rule.id == typed.id {
+            for other in trip.tripped {
+              <p>"“{advice.prefer}” would trip the rule for “{other.advice.avoid}”."</p>
+            }
+          } else {
+            <p>
+              "The rule for “{advice.avoid}” recommends “{advice.prefer}”, which would trip this one."
+            </p>
+          }
+        }
+      </div>
+    </div>
+  }
 }
 
 view Buttons(on.cancel) {
