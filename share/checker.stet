@@ -52,6 +52,17 @@ pub fn Checker.check(self, text: Str) -> Report {
   Report { draft, findings, protected }
 }
 
+// Returns the rules that could never apply if this phrase were an exception.
+pub fn Checker.rules_containing(self, phrase: Str) -> List<Rule> {
+  sought = Phrases([tokens.keys(phrase)])
+  var found = List<Rule>()
+  for i, wording in @wordings.all {
+    if not sought.find_in(wording).is_empty() { found.push(@rules[i]) }
+  }
+
+  found
+}
+
 fn Checker.winning_matches(self, keys: [Text], protected: [Match]) -> List<Match> {
   // Each winner is a rule's wording, clear of every exception and of the other winners.
   claim every winner in result {

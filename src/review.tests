@@ -1,11 +1,50 @@
 import test_tabs { css }
-import server/scenarios
+import server/scenarios { becomes_true }
 import ./account { joined, signed_in }
-import ./exceptions
+import ./exceptions { approved_phrases }
 import ./main { play }
+import ./people { invited }
+import ./proposals { proposed }
 import ./rules { add_rule }
 
 with scenarios, test_tabs
+
+test "an editor sees what each proposal would change, and decides" {
+  play(() => {
+    (editor, wren) = (signed_in("admin"), joined("wren"))
+    (rule, _) = (add_rule(editor, "order", "calm"), add_rule(editor, "in order to", "to"))
+    for phrase in ["Order of Merit", "in order", "New Order"] { _ = proposed(wren, rule, phrase) }
+    tab = editor.open_tab("/review")
+    expect tab.texts(css("nav [href='/review'] .badge")) == ["3"]
+    expect tab.texts(css("article h2")) == ["Order of Merit", "in order", "New Order"]
+    expect tab.texts(css(".effect .wording")) == ["Calm of Merit", "in calm", "New Calm"]
+    expect tab.texts(css("article .alert"))
+      == ["Approving this would switch off the rule for “in order to”."]
+
+    tab.click("Approve Order of Merit")
+    tab.type("Reply about in order", "It's too broad.")
+    tab.press("enter")
+    tab.click("Decline in order")
+    expect tab.texts(css("nav .badge")) == ["1"] and tab.texts(css("article h2")) == ["New Order"]
+    expect tab.texts(css("li .wording")) == ["in order", "Order of Merit"]
+    expect tab.texts(css("li .badge")) == ["Declined", "Approved"]
+    expect wren.send(Server.proposals.mine())[1].decision?.reply == "It's too broad."
+    expect approved_phrases(wren) == ["Order of Merit"]
+  })
+}
+
+test "of two editors who decide the same proposal, the slower is told what the other did" {
+  play(() => {
+    (editor, (edie, _)) = (signed_in("admin"), invited("edie", :editor))
+    _ = proposed(joined("wren"), add_rule(editor, "order", "calm"), "New Order")
+    (slow, quick) = (editor.open_tab("/review"), edie.open_tab("/review"))
+    slow.set_network(:late_request(2s))
+    slow.click("Approve New Order")
+    quick.click("Decline New Order")
+    expect becomes_true(10s, () => slow.is_visible("edie has already declined that proposal."))
+    expect approved_phrases(editor).is_empty() and quick.is_visible("Nothing is waiting")
+  })
+}
 
 test "an editor is shown each conflict, and settles them" {
   play(() => {
@@ -59,7 +98,7 @@ test "the form warns of a conflict in either direction before the rule is saved"
   })
 }
 
-test "a writer isn't offered the conflicts, and is refused them" {
+test "a writer isn't offered the editors' screens, and is refused what they show" {
   play(() => {
     wren = joined("wren")
     expect wren.open_tab("/").texts(css("nav a"))

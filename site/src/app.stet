@@ -10,6 +10,7 @@ import ./exceptions_screen
 import ./people_screen
 import ./proposals_screen
 import ./reset_screens
+import ./review_screen
 import ./rules_screen
 import ./welcome { Welcome }
 

@@ -48,6 +48,9 @@ pub view Shell(children: view()) in Layout {
 view EditorLinks() {
   live counts = Server.review.counts()
 
+  <NavLink to="/review" icon={icons.inbox}>
+    "Review" <Count count={@counts?.proposals else 0}/>
+  </NavLink>
   <NavLink to="/conflicts" icon={icons.git_compare_arrows}>
     "Conflicts" <Count count={@counts?.conflicts else 0}/>
   </NavLink>
