@@ -72,8 +72,8 @@ fn set_up_users(name: Str) -> Customer {
     staff: [copy admin, copy editor],  // They may see every user's data.
     staff_only: [
       "/_calls/people/*", "/_calls/exceptions/*", "/_calls/review/*", "/_calls/proposals/decide",
-      "/_calls/proposals/queue", "/_calls/rules/add", "/_calls/rules/last_edit",
-      "/_calls/rules/remove", "/_calls/rules/update",
+      "/_calls/proposals/queue", "/_calls/rules/add", "/_calls/rules/add_many",
+      "/_calls/rules/last_edit", "/_calls/rules/remove", "/_calls/rules/update",
     ],
     refused: [(signed_out, "/_calls/account/me"), (editor, only_for_admins)],
     leavers: [(leaver, admin.new_call(Server.people.set_disabled(leaver_id, true)))],

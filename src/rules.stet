@@ -17,6 +17,22 @@ export query last_edit(_: Staff, db: State, id: Text) -> LastEdit {
 }
 
 export mutation add(editor: Staff, edit db: State, edit tx: Tx, typed: Advice) -> Text {
+  insert(editor, edit db, edit tx, typed)
+}
+
+// Returns how many were added. A wording that already has a rule keeps it.
+export mutation add_many(editor: Staff, edit db: State, edit tx: Tx, rows: List<Advice>) -> Int {
+  var added = 0
+  for typed in rows {
+    if rule_for(db, typed.avoid) is not none { continue }
+    _ = insert(editor, edit db, edit tx, typed)
+    added += 1
+  }
+
+  added
+}
+
+fn insert(editor: Staff, edit db: State, edit tx: Tx, typed: Advice) -> Text {
   id = tx.new_id()
   advice = checked(db, id, typed)
   db.rules.insert(id, SavedRule { advice, editor_id: editor.id, edited_at: tx.now })
@@ -52,10 +68,13 @@ fn checked(db: State, id: Str, typed: Advice) -> Advice {
     fail calls.invalid("That's the same as the wording to avoid.", field: "prefer")
   }
 
-  same_wording = db.rules.find(it => it.wording, tokens.phrase_key(advice.avoid))
-  if same_wording is some((other_id, other)) and other_id != id {
+  if rule_for(db, advice.avoid) is some((other_id, other)) and other_id != id {
     fail calls.invalid("There's already a rule for “{other.advice.avoid}”.", field: "avoid")
   }
 
   advice
+}
+
+fn rule_for(db: State, wording: Str) -> (Text, SavedRule)? {
+  db.rules.find(it => it.wording, tokens.phrase_key(wording))
 }

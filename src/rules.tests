@@ -115,3 +115,28 @@ test "a writer follows the list and searches it, but gets no buttons" with test_
     expect not tab.is_visible("Add a rule") and not tab.is_visible("Edit whilst")
   })
 }
+
+test "an editor pastes rules from a spreadsheet, and copies the list back out" with test_tabs {
+  play(() => {
+    editor = signed_in("admin")
+    _ = add_rule(editor, "whilst", "while")
+    tab = editor.open_tab("/rules")
+    tab.click("Add several")
+    tab.type("Rows", "amongst")
+    expect tab.is_visible("Row 1 doesn't have three columns.") and tab.is_disabled("Add 0 rules")
+    tab.paste("Rows", "\tamong\tShorter.\nWhilst\tas\tOld.\nAMONGST\tamid\tTwice.")
+    tab.click("Add 3 rules")
+    expect tab.is_visible("Added 1 rule, and skipped 2 whose wording already had one.")
+    tab.click("Copy for a spreadsheet")
+    expect tab.copied()?.trim() == "amongst\tamong\tShorter.\r\nwhilst\twhile\tSay while."
+  })
+}
+
+test "a new list can start from the common rules" with test_tabs {
+  play(() => {
+    tab = signed_in("admin").open_tab("/rules")
+    tab.click("Start from some common rules")
+    tab.click("Add 16 rules")
+    expect tab.count(css("td .avoid")) == 16
+  })
+}

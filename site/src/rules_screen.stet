@@ -3,20 +3,25 @@ import calls
 import icons { Icon }
 import extra/data_table
 import widgets/dialog
+import widgets/toasts
 import ../../share/word_list { Rule }
 import ../../src/account
 import ../../src/rules
 import ./layout { Empty, Heading, Shell }
+import ./paste_dialog { PasteDialog }
+import ./pasted_rules
 import ./rule_forms { EditRuleDialog, NewRuleDialog }
 
 view RulesScreen() at "/rules" in Shell {
   live me = await Server.account.me()
   live all_rules = await Server.rules.list()
   var is_adding = false
+  var pasting: Text? = none  // what the dialog for several rules opens with
 
   <main class="flow">
     <Heading title="Word list" about="What we avoid, what we write in its place, and why.">
       if @me.is_editor {
+        <button on.click={@pasting = ""}>"Add several"</button>
         <button class="primary" on.click={@is_adding = true}>
           <Icon name={icons.plus}/>"Add a rule"
         </button>
@@ -25,11 +30,19 @@ view RulesScreen() at "/rules" in Shell {
     if @all_rules.is_empty() {
       <Empty icon={icons.book_open} title="There are no rules yet">
         <p>"Each rule that an editor adds is listed here, and drafts are checked against it."</p>
+        if @me.is_editor {
+          <button on.click={@pasting = pasted_rules.common_rules}>
+            "Start from some common rules"
+          </button>
+        }
       </Empty>
     } else {
       <RuleTable all_rules={@all_rules} may_edit={@me.is_editor}/>
     }
     if @is_adding { <NewRuleDialog on.close={@is_adding = false}/> }
+    if @pasting is some(text) {
+      <PasteDialog first_text={text} on.close={@pasting = none}/>
+    }
   </main>
 }
 
@@ -38,7 +51,21 @@ view RuleTable(all_rules: List<Rule>, may_edit: Bool) {
     data_table.table(all_rules, rule => rule.id, columns(may_edit), default_sort: "advice.avoid")
   var editing_id: Text? = none
 
-  <data_table.Search table={@table} label="Search the rules"/>
+  fn copy_rules() {
+    matching = @table.matching_rows()
+    if await Clipboard.write(pasted_rules.write(matching)) {
+      toasts.show("Copied {matching.size.with_noun("rule", "rules")}.", kind: :success)
+    } else {
+      toasts.show("This browser wouldn't copy them.", kind: :error)
+    }
+  }
+
+  <div class="row">
+    <data_table.Search table={@table} label="Search the rules"/>
+    <button class="ghost end wide-only" on.click={await copy_rules()}>
+      <Icon name={icons.clipboard_copy}/>"Copy for a spreadsheet"
+    </button>
+  </div>
   <data_table.Table table={@table} label="Rules">
     view cell(rule, field) {
       match field {
