@@ -17,7 +17,9 @@ pub fn Report.rules(self) -> List<Rule> {
 
 // Returns the position of the finding that has this offset in it, or at its end.
 pub fn Report.finding_at(self, offset: Int) -> Size? {
-  @findings.find_where(finding => finding.offset <= offset <= finding.offset + finding.written.size)
+  @findings.find_last_where(
+    finding => finding.offset <= offset <= finding.offset + finding.written.size
+  )
 }
 
 // Returns each exception that occurs, once, as the draft has it.

@@ -8,7 +8,7 @@
   --font-heading: var(--font-prose);
   --font-size: 15px;
   --radius: 6px;
-  --desk: light-dark(#faf7f1, #171513);
+  --background: light-dark(#fbf9f4, #151311);
   --avoid: light-dark(#a52a1d, #ff9d8f);
   --avoid-wash: light-dark(#fde3d9, #55261f);
   --prefer: light-dark(#17623a, #86dba6);
@@ -16,9 +16,24 @@
   --protected-wash: light-dark(#e4edfb, #1e2f4b);
 }
 
-body { background: var(--desk) }
 h1 { font-size: 1.9rem }
-.brand { font: 600 1.15rem var(--font-prose) }
+h2 { font-family: var(--font-prose); font-size: 1.25rem }
+.brand { font: 600 1.15rem var(--font-prose); white-space: nowrap }
+nav .count { color: var(--primary-foreground); background: var(--primary); border-radius: 1rem }
+.own-name { max-width: 8rem; overflow: hidden; text-overflow: ellipsis }
+
+/* An editor has six links, which have to fit a tablet's bar and a phone's. */
+@media (48rem < width < 78rem) {
+  .own-name, .shell nav svg { display: none }
+}
+
+@media (48rem < width < 60rem) {
+  .brand span { position: absolute; clip-path: inset(50%) }
+}
+
+@media (width < 28rem) {
+  .shell nav a { font-size: 0.625rem }
+}
 
 /* The three kinds of marked text look the same on every screen. */
 del { color: var(--avoid); text-decoration-thickness: 1px }
@@ -39,3 +54,5 @@ fieldset[name=code] { display: contents }
 td .wording, .reason { white-space: pre-line; overflow-wrap: anywhere }
 dialog.roomy { width: 38rem }
 main.reading { max-width: 54rem }
+.row-buttons { display: flex; justify-content: end; gap: 0.25rem; margin-block: -0.35rem }
+.row-buttons button { margin: 0 }

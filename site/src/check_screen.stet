@@ -27,7 +27,7 @@ view CheckScreen() at "/" in Shell {
   var caret: Int? = none
   live selected = if @caret is some(offset) { @checked.finding_at(offset) } else { none }
 
-  // On a narrow screen the notes are below the draft, and going to one would interrupt her typing.
+  // On a narrow screen the note comes to her instead (margin.css).
   fn show_note(offset: Int) {
     @caret = offset
     if @selected is some(index) and Window.matches_media("(min-width: 56rem)") {
@@ -35,8 +35,9 @@ view CheckScreen() at "/" in Shell {
     }
   }
 
+  // Picking the selected note again lets go of it.
   fn show_mark(offset: Int) {
-    @caret = offset
+    @caret = if @checked.finding_at(offset) == @selected { none } else { offset }
     if @selected is some(index) { Window.scroll_into_view("mark-{index}") }
   }
 

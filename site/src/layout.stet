@@ -29,7 +29,7 @@ pub view Shell(children: view()) in Layout {
 
   <div class="shell">
     <header>
-      <a class="brand" href="/"><Icon name={icons.book_a}/>"The House Word List"</a>
+      <a class="brand" href="/"><Icon name={icons.book_a}/><span>"The House Word List"</span></a>
       <nav>
         <NavLink to="/" icon={icons.pen_line}>"Check"</NavLink>
         <NavLink to="/rules" icon={icons.book_open}>"Word list"</NavLink>
@@ -57,7 +57,7 @@ view EditorLinks() {
 }
 
 view Count(count: Int) {
-  if count > 0 { <span class="badge warning count">"{count}"</span> }
+  if count > 0 { <span class="badge count">"{count}"</span> }
 }
 
 view NavLink(to: Href, icon: icons.Drawing, children: view()) {
@@ -73,7 +73,7 @@ view AccountMenu(me: account.Me) {
     <menus.Menu class="ghost" aria-label="Account menu">
       view label() {
         <Avatar name={me.name}/>
-        <span class="wide-only">{me.name}</span>
+        <span class="own-name wide-only">{me.name}</span>
       }
       <menus.MenuLink href="/account">"Your account"</menus.MenuLink>
       if me.is_editor { <menus.MenuLink href="/people">"People"</menus.MenuLink> }

@@ -9,6 +9,17 @@ ol { margin: 0; padding: 0; list-style: none }
   ol { overflow-y: auto; scrollbar-width: thin }
 }
 
+/* On a narrow screen the notes are out of sight below the draft, so the selected one comes forward. */
+@media screen and (width < 56rem) {
+  .note.note.selected {
+    position: fixed;
+    inset: auto 1rem 4rem;
+    z-index: 1;
+    background: var(--card);
+    filter: drop-shadow(0 4px 16px #00000040);
+  }
+}
+
 .note {
   display: grid;
   grid-template-columns: auto minmax(0, 1fr);

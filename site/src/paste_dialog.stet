@@ -16,7 +16,7 @@ pub view PasteDialog(first_text: Str, on.close) {
     await on.close()
   }
 
-  <dialog.AlertDialog aria-label="Add several rules" class="roomy" on.close={on.close()}>
+  <dialog.AlertDialog aria-label="Add several rules" style.width="58rem" on.close={on.close()}>
     <form on.submit={await add_all()}>
       <hgroup>
         <h2>"Add several rules"</h2>

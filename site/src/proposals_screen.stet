@@ -60,7 +60,7 @@ pub view ProposalRow(proposal: Proposal, children: view()) {
 
 pub view Byline(who: Str, at: Moment, remark: Str) {
   <p class="byline muted">
-    "{who} " <RelativeTime at={at} is_past={true}/>
+    "{who}, " <RelativeTime at={at} is_past={true}/>
     if not remark.is_empty() { ": " <q>{remark}</q> }
   </p>
 }

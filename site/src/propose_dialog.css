@@ -4,7 +4,7 @@
   gap: 0.3rem;
   padding: 0.85rem;
   border-radius: var(--radius);
-  background: var(--desk);
+  background: var(--background);
 }
 
 .words > * { padding: 0.3rem 0.55rem; font: 1.1rem/1.4 var(--font-prose); align-content: center }

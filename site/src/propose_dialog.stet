@@ -23,7 +23,10 @@ pub view ProposeDialog(alarm: FalseAlarm, on.close) {
       autocomplete="off"
       on.submit={
         await Server.proposals.propose(alarm.rule.id, form)
-        toasts.show("Your proposal has gone to the editors.", kind: :success)
+        toasts.show(
+          "Sent. Until an editor approves it, you can tick “Keep as written”.",
+          kind: :success,
+        )
         on.close()
       }
     >
@@ -41,7 +44,7 @@ pub view ProposeDialog(alarm: FalseAlarm, on.close) {
               aria-pressed={@choice.first <= i <= @choice.last}
               on.click={toggle(i)}
             >
-              {word.text}
+              {word.label()}
             </button>
           }
         }

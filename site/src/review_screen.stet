@@ -51,18 +51,18 @@ view ProposalCard(proposal: Proposal, corrected: Str, blocked: [Rule]) {
       <h2>{proposal.phrase}</h2>
       <Byline who="Proposed by {proposal.writer}" at={proposal.proposed_at} remark={proposal.note}/>
     </div>
-    <p class="effect">
+    <div class="effect">
       "Reported against “{proposal.wording}”. "
       if corrected == proposal.phrase {
         "No rule alters it any more."
       } else {
         "Today it's corrected to " <span class="wording avoid">{corrected}</span>
       }
-    </p>
+    </div>
     for rule in blocked {
-      <p class="alert warning">
+      <div class="alert warning">
         "Approving this would switch off the rule for “{rule.advice.avoid}”."
-      </p>
+      </div>
     }
     <DecisionButtons proposal={proposal}/>
   </article>

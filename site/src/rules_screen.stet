@@ -107,14 +107,16 @@ view RuleButtons(rule: Rule, on.change) {
     if is_sure { await Server.rules.remove(@decision.seen) }
   }
 
-  <button class="ghost icon small" aria-label="Edit {rule.advice.avoid}" on.click={on.change()}>
-    <Icon name={icons.pencil}/>
-  </button>
-  <button
-    class="ghost icon small"
-    aria-label="Remove {rule.advice.avoid}"
-    on.click={await remove()}
-  >
-    <Icon name={icons.trash_2}/>
-  </button>
+  <div class="row-buttons">
+    <button class="ghost icon small" aria-label="Edit {rule.advice.avoid}" on.click={on.change()}>
+      <Icon name={icons.pencil}/>
+    </button>
+    <button
+      class="ghost icon small"
+      aria-label="Remove {rule.advice.avoid}"
+      on.click={await remove()}
+    >
+      <Icon name={icons.trash_2}/>
+    </button>
+  </div>
 }

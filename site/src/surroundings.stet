@@ -17,9 +17,17 @@ pub data Surroundings { words: List<Word>, center: Size }
 // The positions of the first and last words of a phrase.
 pub data Choice { first: Int, last: Int }
 
+// A possessive's ending is a word of its own, and is shown with its apostrophe.
+pub fn Word.label(self) -> Text {
+  if @joint is "'" | "’" { @joint + @text } else { @text }
+}
+
+// This stays within the match's paragraph, as any phrase has to.
 pub fn around(draft: [Token], place: Match) -> Surroundings {
-  var words = List<Word>(), center: Size = 0, joint = "", at = 0
-  while at < draft.size {
+  var words = List<Word>(), center: Size = 0, joint = ""
+  var at =
+    (draft[..place.start].find_last_where(token => token.kind == :paragraph_break) else -1) + 1
+  while at < draft.size and draft[at].kind != :paragraph_break {
     end = if at == place.start { place.end } else { at + 1 }
     if at == place.start or draft[at].kind is :word | :address {
       if at == place.start { center = words.size }

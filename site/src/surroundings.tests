@@ -26,3 +26,8 @@ test "a press takes in the words up to it, and a second press leaves that one ou
   expect nearby.phrase(nearby.toggled(wide, 7)) == "f g h"
   expect nearby.toggled(wide, 6) == wide
 }
+
+test "only the words of the match's own paragraph are offered" {
+  words = near("c", "a\n\nb’s c d\n\ne").words
+  expect words.map(word => word.label()) == ["b", "’s", "c", "d"]
+}
