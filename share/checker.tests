@@ -46,6 +46,11 @@ test "an exception protects its own words, and not the same word elsewhere" {
   expect correct(text, ["manpower>staff"], ["Manpower Group"]) == "MANPOWER\n group’s staff"
 }
 
+test "an exception still protects a name that has an ending" {
+  text = "Manpower Group{each("’s", "'ll", "'d", "'VE", "'re", "’", "-owned", "²")}"
+  expect correct(text, ["manpower>staff"], ["Manpower Group"]) == text
+}
+
 test "an exception holds against a longer rule, which then doesn't hide a shorter one" {
   rules: [Str] = ["due to the fact that>because", "due to>owing to"]
   expect correct("due to the Fact that", rules, ["The Fact"]) == "owing to the Fact that"

@@ -82,19 +82,22 @@ fn word_size(rest: [Char]) -> Int {
   size
 }
 
-// "can't", "3.5" and "white_list" are each one word. A possessive's ending is split off, so that a
-// rule for "chairman" also finds "chairman's".
+// "can't", "3.5" and "white_list" are each one word.
 fn continues_word(chars: [Char], at: Int) -> Bool {
   next = chars.get(at + 1) else ' '
   match chars[at] {
-    '\'' | '’' => {
-      is_possessive = next is 's' | 'S' and not unicode.is_word_char(chars.get(at + 2) else ' ')
-      unicode.is_word_char(next) and not is_possessive
-    }
+    '\'' | '’' => unicode.is_word_char(next) and not starts_with_ending(chars[at + 1..])
     '.' | ',' | ':' => chars[at - 1].is_digit() and next.is_digit()
     '_' => unicode.is_word_char(next)
     else => unicode.is_word_char(chars[at]) or is_invisible(chars[at])
   }
+}
+
+// An ending that can follow any word is split off, so that a rule for "chairman" finds
+// "chairman's", and an exception for "Manpower Group" protects "Manpower Group'll".
+fn starts_with_ending(rest: [Char]) -> Bool {
+  size = run_size(rest, unicode.is_word_char)
+  ["s", "d", "ll", "re", "ve"].any(ending => ending.size == size and starts_with(rest, ending))
 }
 
 // A web or email address is one token, since correcting a word inside it would break it.
