@@ -3,7 +3,8 @@ import server/scenarios { TestClient, becomes_true, wait }
 import ./account { joined, sign_in_by_form, signed_in }
 import ./exceptions
 import ./main { play }
-import ./rules { add_rule }
+import ./proposals
+import ./rules { add_rule, advice }
 
 with scenarios, test_tabs
 
@@ -112,5 +113,29 @@ test "putting the caret in a match picks out its note" {
     expect tab.texts(css(".note.selected .change")) == ["manpower → staff"]
     tab.click("order → calm")
     expect tab.texts(css("mark.selected")) == ["order"]
+  })
+}
+
+test "a draft of 9,000 words is checked against 2,000 rules" {
+  set_time_limit(2m)
+  play(() => {
+    editor = editor_with_rules()
+    _ = editor.send(Server.rules.add_many(List.filled_by(1_997, i => advice("word{i}", "term{i}"))))
+    editor.send(Server.exceptions.add("Manpower Group"))
+    tab = editor.open_tab("/")
+    tab.paste("Draft", "{sample_draft}\n".repeat(1_000))
+    expect tab.texts(css("aside h2")) == ["3,000 matches"]
+    expect corrected_copy(tab) == "To keep calm, Manpower Group needs staff.\n".repeat(1_000)
+  })
+}
+
+test "no screen breaks under random use" {
+  set_time_limit(2m)
+  play(() => {
+    editor = editor_with_rules()
+    editor.send(Server.proposals.propose(add_rule(editor, "calm", "order").id, "Keep Calm", ""))
+    tab = open_draft(editor)
+    tab.click(css("nav [href='{each("/", "/rules", "/exceptions", "/review", "/conflicts")}']"))
+    tab.run_random_steps(30)
   })
 }

@@ -59,6 +59,9 @@ export mutation propose(
   phrase: Phrase,
   note: Remark,
 ) {
+  // Nobody's results change, since a check depends only on these two tables.
+  claim identical(db.rules, old db.rules) and identical(db.exceptions, old db.exceptions)
+
   wording = access.rule(db, rule_id).advice.avoid
   check_is_longer_phrase(phrase, wording)
   exception_id = tokens.phrase_key(phrase)
@@ -135,6 +138,10 @@ export mutation decide(
   verdict: Verdict,
   reply: Remark,
 ) {
+  claim if verdict == :declined {
+    identical(db.rules, old db.rules) and identical(db.exceptions, old db.exceptions)
+  }
+
   opened = access.proposal(db, editor, seen.value.id)
   check_is_waiting(db, opened, seen)
   decision = SavedDecision { verdict, reply: reply.trim(), editor_id: editor.id, at: tx.now }
