@@ -40,3 +40,31 @@ test "the tokens put together are the text, and each knows where it starts" (tex
     expect token.start == join(found[..i]).size and token.text != ""
   }
 }
+
+// Random text seldom has the characters that the tokens' edges depend on, so this is made of them.
+const awkward_pieces: [Str] = [
+  "a",
+  "É",
+  "s",
+  "ll",
+  "1",
+  " ",
+  "\n",
+  "\u{a0}",
+  "\u{200b}",
+  "\u{301}",
+  "'",
+  "’",
+  ".",
+  "_",
+  "-",
+  "@",
+  "www.",
+  "😀",
+]
+
+test "awkward text is split without loss, and tidying it keeps its key" (picks: List<u8>) {
+  text = picks.map(pick => awkward_pieces[Int(pick) % awkward_pieces.size]).join("")
+  expect join(split(text)) == text
+  expect phrase_key(tidy(text)) == phrase_key(text) and tidy(text).char_count() <= text.char_count()
+}
