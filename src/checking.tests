@@ -40,6 +40,9 @@ test "a writer sees each match with its reason, and a corrected copy" {
     expect tab.texts(css(".note .reason")) == ["Say to.", "Say calm.", "Say staff."]
     expect tab.texts(css("aside h2")) == ["3 matches"]
       and tab.texts(css(".word-count")) == ["9 words"]
+    expect tab.texts(css(".note-number")) == ["1", "2", "3"]
+    expect tab.attribute(css("mark", text: "manpower"), "data-number") == "3"
+    expect tab.texts(css(".protected")) == ["Manpower Group"]
     expect tab.is_visible("Left alone as approved: Manpower Group")
 
     tab.click("Corrected copy")
@@ -58,6 +61,8 @@ test "a match that she keeps stays kept while she edits around it" {
     tab.paste("Draft", "Café ")
     expect tab.texts(css("aside h2")) == ["3 matches, 1 kept as written"]
     expect corrected_copy(tab) == "Café calm, order, calm"
+    tab.click("Corrected copy")
+    expect tab.texts(css(".corrected")) == ["Café calm, order, calm"]
     tab.click("Keep as written, match 2")
     expect corrected_copy(tab) == "Café calm, calm, calm"
   })

@@ -222,6 +222,10 @@ test "a writer sees what became of each proposal, and withdraws one" with test_t
     expect tab.texts(css("li .badge"))
       == ["Waiting", "Declined", "Approved", "Approved, since removed"]
     expect tab.is_visible("That isn't a name.") and tab.count(css("li button")) == 1
+    expect tab.texts(css("li:nth-child(2) .byline")).map(line => Text(line.cut(',').0))
+      == ["Proposed by wren", "Decided by Admin"]
+    expect open_draft(wren, "Manpower C and Manpower D").count(css(".note .badge")) == 1
+
     tab.click("Withdraw Manpower D")
     expect tab.texts(css("li .wording")) == ["Manpower C", "Manpower B", "Manpower A"]
   })
