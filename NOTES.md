@@ -6,6 +6,7 @@ The brief leaves these open. Each says what the app does today.
 - **May anyone join?** Yes, as a writer, and they can then read the word list. If the list is confidential, turn that off in share/joining.stet.
 - **Does an exception have to match capitals?** No. "Manpower Group" also protects "manpower group", since a missed match does less harm than an altered name.
 - **Does an exception hold against every rule, or just the one that was reported?** Every rule, including a longer one that only partly overlaps it.
+- **What does "longest" measure?** The characters in the rule's wording. Of two that are as long, the earlier in the draft wins.
 - **May an editor approve her own proposal?** Yes, since she could add the exception directly.
 
 ## Rules that always hold
@@ -13,7 +14,7 @@ The brief leaves these open. Each says what the app does today.
 ### Who may see and do what
 - A visitor can only join, sign in or reset a password.
 - A writer reads the rules and the approved exceptions, checks drafts, and proposes exceptions. She sees her own proposals, and may withdraw one that's still waiting.
-- An editor also adds, edits and removes rules, adds and removes exceptions, sees every proposal, approves or declines it, and sees the conflicts between rules. Editors can invite and disable writers.
+- An editor also adds, edits and removes rules, adds and removes exceptions, sees the proposals, approves or declines them, and sees the conflicts between rules. Editors can invite and disable writers.
 - An admin is an editor who also gives out roles.
 
 ### Checking a draft
@@ -23,7 +24,7 @@ The brief leaves these open. Each says what the app does today.
 
 ### Privacy
 - A draft stays private. It's checked in the writer's browser, and is never sent to the server or stored on her device.
-- A proposal carries only the rule, the phrase and the note that she confirmed. No other writer can see it, or tell that it exists. Approval makes just the phrase public.
+- A proposal carries only the rule, the phrase and the note that she confirmed. No other writer can see it. Approval makes just the phrase public.
 
 ### The word list
 - Only an editor changes the rules or the exceptions.
@@ -32,3 +33,32 @@ The brief leaves these open. Each says what the app does today.
 - A proposal is decided once, by an editor, and is only marked approved if its phrase is then an exception.
 - No wording has two rules, and no phrase is an exception twice.
 - Editors are shown every rule whose recommended wording would trip another rule.
+
+## Other rules that a user would notice
+
+### Matching
+- A phrase matches whole words. Capitals, spacing, single line breaks, curly quotes and invisible characters make no difference. Accents and hyphens do.
+- No phrase, whether a rule's or an exception's, matches across a blank line.
+- A rule finds "chairman" in "chairman's" and "vice-chairman", but not "chairmen". Each other form needs its own rule.
+- Words are told apart by spaces and punctuation, so languages that are written without spaces aren't supported.
+- Nothing matches inside an email address, or inside a web address that begins with http://, https:// or www.
+- A match that has lost to a longer one, or to an exception, doesn't hide a shorter one beside it.
+- A rule doesn't match inside its own recommended wording, so "Covid" → "Covid-19" leaves "Covid-19" alone.
+
+### Correcting
+- A draft is corrected once, so a correction isn't corrected again. Grammar around it, such as "a" or "an", isn't mended.
+- A correction keeps a first capital, or all capitals, that the writer added. A rule may change only capitals, and then allows one at the start of a sentence or a line.
+- A word that replaces a sign gets spaces, so "R&D" becomes "R and D".
+- A writer can keep any match as she wrote it. That affects only her own copy, and goes with the draft when she reloads the page.
+
+### Proposals and exceptions
+- A proposed phrase has the rule's wording in it and is longer. It can't already be an exception, or be waiting under her name.
+- A writer can have 50 proposals waiting, and may propose a declined phrase again.
+- Approving or adding an exception approves every waiting proposal of that phrase. Declining answers only the one.
+- Removing an exception leaves its proposal marked "Approved, since removed". Removing a rule leaves its exceptions and proposals.
+- Editors see all the waiting proposals, and the latest 20 that were decided.
+
+### Rules
+- A wording or a phrase has up to 120 characters, a reason 600, and a note or a reply 300. Every rule has a replacement and a reason.
+- A conflict is a warning, and doesn't stop a save. A rule that can never apply, because its wording has an exception in it, counts as one too.
+- Pasting several rules skips any wording that already has one.
