@@ -154,14 +154,11 @@ export mutation decide(
 
 // Writers can't see each other's proposals, so several may have asked for the same phrase.
 pub fn approve_all_for(edit db: State, exception_id: Str, editor: Staff, now: Moment) {
+  claim db.only_answers(old db, exception_id)
+
   decision = SavedDecision { verdict: :approved, reply: "", editor_id: editor.id, at: now }
   for id in access.waiting_proposals(db, editor).map(it => it.id) {
-    invariant every key: Text {
-      identical(db.proposals.row(key), old db.proposals.row(key))
-        or ((old db).proposals.row(key) is some(was)
-          and db.proposals.row(key) is some(approved)
-          and state.is_answer_to(approved, was, exception_id))
-    }
+    invariant db.only_answers(old db, exception_id)
 
     // Reading the row afresh shows the prover that no decision is overwritten.
     opened = access.proposal(db, editor, id)

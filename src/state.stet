@@ -152,8 +152,21 @@ fn contents(stored: Private<SavedProposal>) -> SavedProposal {
   stored.read(private_rows.read_as(stored.owner)) else panic("a row's owner can read it")
 }
 
+// Whether the only change since `earlier` is that some proposals of this exception were decided.
+pub spec fn State.only_answers(self, earlier: State, exception_id: Str) -> Bool {
+  identical(@names, earlier.names)
+    and identical(@rules, earlier.rules)
+    and identical(@exceptions, earlier.exceptions)
+    and every id: Text {
+      identical(@proposals.row(id), earlier.proposals.row(id))
+        or (earlier.proposals.row(id) is some(waiting)
+          and @proposals.row(id) is some(decided)
+          and is_answer_to(decided, waiting, exception_id))
+    }
+}
+
 // Whether `decided` is `waiting` with a decision added, and asks for this exception.
-pub spec fn is_answer_to(
+spec fn is_answer_to(
   decided: Private<SavedProposal>,
   waiting: Private<SavedProposal>,
   exception_id: Str,
