@@ -1,25 +1,22 @@
 # Notes
 
 ## Open questions
-The brief leaves these open. Each says what the app does today.
-
-- **May anyone join?** Yes, as a writer, and they can then read the word list. If the list is confidential, turn that off in share/joining.stet.
-- **Does an exception have to match capitals?** No. "Manpower Group" also protects "manpower group", since a missed match does less harm than an altered name.
-- **Does an exception hold against every rule, or just the one that was reported?** Every rule, including a longer one that only partly overlaps it.
-- **What does "longest" measure?** The characters in the rule's wording. Of two that are as long, the earlier in the draft wins.
-- **May an editor approve her own proposal?** Yes, since she could add the exception directly.
+There are none.
 
 ## Rules that always hold
 
 ### Who may see and do what
-- A visitor can only join, sign in or reset a password.
+- A visitor can only join, sign in or reset a password. Anyone may join, as a writer, and can then read the word list.
 - A writer reads the rules and the approved exceptions, checks drafts, and proposes exceptions. She sees her own proposals, and may withdraw one that's still waiting.
 - An editor also adds, edits and removes rules, adds and removes exceptions, sees the proposals, approves or declines them, and sees the conflicts between rules. Editors can invite and disable writers.
+- An editor may approve her own proposal, since she could add the exception directly.
 - An admin is an editor who also gives out roles.
 
 ### Checking a draft
-- Where rules overlap, the longest matching phrase wins.
+- Where rules overlap, the longest matching phrase wins. Its length is the number of characters in the rule's wording. Of two that are as long, the earlier in the draft wins.
 - Text inside an approved exception is never altered.
+- An exception holds against every rule, and not just the one that was reported. That includes a longer one that only partly overlaps it.
+- An exception doesn't have to match capitals, so "Manpower Group" also protects "manpower group".
 - The corrected copy differs from the draft only at the matches that the writer is shown.
 
 ### Privacy
