@@ -19,7 +19,7 @@ pub fn list_of(rules: [Str], exceptions: [Str] = []) -> WordList {
   }
 }
 
-fn correct(text: Str, rules: [Str], exceptions: [Str] = []) -> Text {
+pub fn correct(text: Str, rules: [Str], exceptions: [Str] = []) -> Text {
   Checker(list_of(rules, exceptions)).check(text).corrected()
 }
 
