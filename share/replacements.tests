@@ -31,3 +31,84 @@ test "an exception protects an abbreviation, even if it leaves out the stop" {
   expect correct("Visit Gifts Etc. We sell pens, etc. It's near.", abbreviations, ["Gifts Etc"])
     == "Visit Gifts Etc. We sell pens, and so on. It's near."
 }
+
+// ## What follows the stop
+
+const opening_words = "A An And But He I If In It She That The Then There These They This We You"
+
+test "the stop stays before a line's end or an opening word, past any spaces and quotation marks" {
+  between = each(" ", "\u{a0}\t", "” ", "’” “‘", "\" '", " » « ", "“ „", "› ‚", "\u{200b} ")
+  var followers: List<Text> = ["", "\n", "\nnobody", "\r\nnobody", "\n\nnobody", "I'm", "I’M"]
+  for word in unicode.words(opening_words) {
+    for ending in ["", " can", ",", "-", "'s", "’ll", "'d", "’re", "'ve"] {
+      followers.extend(["{word}{ending}", unicode.upper("{word}{ending}")])
+    }
+  }
+
+  for next in followers {
+    expect styled("ink, etc.{between}{next}") == "ink, and so on.{between}{next}"
+  }
+}
+
+test "the stop goes before anything else" {
+  between = each(" ", "” ", " ‘")
+  var followers: List<Text> = ["Monday", "5", ")", ")\n", "(The", "— The", "A'Court", "Its"]
+  for word in unicode.words(opening_words) {
+    followers.extend([unicode.lower(word), "{word}x", "{word}é", "{word}4", "{word}@a.example"])
+  }
+
+  for next in followers {
+    expect styled("ink, etc.{between}{next}") == "ink, and so on{between}{next}"
+  }
+}
+
+// ## The same prose, written both ways
+// Correcting a draft should give what its writer would have typed if she had known the rules.
+
+table Term | avoided: Str | preferred: Str {
+  utilize  | "utilize"    | "use"
+  etc      | "etc."       | "and so on"
+  doctor   | "Dr."        | "Dr"
+  britain  | "U.K."       | "UK"
+  circa    | "approx."    | "c."
+}
+
+table Quotes | opening: Str | closing: Str {
+  unquoted   | ""           | ""
+  straight   | "'"          | "'"
+  curly      | "“"          | "”"
+}
+
+data Mention { term: Term, is_kept: Bool }
+data Sentence { starts_line: Bool, quotes: Quotes, earlier: List<Mention>, last: Mention }
+
+// Returns the prose, in which each sentence ends in one full stop, and where its kept terms are.
+fn typed(sentences: [Sentence], knows_rules: Bool) -> (Text, List<Size>) {
+  var text = "", kept = List<Size>()
+  for sentence in sentences {
+    opening = sentence.quotes.opening
+    text.add(if sentence.starts_line { "\n{opening}Visitors say" } else { " {opening}We say" })
+    for mention in sentence.earlier + [sentence.last] {
+      text.add(" ")
+      if mention.is_kept { kept.push(text.size) }
+      follows_rule = knows_rules and not mention.is_kept
+      text.add(if follows_rule { mention.term.preferred } else { mention.term.avoided })
+    }
+
+    if not text.ends_with(".") { text.add(".") }
+    text.add(sentence.quotes.closing)
+  }
+
+  (text, kept)
+}
+
+test "each sentence ends in one full stop, whichever matches she keeps" (
+  sentences: List<Sentence>,
+) {
+  rules = Term.all.map(term => "{term.avoided}>{term.preferred}")
+  (draft, kept) = typed(sentences, knows_rules: false)
+  checked = Checker(list_of(rules.map(it => it[..]))).check(draft)
+  expect checked.corrected(kept) == typed(sentences, knows_rules: true).0
+  expect checked.corrected(checked.findings.map(finding => finding.offset)) == draft
+  expect checked.findings.all(finding => finding.replacement != finding.written)
+}
