@@ -45,6 +45,7 @@ There are none.
 ### Correcting
 - A draft is corrected once, so a correction isn't corrected again. Grammar around it, such as "a" or "an", isn't mended.
 - A correction keeps a first capital, or all capitals, that the writer added. A rule may change only capitals, and then allows one at the start of a sentence or a line.
+- README.md says when an abbreviation's full stop is kept. If keeping it leaves the text as she wrote it, no match is shown. A hyphen ends a word there as it does in matching, so "In-house" counts as "In".
 - A word that replaces a sign gets spaces, so "R&D" becomes "R and D".
 - A writer can keep any match as she wrote it. That affects only her own copy, and goes with the draft when she reloads the page.
 
@@ -58,4 +59,5 @@ There are none.
 ### Rules
 - A wording or a phrase has up to 120 characters, a reason 600, and a note or a reply 300. Every rule has a replacement and a reason.
 - A conflict is a warning, and doesn't stop a save. A rule that can never apply, because its wording has an exception in it, counts as one too.
+- The end of a recommended wording, a proposal or an exception isn't taken for a sentence's end, and a full stop inside one hides no match. So "Doctor" → "Dr." conflicts with "Dr." → "Dr".
 - Pasting several rules skips any wording that already has one.

@@ -2,7 +2,7 @@
 // has to leave it.
 import ./overlaps
 import ./phrases { Match, Phrases }
-import ./replacements
+import ./replacements { Source }
 import ./report { Finding, Report }
 import ./tokens
 import ./word_list { Rule, WordList }
@@ -26,7 +26,7 @@ pub fn Checker.new(list: WordList) -> Checker {
   }
 }
 
-pub fn Checker.check(self, text: Str) -> Report {
+pub fn Checker.check(self, text: Str, source: Source = :prose) -> Report {
   claim every phrase in @exceptions.all {
     every start: Size {
       if phrases.occurs_at(result.draft.map(token => token.key), start, phrase)
@@ -44,7 +44,7 @@ pub fn Checker.check(self, text: Str) -> Report {
   var findings = List<Finding>()
   for place in @winning_matches(keys, protected) {
     rule = @rules[place.phrase]
-    replacement = replacements.fitted(rule.advice, draft, place) else continue
+    replacement = replacements.fitted(rule.advice, draft, place, source) else continue
     written = tokens.join(draft[place.start..place.end])
     findings.push(Finding { offset: draft[place.start].start, place, rule, written, replacement })
   }

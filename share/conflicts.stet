@@ -13,7 +13,7 @@ pub data Conflicts { trips: List<Trip>, blocked: List<Blocked> }
 
 pub fn Conflicts.count(self) -> Int { @trips.size + @blocked.size }
 
-// This uses the writers' own checker, so a conflict is just what a writer would run into.
+// This uses the writers' own checker, so a conflict is what a writer could run into.
 pub fn find(list: WordList) -> Conflicts {
   checker = Checker(list)
   Conflicts {
@@ -34,12 +34,12 @@ fn trip(checker: Checker, rule: Rule) -> Trip? {
   // A rule about capitals allows one at the start of a sentence, so the wording is tried after
   // another word. That word is too long to be part of any phrase.
   opening = "x".repeat(max_phrase_length + 1) + " "
-  checked = checker.check(opening + rule.advice.prefer)
+  checked = checker.check(opening + rule.advice.prefer, source: :phrase)
   if checked.findings.is_empty() { return none }
   Trip { rule, tripped: checked.rules(), becomes: checked.corrected()[opening.size..] }
 }
 
 fn blocked(checker: Checker, rule: Rule) -> Blocked? {
-  exceptions = checker.check(rule.advice.avoid).protected_phrases()
+  exceptions = checker.check(rule.advice.avoid, source: :phrase).protected_phrases()
   if exceptions.is_empty() { none } else { Blocked { rule, exceptions } }
 }

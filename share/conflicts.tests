@@ -34,6 +34,16 @@ test "a rule about capitals is tripped only by the wrong capitals" {
     == ["homepage trips Web: web page"]
 }
 
+test "a rule that drops a full stop is tripped even where a sentence would keep the stop" {
+  (before, after) = (each("", "the ", "“"), each("", "”", " Lee", " He", " A. Lee"))
+  expect trips(["Dr.>Dr", "Doctor>{before}Dr.{after}"]) == ["Doctor trips Dr.: {before}Dr{after}"]
+}
+
+test "a sentence can end inside a recommended wording, but doesn't end with it" {
+  expect trips(["etc.>and so on", "RSVP>reply, etc. Then come, etc."])
+    == ["RSVP trips etc.: reply, and so on. Then come, and so on"]
+}
+
 test "a rule is blocked by an exception inside its wording, and not by one around it" {
   found = find(list_of(["in order to>to", "order>calm"], ["in order"])).blocked
   expect found.map(it => (it.rule.id, it.exceptions.join(", "))) == [("in order to", "in order")]

@@ -4,13 +4,26 @@ import ./phrases { Match }
 import ./tokens { Token }
 import ./word_list { Advice }
 
+// What's being checked: a writer's prose, or a phrase on its own, such as a recommended wording.
+pub type Source = prose | phrase
+
 // Returns what to write in the match's place, or none if that's what is there already. That happens
-// with a rule that only changes capitals, since matching ignores those.
-pub fn fitted(advice: Advice, draft: [Token], place: Match) -> Text? {
+// with a rule that only changes capitals, since matching ignores those, and with one that only
+// drops a full stop, where the sentence needs it.
+pub fn fitted(advice: Advice, draft: [Token], place: Match, source: Source) -> Text? {
   (before, after) = (draft[..place.start], draft[place.end..])
   written = tokens.join(draft[place.start..place.end])
-  wording = with_capitals(advice, written, before)
+  var wording = with_capitals(advice, written, before)
   if tokens.are_spelled_alike(wording, written) { return none }
+
+  drops_stop = draft[place.end - 1].key == "." and not wording.ends_with(".")
+  if drops_stop and needs_stop_before(after, source) {
+    if not tokens.are_spelled_alike("{wording}.", written) {
+      wording.add(".")
+    } else if source == :prose {
+      return none  // A phrase is still reported, so that editors see every rule that it breaks.
+    }
+  }
 
   // A word that replaces a sign needs room, as when "5%" becomes "5 per cent".
   chars = wording.char_list()
@@ -21,6 +34,31 @@ pub fn fitted(advice: Advice, draft: [Token], place: Match) -> Text? {
 
 fn gap(neighbor: tokens.Kind?, edge: Char?) -> Literal {
   if neighbor == :word and unicode.is_word_char(edge else ' ') { " " } else { "" }
+}
+
+// After an abbreviation, only these are taken to open a sentence. Another word may have its capital
+// as a name, as in "Dr. Lee" or "e.g. Monday".
+const opening_words = "a an and but he i if in it she that the then there these they this we you"
+
+// Says whether an abbreviation's full stop also ends its sentence, going by what comes after it.
+fn needs_stop_before(rest: [Token], source: Source) -> Bool {
+  for token in rest {
+    if token.text.has('\n') { return true }
+    if not token.is_gap() and not is_quotation_mark(token) { return opens_sentence(token) }
+  }
+
+  source == :prose
+}
+
+// A curly quote has a straight one's key.
+fn is_quotation_mark(token: Token) -> Bool {
+  token.key is "\"" | "'" | "«" | "»" | "‹" | "›" | "„" | "‚"
+}
+
+// "I'm" is one token, where the other endings are split from their words.
+fn opens_sentence(token: Token) -> Bool {
+  if not is_capitalized(token.text) { return false }
+  token.key == "i'm" or opening_words.split(' ').list().has(token.key)
 }
 
 // Capitals that the writer added are carried over. Those that are in the rule's own wording, as in

@@ -34,12 +34,12 @@ test "an exception protects an abbreviation, even if it leaves out the stop" {
 
 // ## What follows the stop
 
-const opening_words = "A An And But He I If In It She That The Then There These They This We You"
+const listed_words = "A An And But He I If In It She That The Then There These They This We You"
 
 test "the stop stays before a line's end or an opening word, past any spaces and quotation marks" {
-  between = each(" ", "\u{a0}\t", "” ", "’” “‘", "\" '", " » « ", "“ „", "› ‚", "\u{200b} ")
+  between = each(" ", "\u{a0}\t", "” ", "’” “‘", "\" '", " » « ", "“ „", "› ‚", " \u{200b}")
   var followers: List<Text> = ["", "\n", "\nnobody", "\r\nnobody", "\n\nnobody", "I'm", "I’M"]
-  for word in unicode.words(opening_words) {
+  for word in unicode.words(listed_words) {
     for ending in ["", " can", ",", "-", "'s", "’ll", "'d", "’re", "'ve"] {
       followers.extend(["{word}{ending}", unicode.upper("{word}{ending}")])
     }
@@ -50,10 +50,14 @@ test "the stop stays before a line's end or an opening word, past any spaces and
   }
 }
 
+test "an invisible character straight after the stop is part of the match, and doesn't hide it" {
+  expect styled("ink, etc.\u{200b} Then") == "ink, and so on. Then"
+}
+
 test "the stop goes before anything else" {
   between = each(" ", "” ", " ‘")
   var followers: List<Text> = ["Monday", "5", ")", ")\n", "(The", "— The", "A'Court", "Its"]
-  for word in unicode.words(opening_words) {
+  for word in unicode.words(listed_words) {
     followers.extend([unicode.lower(word), "{word}x", "{word}é", "{word}4", "{word}@a.example"])
   }
 

@@ -33,6 +33,23 @@ test "an editor sees what each proposal would change, and decides" {
   })
 }
 
+test "a phrase that ends in an abbreviation isn't taken for the end of a sentence" {
+  play(() => {
+    editor = signed_in("admin")
+    (rule, _) = (add_rule(editor, "Dr.", "Dr"), add_rule(editor, "Doctor", "Dr."))
+    _ = proposed(joined("wren"), rule, "Mulholland Dr.")
+    tab = editor.open_tab("/conflicts")
+    expect tab.texts(css(".advice")) == ["Doctor → Dr.", "Dr. → Dr"]
+    expect tab.is_visible("A writer who takes the advice is next told to write “Dr”.")
+
+    tab.visit("/review")
+    expect tab.texts(css(".effect .wording")) == ["Mulholland Dr"]
+    tab.click("Approve Mulholland Dr.")
+    tab.visit("/exceptions")
+    expect tab.texts(css("td .held-off")) == ["Dr."]
+  })
+}
+
 test "of two editors who decide the same proposal, the slower is told what the other did" {
   play(() => {
     (editor, (edie, _)) = (signed_in("admin"), invited("edie", :editor))

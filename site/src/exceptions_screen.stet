@@ -56,9 +56,10 @@ view ExceptionTable(list: WordList, may_edit: Bool) {
     view cell(exception, field) {
       match field {
         "phrase" => <span class="wording">{exception.phrase}</span>
-        "rules" => <HeldOff
-          wordings={@rules_alone.check(exception.phrase).rules().map(it => Text(it.advice.avoid))}
-        />
+        "rules" => {
+          matched = @rules_alone.check(exception.phrase, source: :phrase).rules()
+          <HeldOff wordings={matched.map(it => Text(it.advice.avoid))}/>
+        }
         "approved_at" => <span>
           "{exception.editor}, " <RelativeTime at={exception.approved_at} is_past={true}/>
         </span>

@@ -27,7 +27,7 @@ view ReviewScreen() at "/review" in Shell {
       for proposal in @queue.waiting {
         <ProposalCard
           proposal={proposal}
-          corrected={@checker.check(proposal.phrase).corrected()}
+          corrected={@checker.check(proposal.phrase, source: :phrase).corrected()}
           blocked={@checker.rules_containing(proposal.phrase)}
         />
       }
