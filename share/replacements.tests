@@ -32,6 +32,17 @@ test "an exception protects an abbreviation, even if it leaves out the stop" {
     == "Visit Gifts Etc. We sell pens, and so on. It's near."
 }
 
+test "the draft's full stop serves for a recommended abbreviation too" {
+  expect styled("It is made in the USA. We close at 5 pm.")
+    == "It is made in the U.S. We close at 5 p.m."
+
+  draft = "Is it 5 pm? At 5 pm, we close in the USA. We open at 1 pm."
+  checked = Checker(list_of(abbreviations)).check(draft)
+  expect checked.corrected() == "Is it 5 p.m.? At 5 p.m., we close in the U.S. We open at 1 p.m."
+  expect checked.corrected([checked.findings[2].offset])
+    == "Is it 5 p.m.? At 5 p.m., we close in the USA. We open at 1 p.m."
+}
+
 // ## What follows the stop
 
 const listed_words = "A An And But He I If In It She That The Then There These They This We You"
