@@ -77,6 +77,20 @@ test "the stop goes before anything else" {
   }
 }
 
+// The stop after a match may be in an exception, or be removed or supplied by another match.
+test "an abbreviation ends in one stop, whatever becomes of the text after it" {
+  checker = Checker(list_of(["USA>U.S.", ". But>, but", ". Hence>. So", "!>.", "..>."], [". Net"]))
+  after = each(". But no", ". Hence no", ". Net", "!", "!!", "..", "...", "?", " .", "”.", "")
+  (keeps_first, keeps_next) = (each(false, true), each(false, true))
+  rest = checker.check(after).corrected(if keeps_next { [0] } else { [] })
+  first = if keeps_first { "USA" } else if rest.starts_with(".") { "U.S" } else { "U.S." }
+
+  var kept = List<Size>()
+  if keeps_first { kept.push(0) }
+  if keeps_next { kept.push(3) }
+  expect checker.check("USA{after}").corrected(kept) == "{first}{rest}"
+}
+
 // ## The same prose, written both ways
 // Correcting a draft should give what its writer would have typed if she had known the rules.
 
@@ -86,6 +100,9 @@ table Term | avoided: Str | preferred: Str {
   doctor   | "Dr."        | "Dr"
   britain  | "U.K."       | "UK"
   circa    | "approx."    | "c."
+  america  | "USA"        | "U.S."
+  evening  | "pm"         | "p.m."
+  company  | "Ltd"        | "Ltd."
 }
 
 table Quotes | opening: Str | closing: Str {
