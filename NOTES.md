@@ -1,7 +1,7 @@
 # Notes
 
 ## Open questions
-There are none.
+- **Is a dot in a typed ellipsis a full stop?** Today it is, since the rule for abbreviations makes no exception. So "USA..." becomes "U.S...", and a rule "..." → "…" turns "Wait... Then" into "Wait…. Then".
 
 ## Rules that always hold
 
@@ -46,6 +46,7 @@ There are none.
 - A draft is corrected once, so a correction isn't corrected again. Grammar around it, such as "a" or "an", isn't mended.
 - A correction keeps a first capital, or all capitals, that the writer added. A rule may change only capitals, and then allows one at the start of a sentence or a line.
 - README.md says when an abbreviation's full stop is kept. If keeping it leaves the text as she wrote it, no match is shown. A hyphen ends a word there as it does in matching, so "In-house" counts as "In".
+- Where the recommended wording ends in a full stop and the draft has one straight after the match, the draft's serves for both. If another correction removes that stop or supplies one, there's still just one. The match's note shows the whole wording.
 - A word that replaces a sign gets spaces, so "R&D" becomes "R and D".
 - A writer can keep any match as she wrote it. That affects only her own copy, and goes with the draft when she reloads the page.
 

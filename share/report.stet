@@ -52,12 +52,22 @@ pub fn Report.corrected_tokens(self, kept: [Size]) -> List<Text> {
   }
 
   var texts = @draft.map(token => token.text)
-  for finding in @findings {
+
+  // This goes backwards, since a replacement depends on what the text after it becomes.
+  for finding in reverse @findings {
     if kept.has(finding.offset) { continue }
+    replacement = sharing_stop(finding.replacement, texts[finding.place.end..])
     for at in finding.place.start..finding.place.end {
-      texts[at] = if at == finding.place.start { finding.replacement } else { "" }
+      texts[at] = if at == finding.place.start { replacement } else { "" }
     }
   }
 
   texts
+}
+
+// A full stop that comes straight after a replacement serves as its own too.
+fn sharing_stop(replacement: Str, rest: [Text]) -> Text {
+  stem = replacement.strip_suffix(".") else return replacement
+  next = rest.first_where(text => text != "") else return replacement
+  if next.starts_with(".") { stem } else { replacement }
 }

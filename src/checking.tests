@@ -68,6 +68,26 @@ test "a match that she keeps stays kept while she edits around it" {
   })
 }
 
+test "the tab and the copied text have the same full stops, and keeping a match restores hers" {
+  play(() => {
+    editor = signed_in("admin")
+    _ = (add_rule(editor, "etc.", "and so on"), add_rule(editor, "USA", "U.S."))
+    _ = add_rule(editor, "Dr.", "Dr")
+    draft = "Ask the Dr. She has pens, etc. They are from the USA."
+    tab = open_draft(joined("wren"), draft)
+    expect tab.texts(css("mark")) == ["etc.", "USA"]
+    expect tab.texts(css(".note .change")) == ["etc. → and so on.", "USA → U.S."]
+
+    tab.click("Corrected copy")
+    corrected = "Ask the Dr. She has pens, and so on. They are from the U.S."
+    expect tab.texts(css(".corrected")) == [corrected] and corrected_copy(tab) == corrected
+
+    tab.click("Keep as written, match 1")
+    tab.click("Keep as written, match 2")
+    expect tab.texts(css(".corrected")) == [draft] and corrected_copy(tab) == draft
+  })
+}
+
 test "an open draft follows the word list, and says when there's nothing to report" {
   play(() => {
     tab = open_draft(joined("wren"), "We need manpower.")
