@@ -192,6 +192,18 @@ test "a writer reports a false alarm, and her results change only when it's appr
   })
 }
 
+test "the word picker shows the signs between the words" with test_tabs {
+  play(() => {
+    _ = add_rule(signed_in("admin"), "etc.", "and so on")
+    tab = open_draft(joined("wren"), "Gifts, etc. bought AT&T today")
+    tab.click("False alarm, match 1")
+    expect tab.texts(css(".words > *")) == ["Gifts", ",", "etc.", "bought", "AT", "&", "T", "today"]
+    tab.click("Gifts")
+    tab.click("T")
+    expect tab.value("Phrase") == "Gifts, etc. bought AT&T"
+  })
+}
+
 test "she's told if her phrase is only the wording, and can type a longer one" with test_tabs {
   play(() => {
     (_, _, wren) = set_up()
