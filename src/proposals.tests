@@ -1,5 +1,6 @@
 import tasks
 import test_tabs { css }
+import unicode
 import server/scenarios { TestClient, becomes_true, wait, kill, start }
 import ../share/word_list { Rule }
 import ./account { joined, signed_in }
@@ -201,6 +202,24 @@ test "the word picker shows the signs between the words" with test_tabs {
     tab.click("Gifts")
     tab.click("T")
     expect tab.value("Phrase") == "Gifts, etc. bought AT&T"
+  })
+}
+
+test "the word picker reads as her text does, apart from its spaces" with test_tabs {
+  play(() => {
+    _ = add_rule(signed_in("admin"), "%", "per cent")
+    tab = joined("wren").open_tab("/")
+    for joint in [
+      " ", "\n", ", ", "&", "-", " — ", "'", "’", "’ ", " ‘", ".”\n(", " <😀> ", "...",
+    ] {
+      // "s" is there since an apostrophe before it makes a possessive.
+      text = ["one", "s", "two", "%", "s", "three", "s"].join(joint)
+      tab.type("Draft", text)
+      tab.click("False alarm, match 1")
+      shown = tab.texts(css(".words")).join("")
+      expect unicode.words(shown).join("") == unicode.words(text).join("")
+      tab.click("Cancel")
+    }
   })
 }
 
