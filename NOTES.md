@@ -51,6 +51,7 @@
 - A writer can keep any match as she wrote it. That affects only her own copy, and goes with the draft when she reloads the page.
 
 ### Proposals and exceptions
+- "Propose an exception" offers the words around the match, and shows the signs that stand between them.
 - A proposed phrase has the rule's wording in it and is longer. It can't already be an exception, or be waiting under her name.
 - A writer can have 50 proposals waiting, and may propose a declined phrase again.
 - Approving or adding an exception approves every waiting proposal of that phrase. Declining answers only the one.

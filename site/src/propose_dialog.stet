@@ -36,6 +36,7 @@ pub view ProposeDialog(alarm: FalseAlarm, on.close) {
       </hgroup>
       <div class="words" role="group" aria-label="Words in the phrase">
         for i, word in alarm.nearby.words key i {
+          if alarm.nearby.signs_before(i) is some(signs) { <span class="signs">{signs}</span> }
           if i == alarm.nearby.center {
             <span class="matched">{word.text}</span>
           } else {

@@ -48,6 +48,15 @@ pub fn around(draft: [Token], place: Match) -> Surroundings {
   }
 }
 
+// Returns the signs between the word at `index` and the one before, unless its label has them.
+// The match is shown without a label.
+pub fn Surroundings.signs_before(self, index: Int) -> Text? {
+  word = @words[index]
+  is_in_label = index != @center and word.label() != word.text
+  signs = tokens.tidy(word.joint)
+  if index == 0 or is_in_label or signs.is_empty() { none } else { signs }
+}
+
 pub fn Surroundings.phrase(self, choice: Choice) -> Text {
   rest = @words[choice.first + 1..choice.last + 1].map(word => word.joint + word.text)
   tokens.tidy(@words[choice.first].text + rest.join(""))
