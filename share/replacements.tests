@@ -43,6 +43,11 @@ test "the draft's full stop serves for a recommended abbreviation too" {
     == "Is it 5 p.m.? At 5 p.m., we close in the USA. We open at 1 p.m."
 }
 
+test "a draft of 100,000 words has all of its stops right" {
+  draft = "Ask Dr. Lee for pens, etc. They’re from the USA. ".repeat(10_000)
+  expect styled(draft) == "Ask Dr Lee for pens, and so on. They’re from the U.S. ".repeat(10_000)
+}
+
 // ## What follows the stop
 
 const listed_words = "A An And But He I If In It She That The Then There These They This We You"
