@@ -14,8 +14,18 @@ const max_mailbox_size = 64
 
 // Every character of the text is in exactly one of the tokens.
 pub fn split(text: Str) -> List<Token> {
+  claim text_of(result) == text
+  claim every i, token in result { token.start == text_of(result[..i]).size }
+
   var chars = List<Char>(), offsets = List<Size>()
   for (offset, char) in unicode.char_indices(text) {
+    invariant offsets.size == chars.size
+    invariant if chars.is_empty() {
+      identical(_rest, unicode.char_indices(text))
+    } else {
+      offsets[0] == 0
+    }
+
     chars.push(char)
     offsets.push(offset)
   }
@@ -25,6 +35,9 @@ pub fn split(text: Str) -> List<Token> {
   var found = List<Token>(), at = 0
   while at < chars.size {
     decreases chars.size - at
+    invariant 0 <= at <= chars.size and offsets[at] <= text.size
+    invariant text_of(found) == text.bytes[..offsets[at]]
+    invariant every i, token in found { token.start == text_of(found[..i]).size }
 
     (kind, size) = first_token(chars[at..])
     piece = text[offsets[at]..offsets[at + size]]
@@ -35,7 +48,14 @@ pub fn split(text: Str) -> List<Token> {
   found
 }
 
-pub fn join(run: [Token]) -> Text { run.map(token => token.text).join("") }
+// What `join` gives, as proofs say it.
+pub spec fn text_of(run: [Token]) -> [u8] { run.flat_map(token => token.text.bytes) }
+
+pub fn join(run: [Token]) -> Text {
+  claim result == text_of(run)
+
+  run.map(token => token.text).join("")
+}
 
 // The keys that a draft has to have, one after another, to match this phrase.
 pub fn keys(phrase: Str) -> List<Text> { split(tidy(phrase)).map(token => token.key) }
