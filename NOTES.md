@@ -13,7 +13,7 @@
 - An admin is an editor who also gives out roles.
 
 ### Checking a draft
-- Where rules overlap, the longest matching phrase wins. Its length is the number of characters in the rule's wording. Of two that are as long, the earlier in the draft wins.
+- Where rules overlap, the longest matching phrase wins. Its length is the number of characters in the rule's wording, where an accented letter is one, and an invisible character is none. Of two that are as long, the earlier in the draft wins.
 - Text inside an approved exception is never altered.
 - An exception holds against every rule, and not just the one that was reported. That includes a longer one that only partly overlaps it.
 - An exception doesn't have to match capitals, so "Manpower Group" also protects "manpower group".

@@ -20,9 +20,9 @@ pub fn Checker.new(list: WordList) -> Checker {
 
   Checker {
     rules: list.rules,
-    wordings: Phrases(list.rules.map(rule => tokens.keys(rule.advice.avoid))),
+    wordings: Phrases(list.rules.map(rule => Text(rule.advice.avoid))),
     recommended: list.rules.map(rule => tokens.keys(rule.advice.prefer)),
-    exceptions: Phrases(list.exceptions.map(exception => tokens.keys(exception.phrase))),
+    exceptions: Phrases(list.exceptions.map(exception => Text(exception.phrase))),
   }
 }
 
@@ -54,7 +54,7 @@ pub fn Checker.check(self, text: Str, source: Source = :prose) -> Report {
 
 // Returns the rules that could never apply if this phrase were an exception.
 pub fn Checker.rules_containing(self, phrase: Str) -> List<Rule> {
-  sought = Phrases([tokens.keys(phrase)])
+  sought = Phrases([phrase])
   var found = List<Rule>()
   for i, wording in @wordings.all {
     if not sought.find_in(wording).is_empty() { found.push(@rules[i]) }

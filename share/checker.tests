@@ -41,6 +41,12 @@ test "a phrase's length is in characters, and the draft's spacing doesn't add to
   expect correct("ééé b cccc", ["ééé b>x", "b cccc>y"]) == "ééé y"
 }
 
+test "a letter counts once in a phrase's length, however it's stored or matched" {
+  letter = each("ß", "ﬁ", "İ", "é", "e\u{301}", "e\u{ad}")
+  expect correct("a{letter} b ccc", ["a{letter} b>x", "b ccc>y"]) == "a{letter} y"
+  expect correct("a{letter} b cc", ["a{letter} b>x", "b cc>y"]) == "x cc"
+}
+
 test "an exception protects its own words, and not the same word elsewhere" {
   text = "MANPOWER\n group’s manpower"
   expect correct(text, ["manpower>staff"], ["Manpower Group"]) == "MANPOWER\n group’s staff"

@@ -1,4 +1,5 @@
-// Finds where any of a list of phrases occurs in a text. Both are given as their tokens' keys.
+// Finds where any of a list of phrases occurs in a text, which is given as its tokens' keys.
+import ./tokens
 
 // The phrase at position `phrase` in its list covers the tokens from `start` up to `end`.
 // `length` is the number of characters in the phrase, however the text happens to be spaced.
@@ -10,8 +11,6 @@ pub fn Match.overlaps(self, other: Match) -> Bool {
   @start < other.end and other.start < @end
 }
 
-fn length_of(phrase: [Text]) -> Int { phrase.sum(key => Int(key.char_count())) }
-
 pub fn occurs_at(keys: [Text], start: Int, phrase: [Text]) -> Bool {
   claim result
     == (0 <= start
@@ -22,28 +21,34 @@ pub fn occurs_at(keys: [Text], start: Int, phrase: [Text]) -> Bool {
 }
 
 // The phrases are indexed by their first keys, so that a long list doesn't slow a search.
-pub type Phrases { pub readonly all: List<List<Text>>, by_first_key: Map<Text, List<Size>> }
+pub type Phrases {
+  pub readonly all: List<List<Text>>,  // each phrase's keys
+  pub readonly lengths: List<Int>,
+  by_first_key: Map<Text, List<Size>>,
+}
   claim every i, phrase in @all {
     if phrase.size > 0 {
       @by_first_key.get(phrase[0]) is some(indexes) and indexes.has(i)
     }
   }
 
-pub fn Phrases.new(take all: List<List<Text>>) -> Phrases {
-  claim result.all == old all
+pub fn Phrases.new(texts: [Text]) -> Phrases {
+  claim result.all == texts.map(text => tokens.keys(text))
+  claim result.lengths == texts.map(text => tokens.length(text))
 
+  all = texts.map(text => tokens.keys(text))
   var by_first_key = Map<Text, List<Size>>()
   for i, phrase in all {
     if phrase.first() is some(key) { by_first_key.get_or_insert(key, []).push(i) }
   }
 
-  Phrases { all, by_first_key }
+  Phrases { all, lengths: texts.map(text => tokens.length(text)), by_first_key }
 }
 
 pub spec fn Phrases.is_match(self, keys: [Text], found: Match) -> Bool {
   @all.get(found.phrase) is some(phrase)
     and found.end == found.start + phrase.size
-    and found.length == length_of(phrase)
+    and @lengths.get(found.phrase) == found.length
     and occurs_at(keys, found.start, phrase)
 }
 
@@ -80,7 +85,7 @@ pub fn Phrases.find_in(self, keys: [Text]) -> List<Match> {
       phrase = @all[index]
       if occurs_at(keys, start, phrase) {
         end = start + phrase.size
-        matches.push(Match { phrase: index, start, end, length: length_of(phrase) })
+        matches.push(Match { phrase: index, start, end, length: @lengths[index] })
       }
     }
   }
@@ -89,7 +94,7 @@ pub fn Phrases.find_in(self, keys: [Text]) -> List<Match> {
 }
 
 test "every match is found, even where they overlap" {
-  phrases = Phrases([["a", "a"], ["a"], ["b", "c"], []])
-  found = phrases.find_in(["a", "a", "a", "b"]).map(it => (it.phrase, it.start, it.end))
+  phrases = Phrases(["!!", "!", "?.", ""])
+  found = phrases.find_in(["!", "!", "!", "?"]).map(it => (it.phrase, it.start, it.end))
   expect found == [(0, 0, 2), (1, 0, 1), (0, 1, 3), (1, 1, 2), (1, 2, 3)]
 }

@@ -67,9 +67,12 @@ pub fn phrase_key(phrase: Str) -> Text { keys(phrase).join("") }
 pub fn tidy(phrase: Str) -> Text { unicode.words(trim(phrase)).join(" ") }
 
 // Unlike a comparison of keys, this tells capitals apart.
-pub fn are_spelled_alike(first: Str, second: Str) -> Bool {
-  unicode.nfc(plain(tidy(first))) == unicode.nfc(plain(tidy(second)))
-}
+pub fn are_spelled_alike(first: Str, second: Str) -> Bool { spelling(first) == spelling(second) }
+
+// Counts a phrase's characters. Its keys won't do for that, since the key of "ß" is "ss".
+pub fn length(phrase: Str) -> Int { spelling(phrase).char_count() }
+
+fn spelling(phrase: Str) -> Text { unicode.nfc(plain(tidy(phrase))) }
 
 fn trim(phrase: Str) -> Str { unicode.trim_where(phrase, is_gap) }
 

@@ -81,7 +81,7 @@ export mutation propose(
 // The wording alone would switch its rule off, which isn't what an exception is for.
 fn check_is_longer_phrase(phrase: Str, wording: Str) {
   (keys, wording_keys) = (tokens.keys(phrase), tokens.keys(wording))
-  if keys.size <= wording_keys.size or phrases.Phrases([wording_keys]).find_in(keys).is_empty() {
+  if keys.size <= wording_keys.size or phrases.Phrases([wording]).find_in(keys).is_empty() {
     fail calls.invalid("Give a longer phrase that has “{wording}” in it.", field: "phrase")
   }
 }

@@ -2,7 +2,6 @@
 import icons { Icon }
 import ../../share/phrases { Phrases }
 import ../../share/report { Finding, Report }
-import ../../share/tokens
 import ../../src/proposals
 import ./draft
 import ./layout { Empty }
@@ -46,8 +45,7 @@ pub view Margin(checked: Report, rule_count: Int, selected: Size?, on.pick: Int)
 view Notes(checked: Report, selected: Size?, on.pick: Int) {
   // Her waiting proposals only label the notes. They have no part in the check.
   live mine = Server.proposals.mine()
-  live waiting =
-    Phrases((@mine else []).filter(it => it.decision is none).map(it => tokens.keys(it.phrase)))
+  live waiting = Phrases((@mine else []).filter(it => it.decision is none).map(it => it.phrase))
   live proposed = @waiting.find_in(checked.draft.map(token => token.key))
   var alarm: FalseAlarm? = none
 
