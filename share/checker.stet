@@ -42,14 +42,18 @@ pub fn Checker.check(self, text: Str, source: Source = :prose) -> Report {
   keys = draft.map(token => token.key)
   protected = @exceptions.find_in(keys)
   var findings = List<Finding>()
-  for place in @winning_matches(keys, protected) {
+  winners = @winning_matches(keys, protected)
+  for done, place in winners {
+    invariant report.are_in_order(findings, draft.size)
+    invariant every finding in findings { winners[..done].has(finding.place) }
+
     rule = @rules[place.phrase]
     replacement = replacements.fitted(rule.advice, draft, place, source) else continue
     written = tokens.join(draft[place.start..place.end])
     findings.push(Finding { offset: draft[place.start].start, place, rule, written, replacement })
   }
 
-  Report { draft, findings, protected }
+  Report(draft, findings, protected)
 }
 
 // Returns the rules that could never apply if this phrase were an exception.

@@ -6,9 +6,30 @@ import ./word_list { Rule }
 // A match that the writer is shown. `offset` is where it starts in the draft, in bytes.
 pub data Finding { offset: Size, place: Match, rule: Rule, written: Text, replacement: Text }
 
-// `findings` is in the order of the draft, and `protected` has each place where an exception
-// occurs.
-pub data Report { draft: List<Token>, findings: List<Finding>, protected: List<Match> }
+pub type Report {
+  pub readonly draft: List<Token>,
+  pub readonly findings: List<Finding>,
+  pub readonly protected: List<Match>,  // each place where an exception occurs
+}
+  claim are_in_order(@findings, @draft.size)
+
+// The findings lie within a draft of this many tokens, one after another.
+pub spec fn are_in_order(findings: [Finding], token_count: Int) -> Bool {
+  every later in 0..findings.size {
+    findings[later].place.end <= token_count
+      and every earlier in 0..later { findings[earlier].place.end <= findings[later].place.start }
+  }
+}
+
+pub fn Report.new(
+  take draft: List<Token>,
+  take findings: List<Finding>,
+  take protected: List<Match>,
+) -> Report {
+  proved require are_in_order(findings, draft.size)
+
+  Report { draft, findings, protected }
+}
 
 // Returns each rule that has a finding, once.
 pub fn Report.rules(self) -> List<Rule> {
@@ -39,7 +60,11 @@ pub fn Report.word_count(self) -> Int {
 }
 
 // `kept` has the offsets of the findings that the writer wants left as she wrote them.
-pub fn Report.corrected(self, kept: [Size] = []) -> Text { @corrected_tokens(kept).join("") }
+pub fn Report.corrected(self, kept: [Size] = []) -> Text {
+  claim result == @corrected_tokens(kept).flat_map(text => text.bytes)
+
+  @corrected_tokens(kept).join("")
+}
 
 // Returns what each of the draft's tokens becomes. A replacement stands in for its match's first
 // token, and the rest become empty.
@@ -51,10 +76,17 @@ pub fn Report.corrected_tokens(self, kept: [Size]) -> List<Text> {
     }
   }
 
+  claim every finding in @findings { kept.has(finding.offset) or is_replaced(finding, result) }
+
   var texts = @draft.map(token => token.text)
 
   // This goes backwards, since a replacement depends on what the text after it becomes.
-  for finding in reverse @findings {
+  for done, finding in reverse @findings {
+    invariant texts.size == @draft.size
+    invariant every i in done..@findings.size {
+      kept.has(@findings[i].offset) or is_replaced(@findings[i], texts)
+    }
+
     if kept.has(finding.offset) { continue }
     replacement = sharing_stop(finding.replacement, texts[finding.place.end..])
     for at in finding.place.start..finding.place.end {
@@ -65,8 +97,27 @@ pub fn Report.corrected_tokens(self, kept: [Size]) -> List<Text> {
   texts
 }
 
+// The finding's tokens have become its own replacement, and nothing more.
+spec fn is_replaced(finding: Finding, texts: [Text]) -> Bool {
+  place = finding.place
+  place.end <= texts.size
+    and stands_for(texts[place.start], finding.replacement, texts[place.end..])
+    and every at in place.start + 1..place.end { texts[at] == "" }
+}
+
+// `text` is the whole replacement, but for a last full stop that the rest of the copy begins with.
+spec fn stands_for(text: Str, replacement: Str, rest: [Text]) -> Bool {
+  if replacement.ends_with(".") and rest.flat_map(it => it.bytes).starts_with(".") {
+    text + "." == replacement
+  } else {
+    text == replacement
+  }
+}
+
 // A full stop that comes straight after a replacement serves as its own too.
 fn sharing_stop(replacement: Str, rest: [Text]) -> Text {
+  claim stands_for(result, replacement, rest)
+
   stem = replacement.strip_suffix(".") else return replacement
   next = rest.first_where(text => text != "") else return replacement
   if next.starts_with(".") { stem } else { replacement }
