@@ -27,6 +27,7 @@ pub fn Checker.new(list: WordList) -> Checker {
 }
 
 pub fn Checker.check(self, text: Str, source: Source = :prose) -> Report {
+  claim tokens.text_of(result.draft) == text
   claim every phrase in @exceptions.all {
     every start: Size {
       if phrases.occurs_at(result.draft.map(token => token.key), start, phrase)
@@ -120,5 +121,25 @@ pub proof fn exceptions_are_never_altered(
       and checked.corrected_tokens(kept) returns corrected
       and phrases.occurs_at(checked.draft.map(token => token.key), start, phrase) {
     every at in start..start + phrase.size { corrected[at] == checked.draft[at].text }
+      and checked.leaves_alone(text, kept, start, start + phrase.size)
+  }
+
+  if tokens.keys(list.exceptions[index].phrase) returns phrase
+      and Checker(list) returns checker
+      and checker.check(text) returns checked {
+    report.only_matches_change(checked, text, kept, start, start + phrase.size)
+  }
+}
+
+// A writer who is shown no match, or who keeps them all, gets back exactly what she pasted.
+pub proof fn unchanged_if_all_are_kept(checker: Checker, text: Str, kept: [Size]) {
+  claim if checker.check(text) returns checked
+      and checked.corrected(kept) returns corrected
+      and checked.findings.all(finding => kept.has(finding.offset)) {
+    corrected == text
+  }
+
+  if checker.check(text) returns checked {
+    report.only_matches_change(checked, text, kept, 0, checked.draft.size)
   }
 }

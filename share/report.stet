@@ -61,7 +61,7 @@ pub fn Report.word_count(self) -> Int {
 
 // `kept` has the offsets of the findings that the writer wants left as she wrote them.
 pub fn Report.corrected(self, kept: [Size] = []) -> Text {
-  claim result == @corrected_tokens(kept).flat_map(text => text.bytes)
+  claim result == joined(@corrected_tokens(kept))
 
   @corrected_tokens(kept).join("")
 }
@@ -107,7 +107,7 @@ spec fn is_replaced(finding: Finding, texts: [Text]) -> Bool {
 
 // `text` is the whole replacement, but for a last full stop that the rest of the copy begins with.
 spec fn stands_for(text: Str, replacement: Str, rest: [Text]) -> Bool {
-  if replacement.ends_with(".") and rest.flat_map(it => it.bytes).starts_with(".") {
+  if replacement.ends_with(".") and joined(rest).starts_with(".") {
     text + "." == replacement
   } else {
     text == replacement
@@ -122,3 +122,29 @@ fn sharing_stop(replacement: Str, rest: [Text]) -> Text {
   next = rest.first_where(text => text != "") else return replacement
   if next.starts_with(".") { stem } else { replacement }
 }
+
+// The tokens from `start` up to `end` have the same bytes in `text` and in the corrected copy,
+// where they come between what becomes of the tokens on each side.
+pub spec fn Report.leaves_alone(self, text: Str, kept: [Size], start: Int, end: Int) -> Bool {
+  0 <= start <= end <= @draft.size
+    and if @corrected_tokens(kept) returns texts and @corrected(kept) returns copied {
+      stretch = tokens.text_of(@draft[start..end])
+      text == tokens.text_of(@draft[..start]) + stretch + tokens.text_of(@draft[end..])
+        and copied == joined(texts[..start]) + stretch + joined(texts[end..])
+    }
+}
+
+// Any stretch of the text that's clear of the matches, or has only kept ones, is copied as it is.
+pub proof fn only_matches_change(checked: Report, text: Str, kept: [Size], start: Int, end: Int) {
+  require tokens.text_of(checked.draft) == text
+
+  spec is_clear = every finding in checked.findings {
+    kept.has(finding.offset) or max(start, finding.place.start) >= min(end, finding.place.end)
+  }
+
+  claim if 0 <= start <= end <= checked.draft.size and is_clear {
+    checked.leaves_alone(text, kept, start, end)
+  }
+}
+
+spec fn joined(texts: [Text]) -> [u8] { texts.flat_map(text => text.bytes) }
