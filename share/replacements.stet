@@ -11,6 +11,18 @@ pub type Source = prose | phrase
 // with a rule that only changes capitals, since matching ignores those, and with one that only
 // drops a full stop, where the sentence needs it.
 pub fn fitted(advice: Advice, draft: [Token], place: Match, source: Source) -> Text? {
+  require place.end <= draft.size
+
+  // Whatever is put in is this rule's recommended wording.
+  claim if result is some(replacement) { is_fitting_of(replacement, advice.prefer) }
+
+  // A match is only passed over if it already reads that way. In a phrase, no stop is allowed for.
+  claim if reads_as_advised(advice, draft, place, "") { result is none }
+  claim if result is none {
+    reads_as_advised(advice, draft, place, "")
+      or (source == :prose and reads_as_advised(advice, draft, place, "."))
+  }
+
   (before, after) = (draft[..place.start], draft[place.end..])
   written = tokens.join(draft[place.start..place.end])
   var wording = with_capitals(advice, written, before)
@@ -30,6 +42,30 @@ pub fn fitted(advice: Advice, draft: [Token], place: Match, source: Source) -> T
   opening = gap(before.last()?.kind, chars.first())
   closing = gap(after.first()?.kind, chars.last())
   "{opening}{wording}{closing}"
+}
+
+// It differs from `prefer` at most by its capitals, a full stop, and a space on each side.
+pub spec fn is_fitting_of(replacement: Str, prefer: Str) -> Bool {
+  any wording: Text {
+    is_casing_of(wording, prefer)
+      and (is_spaced(replacement, wording) or is_spaced(replacement, wording + "."))
+  }
+}
+
+spec fn is_casing_of(wording: Str, prefer: Str) -> Bool {
+  wording == prefer or wording == capitalized(prefer) or wording == unicode.upper(prefer)
+}
+
+spec fn is_spaced(text: [u8], core: [u8]) -> Bool {
+  text == core or text == " " + core or text == core + " " or text == " " + core + " "
+}
+
+// The match is spelled as the recommended wording would be in its place, followed by `ending`.
+// Only claims use this. It isn't a spec function, since it builds text.
+pub fn reads_as_advised(advice: Advice, draft: [Token], place: Match, ending: Str) -> Bool {
+  if place.end > draft.size { return false }
+  written = tokens.join(draft[place.start..place.end])
+  tokens.are_spelled_alike(with_capitals(advice, written, draft[..place.start]) + ending, written)
 }
 
 fn gap(neighbor: tokens.Kind?, edge: Char?) -> Literal {
@@ -64,6 +100,8 @@ fn opens_sentence(token: Token) -> Bool {
 // Capitals that the writer added are carried over. Those that are in the rule's own wording, as in
 // "ASAP", are carried over only to start a sentence.
 fn with_capitals(advice: Advice, written: Str, before: [Token]) -> Text {
+  claim is_casing_of(result, advice.prefer)
+
   if is_all_capitals(written) and not is_all_capitals(advice.avoid) {
     return unicode.upper(advice.prefer)
   }
