@@ -4,7 +4,7 @@ import ./overlaps
 import ./phrases { Match, Phrases }
 import ./replacements { Source }
 import ./report { Finding, Report }
-import ./tokens
+import ./tokens { Token }
 import ./word_list { Rule, WordList }
 
 pub type Checker {
@@ -13,8 +13,13 @@ pub type Checker {
   recommended: List<List<Text>>,  // the keys of each rule's recommended wording
   exceptions: Phrases,
 }
+  // A match's position in these lists is its rule's.
+  claim @wordings.all == @rules.map(rule => tokens.keys(rule.advice.avoid))
+  claim @wordings.lengths == @rules.map(rule => tokens.length(rule.advice.avoid))
+  claim @recommended == @rules.map(rule => tokens.keys(rule.advice.prefer))
 
 pub fn Checker.new(list: WordList) -> Checker {
+  claim result.rules == list.rules
   claim result.wordings.all == list.rules.map(rule => tokens.keys(rule.advice.avoid))
   claim result.exceptions.all == list.exceptions.map(exception => tokens.keys(exception.phrase))
 
@@ -28,6 +33,8 @@ pub fn Checker.new(list: WordList) -> Checker {
 
 pub fn Checker.check(self, text: Str, source: Source = :prose) -> Report {
   claim tokens.text_of(result.draft) == text
+
+  // No finding touches an exception.
   claim every phrase in @exceptions.all {
     every start: Size {
       if phrases.occurs_at(result.draft.map(token => token.key), start, phrase)
@@ -39,6 +46,20 @@ pub fn Checker.check(self, text: Str, source: Source = :prose) -> Report {
     }
   }
 
+  // The findings are the winning matches, apart from those that already read as their rules advise.
+  spec draft_keys = result.draft.map(token => token.key)
+  spec won = @winning_matches(draft_keys, result.protected)
+  claim result.draft == tokens.split(text) and result.protected == @exceptions.find_in(draft_keys)
+  claim @are_winners(draft_keys, won)
+  claim every finding in result.findings {
+    won.has(finding.place) and @is_right(result.draft, finding)
+  }
+
+  claim every place in won {
+    result.findings.any(finding => finding.place == place)
+      or @needs_no_change(result.draft, place, source)
+  }
+
   draft = tokens.split(text)
   keys = draft.map(token => token.key)
   protected = @exceptions.find_in(keys)
@@ -47,14 +68,46 @@ pub fn Checker.check(self, text: Str, source: Source = :prose) -> Report {
   for done, place in winners {
     invariant report.are_in_order(findings, draft.size)
     invariant every finding in findings { winners[..done].has(finding.place) }
+    invariant every finding in findings { @is_right(draft, finding) }
+    invariant every earlier in winners[..done] {
+      findings.any(finding => finding.place == earlier) or @needs_no_change(draft, earlier, source)
+    }
 
-    rule = @rules[place.phrase]
-    replacement = replacements.fitted(rule.advice, draft, place, source) else continue
-    written = tokens.join(draft[place.start..place.end])
-    findings.push(Finding { offset: draft[place.start].start, place, rule, written, replacement })
+    if @finding(draft, place, source) is some(finding) { findings.push(finding) }
   }
 
   Report(draft, findings, protected)
+}
+
+// Returns none if the match needs no correction.
+fn Checker.finding(self, draft: [Token], place: Match, source: Source) -> Finding? {
+  claim if result is some(found) {
+    found.place == place and @is_right(draft, found)
+  } else {
+    @needs_no_change(draft, place, source)
+  }
+
+  rule = @rules[place.phrase]
+  replacement = try replacements.fitted(rule.advice, draft, place, source)
+  written = tokens.join(draft[place.start..place.end])
+  Finding { offset: draft[place.start].start, place, rule, written, replacement }
+}
+
+// The finding has its match's own rule and text, and that rule's advice, which isn't there already.
+spec fn Checker.is_right(self, draft: [Token], finding: Finding) -> Bool {
+  Finding { offset, place, rule, written, replacement } = finding
+  @rules.get(place.phrase) == rule
+    and place.end <= draft.size
+    and offset == draft[place.start].start
+    and written == tokens.text_of(draft[place.start..place.end])
+    and replacements.is_fitting_of(replacement, rule.advice.prefer)
+    and not replacements.reads_as_advised(rule.advice, draft, place, "")
+}
+
+spec fn Checker.needs_no_change(self, draft: [Token], place: Match, source: Source) -> Bool {
+  @rules.get(place.phrase) is some(rule)
+    and (replacements.reads_as_advised(rule.advice, draft, place, "")
+      or (source == :prose and replacements.reads_as_advised(rule.advice, draft, place, ".")))
 }
 
 // Returns the rules that could never apply if this phrase were an exception.
@@ -68,20 +121,57 @@ pub fn Checker.rules_containing(self, phrase: Str) -> List<Rule> {
   found
 }
 
+// ## Which matches win
+
+// A rule's wording occurs here, clear of every exception, and not inside its own advice.
+spec fn Checker.takes_part(self, keys: [Text], found: Match) -> Bool {
+  @wordings.is_match(keys, found)
+    and every other: Match {
+      not (@exceptions.is_match(keys, other) and found.overlaps(other))
+    }
+    and not @has_own_advice_around(keys, found)
+}
+
+// The rule's recommended wording is longer than the match, and occurs around it.
+spec fn Checker.has_own_advice_around(self, keys: [Text], found: Match) -> Bool {
+  @recommended.get(found.phrase) is some(advised)
+    and advised.size > found.end - found.start
+    and any start in 0..=found.start {
+      found.end <= start + advised.size and phrases.occurs_at(keys, start, advised)
+    }
+}
+
+// The winners take part and don't overlap, and every other match that takes part has lost to one.
+spec fn Checker.are_winners(self, keys: [Text], winners: [Match]) -> Bool {
+  every later in 0..winners.size {
+    @takes_part(keys, winners[later])
+      and every earlier in 0..later { winners[earlier].end <= winners[later].start }
+  }
+    and every found: Match {
+      if @takes_part(keys, found) {
+        any winner in winners { overlaps.prevails(winner, found) }
+      }
+    }
+}
+
 fn Checker.winning_matches(self, keys: [Text], protected: [Match]) -> List<Match> {
   // Each winner is a rule's wording, clear of every exception and of the other winners.
   claim every winner in result {
-    @wordings.is_match(keys, winner) and not protected.any(it => winner.overlaps(it))
+    @wordings.is_match(keys, winner)
+      and not protected.any(it => winner.overlaps(it))
+      and not @has_own_advice_around(keys, winner)
   }
 
   claim every later in 0..result.size {
     every earlier in 0..later { result[earlier].end <= result[later].start }
   }
 
-  // A match only loses to one that's at least as long.
+  // A match only loses to one that's longer, or as long and no later.
   claim every found: Match {
-    if @wordings.is_match(keys, found) and @is_contender(keys, protected, found) {
-      any winner in result { winner.overlaps(found) and winner.length >= found.length }
+    if @wordings.is_match(keys, found)
+        and not protected.any(it => found.overlaps(it))
+        and not @has_own_advice_around(keys, found) {
+      any winner in result { overlaps.prevails(winner, found) }
     }
   }
 
@@ -94,6 +184,8 @@ fn Checker.is_contender(self, keys: [Text], protected: [Match], found: Match) ->
 
 // Without this, a rule that turns "Covid" into "Covid-19" would turn that into "Covid-19-19".
 fn Checker.is_inside_own_advice(self, keys: [Text], found: Match) -> Bool {
+  claim result == @has_own_advice_around(keys, found)
+
   advised = @recommended.get(found.phrase) else return false
   extra = advised.size - (found.end - found.start)
   if extra <= 0 { return false }
@@ -102,6 +194,31 @@ fn Checker.is_inside_own_advice(self, keys: [Text], found: Match) -> Bool {
   }
 
   false
+}
+
+// ## What a writer can rely on
+
+// If a match is longer than all that overlap it, she's shown it with its own rule, unless it needs
+// no change. Either way she's shown none of the others.
+pub proof fn longest_phrase_wins(checker: Checker, text: Str, longest: Match) {
+  claim if checker.check(text) returns checked
+      and checker.is_longest(checked.draft.map(token => token.key), longest) {
+    is_shown = any finding in checked.findings { finding.place == longest }
+    (is_shown or checker.needs_no_change(checked.draft, longest, :prose))
+      and every finding in checked.findings {
+        if finding.place.overlaps(longest) {
+          finding.place == longest and checker.rules.get(longest.phrase) == finding.rule
+        }
+      }
+  }
+}
+
+spec fn Checker.is_longest(self, keys: [Text], found: Match) -> Bool {
+  @takes_part(keys, found) and every other: Match {
+    if @takes_part(keys, other) and other.overlaps(found) {
+      other == found or other.length < found.length
+    }
+  }
 }
 
 // Wherever an exception's phrase occurs in a draft, the corrected copy has those tokens just as

@@ -1,6 +1,13 @@
 // Decides between matches that overlap.
 import ./phrases { Match }
 
+// The two overlap, and the winner is longer, or as long and no later. It may be the other itself.
+pub spec fn prevails(winner: Match, other: Match) -> Bool {
+  winner.overlaps(other)
+    and (winner.length > other.length
+      or (winner.length == other.length and winner.start <= other.start))
+}
+
 // Returns the matches that win, in the order of the text.
 // The longest goes first, and of two that are as long, the earlier. A match that has lost doesn't
 // stand in the way of a shorter one.
@@ -11,7 +18,7 @@ pub fn winners(matches: [Match]) -> List<Match> {
   }
 
   claim every found in matches {
-    any winner in result { winner.overlaps(found) and winner.length >= found.length }
+    any winner in result { prevails(winner, found) }
   }
 
   longest_first = matches.sorted_by(it => (-it.length, it.start))
@@ -19,7 +26,7 @@ pub fn winners(matches: [Match]) -> List<Match> {
   for done, found in longest_first {
     invariant every winner in won { longest_first[..done].has(winner) }
     invariant every tried in longest_first[..done] {
-      any winner in won { winner.overlaps(tried) and winner.length >= tried.length }
+      any winner in won { prevails(winner, tried) }
     }
 
     place = won.partition_point(winner => winner.end <= found.start)
