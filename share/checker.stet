@@ -110,6 +110,12 @@ spec fn Checker.needs_no_change(self, draft: [Token], place: Match, source: Sour
       or (source == :prose and replacements.reads_as_advised(rule.advice, draft, place, ".")))
 }
 
+pub spec fn Checker.has_exception_in(self, text: Str) -> Bool {
+  any found: Match {
+    @exceptions.is_match(tokens.split(text).map(token => token.key), found)
+  }
+}
+
 // Returns the rules that could never apply if this phrase were an exception.
 pub fn Checker.rules_containing(self, phrase: Str) -> List<Rule> {
   sought = Phrases([phrase])
@@ -258,5 +264,16 @@ pub proof fn unchanged_if_all_are_kept(checker: Checker, text: Str, kept: [Size]
 
   if checker.check(text) returns checked {
     report.only_matches_change(checked, text, kept, 0, checked.draft.size)
+  }
+}
+
+// Checking a text as a phrase finds all that checking it as prose does, so editors miss nothing
+// that a writer would be shown.
+pub proof fn phrase_has_findings_of_prose(checker: Checker, text: Str) {
+  claim if checker.check(text, source: :prose) returns prose
+      and checker.check(text, source: :phrase) returns phrase {
+    every shown in prose.findings {
+      any finding in phrase.findings { finding.place == shown.place and finding.rule == shown.rule }
+    }
   }
 }

@@ -1,5 +1,6 @@
 // Finds where the word list works against itself.
 import ./checker { Checker }
+import ./report { Report }
 import ./word_list { Rule, WordList, max_phrase_length }
 
 // A writer who followed `rule` would be flagged by the `tripped` rules, and told to write
@@ -15,6 +16,25 @@ pub fn Conflicts.count(self) -> Int { @trips.size + @blocked.size }
 
 // This uses the writers' own checker, so a conflict is what a writer could run into.
 pub fn find(list: WordList) -> Conflicts {
+  // A rule is listed if its recommended wording trips any, with each that it trips and no other.
+  claim every rule in list.rules {
+    Checker(list).check(advice_in_use(rule), source: :phrase).findings.is_empty()
+      or result.trips.any(found => found.rule == rule)
+  }
+
+  claim every found in result.trips {
+    list.rules.has(found.rule)
+      and found.has_just_the_rules_of(
+        Checker(list).check(advice_in_use(found.rule), source: :phrase)
+      )
+  }
+
+  // A rule is listed as blocked just if an exception occurs in its wording.
+  claim every rule: Rule {
+    result.blocked.any(found => found.rule == rule)
+      == (list.rules.has(rule) and Checker(list).has_exception_in(rule.advice.avoid))
+  }
+
   checker = Checker(list)
   Conflicts {
     trips: list.rules.filter_map(rule => trip(checker, rule)),
@@ -30,16 +50,59 @@ pub fn trips_involving(rule: Rule, list: WordList) -> List<Trip> {
   trips.filter(found => found.rule == rule or found.tripped.has(rule))
 }
 
+// A rule about capitals allows one at the start of a sentence, so a recommended wording is tried
+// after another word. That word is too long to be part of any phrase.
+const opening = "x".repeat(max_phrase_length + 1) + " "
+
+fn advice_in_use(rule: Rule) -> Text {
+  claim result == opening + rule.advice.prefer
+
+  opening + rule.advice.prefer
+}
+
+spec fn Trip.has_just_the_rules_of(self, checked: Report) -> Bool {
+  not @tripped.is_empty()
+    and every finding in checked.findings { @tripped.any(rule => rule.id == finding.rule.id) }
+    and every rule in @tripped { checked.findings.any(finding => finding.rule == rule) }
+}
+
 fn trip(checker: Checker, rule: Rule) -> Trip? {
-  // A rule about capitals allows one at the start of a sentence, so the wording is tried after
-  // another word. That word is too long to be part of any phrase.
-  opening = "x".repeat(max_phrase_length + 1) + " "
-  checked = checker.check(opening + rule.advice.prefer, source: :phrase)
+  spec expected = checker.check(advice_in_use(rule), source: :phrase)
+  claim if result is some(found) {
+    found.rule == rule and found.has_just_the_rules_of(expected)
+  } else {
+    expected.findings.is_empty()
+  }
+
+  checked = checker.check(advice_in_use(rule), source: :phrase)
   if checked.findings.is_empty() { return none }
   Trip { rule, tripped: checked.rules(), becomes: checked.corrected()[opening.size..] }
 }
 
 fn blocked(checker: Checker, rule: Rule) -> Blocked? {
+  claim (result is not none) == checker.has_exception_in(rule.advice.avoid)
+  claim if result is some(found) { found.rule == rule }
+
   exceptions = checker.check(rule.advice.avoid, source: :phrase).protected_phrases()
   if exceptions.is_empty() { none } else { Blocked { rule, exceptions } }
+}
+
+// Whatever a writer is shown when she writes a recommended wording, the editors are shown too.
+pub proof fn editors_see_what_a_writer_would(list: WordList, rule: Rule) {
+  require list.rules.has(rule)
+
+  claim if Checker(list) returns writers
+      and writers.check(advice_in_use(rule)) returns checked
+      and writers.check(advice_in_use(rule), source: :phrase) returns _
+      and find(list) returns conflicts {
+    every finding in checked.findings {
+      any found in conflicts.trips {
+        found.rule == rule and found.tripped.any(it => it.id == finding.rule.id)
+      }
+    }
+  }
+
+  if Checker(list) returns writers {
+    checker.phrase_has_findings_of_prose(writers, opening + rule.advice.prefer)
+  }
 }

@@ -33,6 +33,14 @@ pub fn Report.new(
 
 // Returns each rule that has a finding, once.
 pub fn Report.rules(self) -> List<Rule> {
+  claim every finding in @findings {
+    any rule in result { rule.id == finding.rule.id }
+  }
+
+  claim every rule in result {
+    any finding in @findings { finding.rule == rule }
+  }
+
   Map.of(@findings, finding => (finding.rule.id, finding.rule)).values()
 }
 
@@ -45,6 +53,8 @@ pub fn Report.finding_at(self, offset: Int) -> Size? {
 
 // Returns each exception that occurs, once, as the draft has it.
 pub fn Report.protected_phrases(self) -> List<Text> {
+  claim result.is_empty() == @protected.is_empty()
+
   places = Map.of(@protected, place => (place.phrase, place)).values()
   places.map(place => tokens.join(@draft[place.start..place.end]))
 }
