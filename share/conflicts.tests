@@ -48,3 +48,87 @@ test "a rule is blocked by an exception inside its wording, and not by one aroun
   found = find(list_of(["in order to>to", "order>calm"], ["in order"])).blocked
   expect found.map(it => (it.rule.id, it.exceptions.join(", "))) == [("in order to", "in order")]
 }
+
+// ## Generated word lists
+// Their phrases are made of so few pieces that rules often trip each other. The pieces have the
+// capitals, stops and signs that make a check depend on the text around a match.
+
+table Piece   | text: Str {
+  web         | "web"
+  capital_web | "Web"
+  shouted_web | "WEB"
+  doctor      | "Dr"
+  stopped     | "Dr."
+  opener      | "He"
+  sign        | "&"
+}
+
+type Wording = (Piece, Piece?)
+data Sample { rules: List<(Wording, Wording)>, exception: Wording? }
+
+fn spelled(wording: Wording) -> Text {
+  if wording.1 is some(second) { "{wording.0.text} {second.text}" } else { wording.0.text }
+}
+
+// This leaves out the rules that the server would refuse.
+fn Sample.list(self) -> WordList {
+  var lines = Map<Text, Text>()
+  for (avoid, prefer) in @rules {
+    if avoid != prefer {
+      lines[spelled(avoid).lower_ascii()] = "{spelled(avoid)}>{spelled(prefer)}"
+    }
+  }
+
+  (rules, exceptions) = (lines.values(), [@exception].filter_map(it => it.map(spelled)))
+  list_of(rules.map(it => it[..]), exceptions.map(it => it[..]))
+}
+
+fn tripped_ids(found: Conflicts, rule: Rule) -> List<Text> {
+  found.trips.filter(it => it.rule == rule).flat_map(it => it.tripped.map(other => other.id))
+}
+
+test "wherever a writer puts a recommended wording, editors know of each rule that flags it" (
+  sample: Sample,
+) {
+  list = sample.list()
+  (writers, found) = (Checker(list), find(list))
+  for rule in list.rules {
+    known = tripped_ids(found, rule)
+    for before in ["", "Ask ", "Go! ", "list\n", "say “"] {
+      for after in ["", " now", " Lee", " Then go", "” We go", "\nnext"] {
+        checked = writers.check("{before}{rule.advice.prefer}{after}")
+        for finding in checked.findings { expect known.has(finding.rule.id) }
+      }
+    }
+  }
+}
+
+test "a writer who follows a rule that has no conflict isn't flagged again" (sample: Sample) {
+  list = sample.list()
+  (writers, found) = (Checker(list), find(list))
+  for rule in list.rules {
+    if found.trips.any(it => it.rule == rule) or found.blocked.any(it => it.rule == rule) {
+      continue
+    }
+
+    for before in ["", "Ask ", "Go! "] {
+      corrected = writers.check("{before}{rule.advice.avoid} now").corrected()
+      expect writers.check(corrected).findings.is_empty()
+    }
+  }
+}
+
+test "the form warns of just the trips that are listed once its rule is saved" (sample: Sample) {
+  list = sample.list()
+  listed = find(list).trips
+  for rule in list.rules {
+    others = list.rules.filter(it => it.id != rule.id)
+    earlier = Rule { ..list_of(["He>Dr. Web"]).rules[0], id: rule.id }
+    expected =
+      listed.filter(it => it.rule.id == rule.id or it.tripped.any(other => other.id == rule.id))
+    for saved in [others + [earlier], copy others] {
+      warned = trips_involving(rule, WordList { ..list, rules: saved })
+      expect warned.sorted_by(it => it.rule.id[..]) == expected.sorted_by(it => it.rule.id[..])
+    }
+  }
+}
