@@ -15,11 +15,32 @@ pub fn is_admin(user: User) -> Bool { user.role >= Role.admin.rank() }
 // Everyone who is signed in may read all of it.
 
 pub fn current_list(db: State) -> WordList {
+  claim is_saved_list(db, result)
+
   WordList { rules: rules(db), exceptions: exceptions(db) }
 }
 
+// The list has each saved rule and each approved exception, once, and nothing else.
+pub spec fn is_saved_list(db: State, list: WordList) -> Bool {
+  are_saved_rules(db, list.rules) and are_saved_exceptions(db, list.exceptions)
+}
+
+spec fn are_saved_rules(db: State, listed: [Rule]) -> Bool {
+  rows = db.rules.entries()
+  listed.size == rows.size
+    and every i, it in listed { it.id == rows[i].0 and it.advice == rows[i].1.advice }
+}
+
+spec fn are_saved_exceptions(db: State, listed: [Exception]) -> Bool {
+  rows = db.exceptions.entries()
+  listed.size == rows.size
+    and every i, it in listed { it.id == rows[i].0 and it.phrase == rows[i].1.phrase }
+}
+
 pub fn rules(db: State) -> List<Rule> {
-  db.rules.all().map(row => Rule { id: row.key(), advice: row.value().advice })
+  claim are_saved_rules(db, result)
+
+  db.rules.all().to_list().map(((id, saved)) => Rule { id, advice: saved.advice })
 }
 
 pub fn rule(db: State, id: Str) -> SavedRule {
@@ -27,7 +48,9 @@ pub fn rule(db: State, id: Str) -> SavedRule {
 }
 
 fn exceptions(db: State) -> List<Exception> {
-  db.exceptions.all().map(row => shown_exception(db, row.key(), row.value()))
+  claim are_saved_exceptions(db, result)
+
+  db.exceptions.all().to_list().map(((id, saved)) => shown_exception(db, id, saved))
 }
 
 pub fn exception(db: State, id: Str) -> Exception {

@@ -104,6 +104,8 @@ fn check_may_wait(db: State, user: User, exception_id: Str) {
 }
 
 export mutation withdraw(user: User, edit db: State, seen: Seen<Proposal>) {
+  claim identical(db.rules, old db.rules) and identical(db.exceptions, old db.exceptions)
+
   opened = access.own_proposal(db, user, seen.value.id)
   check_is_waiting(db, opened, seen)
   db.proposals.remove(opened.id)
