@@ -62,6 +62,17 @@ export mutation propose(
   // Nobody's results change, since a check depends only on these two tables.
   claim identical(db.rules, old db.rules) and identical(db.exceptions, old db.exceptions)
 
+  // All that's saved of her text is the phrase, under its own key, and the note.
+  claim if succeeds {
+    any id: Text {
+      db.proposals.differs_only_at(old db.proposals, id)
+        and db.request(id) is some(saved)
+        and saved.phrase == tokens.tidy(phrase)
+        and saved.exception_id == tokens.phrase_key(phrase)
+        and saved.note == note.trim()
+    }
+  }
+
   wording = access.rule(db, rule_id).advice.avoid
   check_is_longer_phrase(phrase, wording)
   exception_id = tokens.phrase_key(phrase)
@@ -142,6 +153,14 @@ export mutation decide(
 ) {
   claim if verdict == :declined {
     identical(db.rules, old db.rules) and identical(db.exceptions, old db.exceptions)
+  }
+
+  // Approving makes an exception of the phrase that was proposed, and of nothing else.
+  claim if succeeds and verdict == :approved {
+    (old db).request(seen.value.id) is some(asked)
+      and db.exceptions.row(asked.exception_id)?.phrase == asked.phrase
+      and db.exceptions.differs_only_at(old db.exceptions, asked.exception_id)
+      and identical(db.rules, old db.rules)
   }
 
   opened = access.proposal(db, editor, seen.value.id)

@@ -152,6 +152,11 @@ fn contents(stored: Private<SavedProposal>) -> SavedProposal {
   stored.read(private_rows.read_as(stored.owner)) else panic("a row's owner can read it")
 }
 
+// What the proposal with this id asks for.
+pub spec fn State.request(self, id: Str) -> Request? {
+  if @proposals.row(id) is some(stored) { contents(stored).request } else { none }
+}
+
 // Whether the only change since `earlier` is that some proposals of this exception were decided.
 pub spec fn State.only_answers(self, earlier: State, exception_id: Str) -> Bool {
   identical(@names, earlier.names)
