@@ -57,6 +57,11 @@ test "an exception still protects a name that has an ending" {
   expect correct(text, ["manpower>staff"], ["Manpower Group"]) == text
 }
 
+test "an exception still protects a name that has a soft hyphen in it" {
+  text = each("O’Re\u{ad}gan Manpower", "O’\u{ad}Regan Manpower")
+  expect correct(text, ["manpower>staff"], ["O'Regan Manpower"]) == text
+}
+
 test "an exception holds against a longer rule, which then doesn't hide a shorter one" {
   rules: [Str] = ["due to the fact that>because", "due to>owing to"]
   expect correct("due to the Fact that", rules, ["The Fact"]) == "owing to the Fact that"

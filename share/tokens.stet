@@ -26,6 +26,8 @@ pub fn split(text: Str) -> List<Token> {
       offsets[0] == 0
     }
 
+    // An invisible character goes with the one before it, so it never moves a token's edges.
+    if offset > 0 and is_invisible(char) { continue }
     chars.push(char)
     offsets.push(offset)
   }
@@ -86,7 +88,7 @@ fn first_token(rest: [Char]) -> (Kind, Int) {
     return (if is_break { :paragraph_break } else { :space }, size)
   }
 
-  if not unicode.is_word_char(rest[0]) { return (:sign, 1 + run_size(rest[1..], is_invisible)) }
+  if not unicode.is_word_char(rest[0]) or is_invisible(rest[0]) { return (:sign, 1) }
   if starts_address(rest) { (:address, address_size(rest)) } else { (:word, word_size(rest)) }
 }
 
@@ -112,7 +114,7 @@ fn continues_word(chars: [Char], at: Int) -> Bool {
     '\'' | '’' => unicode.is_word_char(next) and not starts_with_ending(chars[at + 1..])
     '.' | ',' | ':' => chars[at - 1].is_digit() and next.is_digit()
     '_' => unicode.is_word_char(next)
-    else => unicode.is_word_char(chars[at]) or is_invisible(chars[at])
+    else => unicode.is_word_char(chars[at])
   }
 }
 

@@ -63,8 +63,33 @@ const awkward_pieces: [Str] = [
   "😀",
 ]
 
+fn awkward_text(picks: [u8]) -> Text {
+  picks.map(pick => awkward_pieces[Int(pick) % awkward_pieces.size]).join("")
+}
+
 test "awkward text is split without loss, and tidying it keeps its key" (picks: List<u8>) {
-  text = picks.map(pick => awkward_pieces[Int(pick) % awkward_pieces.size]).join("")
+  text = awkward_text(picks)
   expect join(split(text)) == text
   expect phrase_key(tidy(text)) == phrase_key(text) and tidy(text).char_count() <= text.char_count()
+}
+
+// An invisible character at the very start is a token of its own, with an empty key.
+fn visible_keys(text: Str) -> List<Text> {
+  split(text).map(token => token.key).filter(key => key != "")
+}
+
+// The proofs protect an exception wherever its keys occur, so they rely on this.
+test "a text has the same keys, however a word processor has dressed it" (
+  before: List<u8>,
+  after: List<u8>,
+) {
+  text = awkward_text(before + after)
+  expected = visible_keys(text)
+  for invisible in ["\u{ad}", "\u{200b}", "\u{200d}", "\u{feff}"] {
+    expect visible_keys("{awkward_text(before)}{invisible}{awkward_text(after)}") == expected
+  }
+
+  expect visible_keys(unicode.upper(text)) == expected
+  expect visible_keys(text.replace("'", "’")) == expected
+  expect visible_keys(text.replace(" ", "\u{a0}\t")) == expected
 }
