@@ -163,6 +163,12 @@ export mutation decide(
       and identical(db.rules, old db.rules)
   }
 
+  // No proposal changes, except that some of that phrase are decided.
+  claim if succeeds {
+    (old db).request(seen.value.id) is some(asked)
+      and db.has_only_decided(old db, asked.exception_id)
+  }
+
   opened = access.proposal(db, editor, seen.value.id)
   check_is_waiting(db, opened, seen)
   decision = SavedDecision { verdict, reply: reply.trim(), editor_id: editor.id, at: tx.now }

@@ -162,12 +162,17 @@ pub spec fn State.only_answers(self, earlier: State, exception_id: Str) -> Bool 
   identical(@names, earlier.names)
     and identical(@rules, earlier.rules)
     and identical(@exceptions, earlier.exceptions)
-    and every id: Text {
-      identical(@proposals.row(id), earlier.proposals.row(id))
-        or (earlier.proposals.row(id) is some(waiting)
-          and @proposals.row(id) is some(decided)
-          and is_answer_to(decided, waiting, exception_id))
-    }
+    and @has_only_decided(earlier, exception_id)
+}
+
+// The same, of the proposals alone.
+pub spec fn State.has_only_decided(self, earlier: State, exception_id: Str) -> Bool {
+  every id: Text {
+    identical(@proposals.row(id), earlier.proposals.row(id))
+      or (earlier.proposals.row(id) is some(waiting)
+        and @proposals.row(id) is some(decided)
+        and is_answer_to(decided, waiting, exception_id))
+  }
 }
 
 // Whether `decided` is `waiting` with a decision added, and asks for this exception.
