@@ -14,6 +14,11 @@ import ./review_screen
 import ./rules_screen
 import ./welcome { Welcome }
 
+// So that a draft can't leak that way, the page's own code stores nothing on the device, and makes
+// no request but its calls to the server. test/private_draft.py reads what those calls send.
+claim never uses Storage
+claim never uses network except [Server]
+
 // The page's settings, which an ordinary app leaves as they are.
 const config = site.Config {}
 
