@@ -99,6 +99,12 @@ test "an open draft follows the word list, and says when there's nothing to repo
   })
 }
 
+fn is_on_device(tab: BrowserTab, text: Str) -> Bool {
+  test_tabs.TabStorageArea.all.any(area => {
+    tab.stored_keys(area).any(key => tab.stored(area, key)?.contains(text) == true)
+  })
+}
+
 test "a draft is checked with no network, and isn't stored on the device" {
   play(() => {
     _ = editor_with_rules()
@@ -108,9 +114,44 @@ test "a draft is checked with no network, and isn't stored on the device" {
     expect corrected_copy(tab) == "Secret staff"
     wait(1m)
     tab.hide()
-    for area in test_tabs.TabStorageArea.all {
-      expect not tab.stored_keys(area).any(key => tab.stored(area, key)?.contains("Secret") == true)
+    expect not is_on_device(tab, "Secret")
+  })
+}
+
+// test/private_draft.py reads the requests themselves, which a scene can't.
+test "proposing leaves no more of a draft anywhere, even if the call has to be sent again" {
+  play(() => {
+    editor = editor_with_rules()
+    (tab, since) = (joined("wren").open_tab("/"), scenarios.checkpoint())
+    tab.type("Draft", "We tell zanzibar Manpower Group zanzibar needs manpower.")
+    tab.click("False alarm, match 1")
+    tab.set_network(each(:ok, :offline, :lost_request(1), :lost_reply(1)))
+    tab.click("Send to the editors")
+    for _ in 0..2 {
+      tab.hide()
+      expect not is_on_device(tab, "zanzibar") and not is_on_device(tab, "Manpower Group")
+      tab.show()
+      tab.set_network(:ok)
+      wait(1m)
     }
+
+    expect editor.send(Server.proposals.queue()).waiting.map(it => it.phrase) == ["Manpower Group"]
+    expect scenarios.count_writes_containing("Manpower Group") > 0
+    expect scenarios.count_writes_containing("zanzibar") == 0
+    expect since.places_reached("zanzibar") == [] and since.places_reached("Manpower Group") == []
+    expect tab.address() == "/" and not tab.title().contains("zanzibar")
+  })
+}
+
+test "the browser is told not to send a draft off for spelling, or to remember it" {
+  play(() => {
+    _ = editor_with_rules()
+    tab = open_draft(joined("wren"))
+    expect tab.attribute("Draft", "spellcheck") == "false"
+    expect tab.attribute("Draft", "autocomplete") == "off"
+    tab.click("False alarm, match 1")
+    expect tab.attribute("Phrase", "spellcheck") == "false"
+    expect tab.attribute(css("dialog form"), "autocomplete") == "off"
   })
 }
 
