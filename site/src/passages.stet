@@ -1,5 +1,6 @@
 // Cuts a checked draft into the stretches that are drawn differently.
 import ../../share/report { Report }
+import ../../share/tokens
 
 // A finding's mark has its position in the report.
 pub type Mark = plain | protected | finding(Size)
@@ -7,6 +8,10 @@ pub type Mark = plain | protected | finding(Size)
 pub data Passage { mark: Mark, written: Text, corrected: Text }
 
 pub fn of(checked: Report, kept: [Size]) -> List<Passage> {
+  // The two tabs have just her draft, and just the text that she would copy.
+  claim result.flat_map(it => it.written.bytes) == tokens.text_of(checked.draft)
+  claim result.flat_map(it => it.corrected.bytes) == checked.corrected(kept)
+
   var marks = List.filled(checked.draft.size, Mark.plain)
   for place in checked.protected { marks[place.start..place.end].fill(:protected) }
   for i, finding in checked.findings {
@@ -16,6 +21,10 @@ pub fn of(checked: Report, kept: [Size]) -> List<Passage> {
   corrected = checked.corrected_tokens(kept)
   var passages = List<Passage>()
   for at, token in checked.draft {
+    invariant passages.flat_map(it => it.written.bytes) == tokens.text_of(checked.draft[..at])
+    invariant passages.flat_map(it => it.corrected.bytes)
+      == corrected[..at].flat_map(it => it.bytes)
+
     if at == 0 or marks[at] != marks[at - 1] {
       passages.push(Passage { mark: marks[at], written: "", corrected: "" })
     }
