@@ -70,6 +70,7 @@ pub fn Phrases.find_in(self, keys: [Text]) -> List<Match> {
 
   var matches = List<Match>()
   for start, key in keys {
+    // Each match that starts before here has been found.
     invariant every earlier in 0..start {
       every index in 0..@all.size { @is_covered(keys, index, earlier, matches) }
     }

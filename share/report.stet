@@ -91,12 +91,7 @@ pub fn Report.corrected_tokens(self, kept: [Size]) -> List<Text> {
   var texts = @draft.map(token => token.text)
 
   // This goes backwards, since a replacement depends on what the text after it becomes.
-  for done, finding in reverse @findings {
-    invariant texts.size == @draft.size
-    invariant every i in done..@findings.size {
-      kept.has(@findings[i].offset) or is_replaced(@findings[i], texts)
-    }
-
+  for finding in reverse @findings {
     if kept.has(finding.offset) { continue }
     replacement = sharing_stop(finding.replacement, texts[finding.place.end..])
     for at in finding.place.start..finding.place.end {

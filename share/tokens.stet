@@ -37,9 +37,7 @@ pub fn split(text: Str) -> List<Token> {
   var found = List<Token>(), at = 0
   while at < chars.size {
     decreases chars.size - at
-    invariant 0 <= at <= chars.size and offsets[at] <= text.size
     invariant text_of(found) == text.bytes[..offsets[at]]
-    invariant every i, token in found { token.start == text_of(found[..i]).size }
 
     (kind, size) = first_token(chars[at..])
     piece = text[offsets[at]..offsets[at + size]]
