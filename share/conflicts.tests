@@ -87,10 +87,7 @@ fn tripped_ids(found: Conflicts, rule: Rule) -> List<Text> {
   found.trips.filter(it => it.rule == rule).flat_map(it => it.tripped.map(other => other.id))
 }
 
-test "wherever a writer puts a recommended wording, editors know of each rule that flags it" (
-  sample: Sample,
-) {
-  list = sample.list()
+fn expect_every_flag_is_known(list: WordList) {
   (writers, found) = (Checker(list), find(list))
   for rule in list.rules {
     known = tripped_ids(found, rule)
@@ -99,6 +96,23 @@ test "wherever a writer puts a recommended wording, editors know of each rule th
         checked = writers.check("{before}{rule.advice.prefer}{after}")
         for finding in checked.findings { expect known.has(finding.rule.id) }
       }
+    }
+  }
+}
+
+test "wherever a writer puts a recommended wording, editors know of each rule that flags it" (
+  sample: Sample,
+) {
+  expect_every_flag_is_known(sample.list())
+}
+
+// A generated list seldom has a rule that only changes capitals, so this tries all the pairs.
+test "wherever she puts it, that holds for any two rules of one word" {
+  pairs = Piece.all.flat_map(avoid => Piece.all.map(prefer => (avoid, prefer)))
+  rules: List<(Wording, Wording)> = pairs.map(((avoid, prefer)) => ((avoid, none), (prefer, none)))
+  for i, first in rules {
+    for second in rules[..i] {
+      expect_every_flag_is_known(Sample { rules: [first, second], exception: none }.list())
     }
   }
 }

@@ -125,6 +125,7 @@ test "proposing leaves no more of a draft anywhere, even if the call has to be s
     (tab, since) = (joined("wren").open_tab("/"), scenarios.checkpoint())
     tab.type("Draft", "We tell zanzibar Manpower Group zanzibar needs manpower.")
     tab.click("False alarm, match 1")
+    tab.type("Phrase", "The Manpower Group")
     tab.set_network(each(:ok, :offline, :lost_request(1), :lost_reply(1)))
     tab.click("Send to the editors")
     for _ in 0..2 {
@@ -135,7 +136,8 @@ test "proposing leaves no more of a draft anywhere, even if the call has to be s
       wait(1m)
     }
 
-    expect editor.send(Server.proposals.queue()).waiting.map(it => it.phrase) == ["Manpower Group"]
+    expect editor.send(Server.proposals.queue()).waiting.map(it => it.phrase)
+      == ["The Manpower Group"]
     expect scenarios.count_writes_containing("Manpower Group") > 0
     expect scenarios.count_writes_containing("zanzibar") == 0
     expect since.places_reached("zanzibar") == [] and since.places_reached("Manpower Group") == []
