@@ -2,6 +2,7 @@
 
 ## Open questions
 - **Is a dot in a typed ellipsis a full stop?** Today it is, since the rule for abbreviations makes no exception. So "USA..." becomes "U.S...", and a rule "..." → "…" turns "Wait... Then" into "Wait…. Then".
+- **Is it a conflict if a recommended wording only trips a rule together with the words around it?** Today it isn't. So editors aren't told of "previous" → "prior" beside "prior to" → "before", though "previous to" is corrected to something that's then flagged.
 
 ## Rules that always hold
 
