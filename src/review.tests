@@ -50,6 +50,18 @@ test "a phrase that ends in an abbreviation isn't taken for the end of a sentenc
   })
 }
 
+test "a name that begins with a rule about capitals is shown as one that the rule alters" {
+  play(() => {
+    editor = signed_in("admin")
+    _ = proposed(joined("wren"), add_rule(editor, "Internet", "internet"), "Internet Society")
+    tab = editor.open_tab("/review")
+    expect tab.texts(css(".effect .wording")) == ["internet Society"]
+    tab.click("Approve Internet Society")
+    tab.visit("/exceptions")
+    expect tab.texts(css("td .held-off")) == ["Internet"]
+  })
+}
+
 test "of two editors who decide the same proposal, the slower is told what the other did" {
   play(() => {
     (editor, (edie, _)) = (signed_in("admin"), invited("edie", :editor))
