@@ -1,6 +1,8 @@
 import test_tabs { css }
 import server/scenarios { becomes_true }
+import ../share/checker { Checker }
 import ./account { joined, signed_in }
+import ./checking
 import ./exceptions { approved_phrases }
 import ./main { play }
 import ./people { invited }
@@ -59,6 +61,32 @@ test "a name that begins with a rule about capitals is shown as one that the rul
     tab.click("Approve Internet Society")
     tab.visit("/exceptions")
     expect tab.texts(css("td .held-off")) == ["Internet"]
+  })
+}
+
+test "editors are shown what a writer gets for a phrase, whatever the rule and wherever it matches" {
+  (avoid, prefer) = each(
+    ("order", "calm"),
+    ("Web", "web"),
+    ("Github", "GitHub"),
+    ("ASAP", "soon"),
+    ("etc.", "and so on"),
+    ("&", "and"),
+  )
+
+  play(() => {
+    editor = signed_in("admin")
+    rule = add_rule(editor, avoid, prefer)
+    writers = Checker(editor.send(Server.checking.current_list()))
+    phrases: List<Text> = ["{avoid} Trust", "Big {avoid}", "“{avoid}” Trust", "Big {avoid} Trust"]
+    for phrase in phrases { _ = proposed(editor, rule, phrase) }
+    tab = editor.open_tab("/review")
+    expect tab.texts(css(".effect .wording")).map(shown => "Ask {shown} now")
+      == phrases.map(phrase => writers.check("Ask {phrase} now").corrected())
+
+    for phrase in phrases { tab.click("Approve {phrase}") }
+    tab.visit("/exceptions")
+    expect tab.texts(css("td .held-off")) == phrases.map(_ => Text(avoid))
   })
 }
 
