@@ -62,5 +62,5 @@
 ### Rules
 - A wording or a phrase has up to 120 characters, a reason 600, and a note or a reply 300. Every rule has a replacement and a reason.
 - A conflict is a warning, and doesn't stop a save. A rule that can never apply, because its wording has an exception in it, counts as one too.
-- The end of a recommended wording, a proposal or an exception isn't taken for a sentence's end, and a full stop inside one hides no match. So "Doctor" → "Dr." conflicts with "Dr." → "Dr".
+- A recommended wording, a proposal or an exception is judged as it's spelled, in the middle of a sentence, and a full stop inside one hides no match. So "Doctor" → "Dr." conflicts with "Dr." → "Dr".
 - Pasting several rules skips any wording that already has one.

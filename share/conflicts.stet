@@ -1,7 +1,8 @@
 // Finds where the word list works against itself.
 import ./checker { Checker }
+import ./effects { in_use }
 import ./report { Report }
-import ./word_list { Rule, WordList, max_phrase_length }
+import ./word_list { Rule, WordList }
 
 // A writer who followed `rule` would be flagged by the `tripped` rules, and told to write
 // `becomes`.
@@ -18,14 +19,14 @@ pub fn Conflicts.count(self) -> Int { @trips.size + @blocked.size }
 pub fn find(list: WordList) -> Conflicts {
   // A rule is listed if its recommended wording trips any, with each that it trips and no other.
   claim every rule in list.rules {
-    Checker(list).check(advice_in_use(rule), source: :phrase).findings.is_empty()
+    Checker(list).check(in_use(rule.advice.prefer), source: :phrase).findings.is_empty()
       or result.trips.any(found => found.rule == rule)
   }
 
   claim every found in result.trips {
     list.rules.has(found.rule)
       and found.has_just_the_rules_of(
-        Checker(list).check(advice_in_use(found.rule), source: :phrase)
+        Checker(list).check(in_use(found.rule.advice.prefer), source: :phrase)
       )
   }
 
@@ -50,33 +51,21 @@ pub fn trips_involving(rule: Rule, list: WordList) -> List<Trip> {
   trips.filter(found => found.rule == rule or found.tripped.has(rule))
 }
 
-// A rule about capitals allows one at the start of a sentence, so a recommended wording is tried
-// after another word. That word is too long to be part of any phrase.
-const opening = "x".repeat(max_phrase_length + 1) + " "
-
-fn advice_in_use(rule: Rule) -> Text {
-  claim result == opening + rule.advice.prefer
-
-  opening + rule.advice.prefer
-}
-
 spec fn Trip.has_just_the_rules_of(self, checked: Report) -> Bool {
-  not @tripped.is_empty()
-    and every finding in checked.findings { @tripped.any(rule => rule.id == finding.rule.id) }
-    and every rule in @tripped { checked.findings.any(finding => finding.rule == rule) }
+  not @tripped.is_empty() and effects.are_just_the_rules_of(@tripped, checked)
 }
 
 fn trip(checker: Checker, rule: Rule) -> Trip? {
-  spec expected = checker.check(advice_in_use(rule), source: :phrase)
+  spec expected = checker.check(in_use(rule.advice.prefer), source: :phrase)
   claim if result is some(found) {
     found.rule == rule and found.has_just_the_rules_of(expected)
   } else {
     expected.findings.is_empty()
   }
 
-  checked = checker.check(advice_in_use(rule), source: :phrase)
-  if checked.findings.is_empty() { return none }
-  Trip { rule, tripped: checked.rules(), becomes: checked.corrected()[opening.size..] }
+  effect = effects.of(checker, rule.advice.prefer)
+  if effect.rules.is_empty() { return none }
+  Trip { rule, tripped: effect.rules, becomes: effect.becomes }
 }
 
 fn blocked(checker: Checker, rule: Rule) -> Blocked? {
@@ -92,8 +81,8 @@ pub proof fn editors_see_what_a_writer_would(list: WordList, rule: Rule) {
   require list.rules.has(rule)
 
   claim if Checker(list) returns writers
-      and writers.check(advice_in_use(rule)) returns checked
-      and writers.check(advice_in_use(rule), source: :phrase) returns _
+      and writers.check(in_use(rule.advice.prefer)) returns checked
+      and writers.check(in_use(rule.advice.prefer), source: :phrase) returns _
       and find(list) returns conflicts {
     every finding in checked.findings {
       any found in conflicts.trips {
@@ -103,6 +92,6 @@ pub proof fn editors_see_what_a_writer_would(list: WordList, rule: Rule) {
   }
 
   if Checker(list) returns writers {
-    checker.phrase_has_findings_of_prose(writers, opening + rule.advice.prefer)
+    checker.phrase_has_findings_of_prose(writers, in_use(rule.advice.prefer))
   }
 }

@@ -5,6 +5,7 @@ import extra/data_table
 import widgets/dialog
 import widgets/relative_time { RelativeTime }
 import ../../share/checker { Checker }
+import ../../share/effects
 import ../../share/word_list { Exception, WordList }
 import ../../src/account
 import ../../src/checking
@@ -57,7 +58,7 @@ view ExceptionTable(list: WordList, may_edit: Bool) {
       match field {
         "phrase" => <span class="wording">{exception.phrase}</span>
         "rules" => {
-          matched = @rules_alone.check(exception.phrase, source: :phrase).rules()
+          matched = effects.of(@rules_alone, exception.phrase).rules
           <HeldOff wordings={matched.map(it => Text(it.advice.avoid))}/>
         }
         "approved_at" => <span>

@@ -2,6 +2,7 @@
 import calls
 import icons { Icon }
 import ../../share/checker { Checker }
+import ../../share/effects
 import ../../share/word_list { Remark, Rule }
 import ../../src/checking
 import ../../src/proposals { Proposal }
@@ -27,7 +28,7 @@ view ReviewScreen() at "/review" in Shell {
       for proposal in @queue.waiting {
         <ProposalCard
           proposal={proposal}
-          corrected={@checker.check(proposal.phrase, source: :phrase).corrected()}
+          corrected={effects.of(@checker, proposal.phrase).becomes}
           blocked={@checker.rules_containing(proposal.phrase)}
         />
       }
