@@ -128,6 +128,19 @@ test "an editor is shown each conflict, and settles them" {
   })
 }
 
+test "allowing a recommended wording asks first if it would switch off a longer rule" {
+  play(() => {
+    editor = signed_in("admin")
+    _ = (add_rule(editor, "HR", "human resources"), add_rule(editor, "resources", "means"))
+    _ = add_rule(editor, "human resources department", "people team")
+    tab = editor.open_tab("/conflicts")
+    tab.click("Allow it as an exception: human resources")
+    expect approved_phrases(editor).is_empty()
+    tab.click("Cancel")
+    expect approved_phrases(editor).is_empty()
+  })
+}
+
 test "an editor is shown a rule that an exception has switched off" {
   play(() => {
     editor = signed_in("admin")
