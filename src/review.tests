@@ -141,6 +141,36 @@ test "allowing a recommended wording asks first if it would switch off a longer 
   })
 }
 
+test "before she accepts an exception that's offered, she's told of just the rules that it stops" {
+  wordings: [Str] = each(
+    ["human"],
+    ["Human  Resources team", "our human resources", "resources team"],
+    ["all human resources staff", "inhuman resources"],
+  )
+
+  is_proposed = each(false, true)
+  play(() => {
+    editor = signed_in("admin")
+    rule = add_rule(editor, "resources", "means")
+    _ = add_rule(editor, wordings[0], "human resources")
+    for wording in wordings[1..] { _ = add_rule(editor, wording, "people") }
+    if is_proposed { _ = proposed(editor, rule, "human resources") }
+
+    tab = editor.open_tab(if is_proposed { "/review" } else { "/conflicts" })
+    if not is_proposed { tab.click("Allow it as an exception: human resources") }
+    warned = editor.send(Server.rules.list()).filter(it => {
+      tab.screen().contains("would switch off the rule for “{it.advice.avoid}”")
+    })
+
+    for button in ["Approve human resources", "Allow it anyway"] {
+      if tab.is_visible(button) { tab.click(button) }
+    }
+
+    expect approved_phrases(editor) == ["human resources"]
+    expect editor.send(Server.review.rule_conflicts()).blocked.map(it => it.rule) == warned
+  })
+}
+
 test "an editor is shown a rule that an exception has switched off" {
   play(() => {
     editor = signed_in("admin")
