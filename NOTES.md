@@ -63,4 +63,5 @@
 - A wording or a phrase has up to 120 characters, a reason 600, and a note or a reply 300. Every rule has a replacement and a reason.
 - A conflict is a warning, and doesn't stop a save. A rule that can never apply, because its wording has an exception in it, counts as one too.
 - A recommended wording, a proposal or an exception is judged as it's spelled, in the middle of a sentence, and a full stop inside one hides no match. So "Doctor" → "Dr." conflicts with "Dr." → "Dr".
+- An editor who approves a proposal, or allows a recommended wording as an exception, is first told of any rule that this would switch off.
 - Pasting several rules skips any wording that already has one.

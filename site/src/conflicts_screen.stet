@@ -1,8 +1,10 @@
 // Shows editors where the word list works against itself.
 import icons { Icon }
+import widgets/dialog
+import ../../share/checker { Checker }
 import ../../share/conflicts { Blocked, Trip }
 import ../../share/tokens
-import ../../share/word_list { Rule }
+import ../../share/word_list { Phrase, Rule, WordList }
 import ../../src/exceptions
 import ../../src/review
 import ../../src/rules
@@ -12,6 +14,7 @@ import ./rule_forms { EditRuleDialog }
 view ConflictsScreen() at "/conflicts" in Shell {
   live found = await Server.review.rule_conflicts()
   live all_rules = await Server.rules.list()
+  live checker = Checker(WordList { rules: @all_rules, exceptions: [] })
   var editing_id: Text? = none
 
   <main class="flow reading">
@@ -23,7 +26,7 @@ view ConflictsScreen() at "/conflicts" in Shell {
     }
     <div class="stack" tabindex="-1">
       for trip in @found.trips key trip.rule.id {
-        <TripCard trip={trip} on.change={@editing_id = value}/>
+        <TripCard trip={trip} checker={@checker} on.change={@editing_id = value}/>
       }
       for blocked in @found.blocked key blocked.rule.id {
         <BlockedCard blocked={blocked} on.change={@editing_id = value}/>
@@ -35,13 +38,31 @@ view ConflictsScreen() at "/conflicts" in Shell {
   </main>
 }
 
-view TripCard(trip: Trip, on.change: Text) {
+view TripCard(trip: Trip, checker: Checker, on.change: Text) {
   live recommended = trip.rule.advice.prefer
 
   // If the whole wording is another rule's, then an exception for it would switch that rule off.
   live may_allow = trip.tripped.all(
     other => tokens.phrase_key(other.advice.avoid) != tokens.phrase_key(@recommended)
   )
+
+  fn allow(phrase: Phrase) {
+    warnings = checker.rules_containing(phrase).map(rule => {
+      "This would switch off the rule for “{rule.advice.avoid}”."
+    })
+
+    if not warnings.is_empty() {
+      is_sure = await dialog.confirm(
+        "Allow “{phrase}” as an exception?",
+        detail: warnings.join(" "),
+        accept: "Allow it anyway",
+      )
+
+      if not is_sure { return }
+    }
+
+    await Server.exceptions.add(phrase)
+  }
 
   <article class="card stack">
     <hgroup>
@@ -58,7 +79,7 @@ view TripCard(trip: Trip, on.change: Text) {
       <div>
         <button
           class="small"
-          on.click={await Server.exceptions.add(@recommended)}
+          on.click={await allow(@recommended)}
           aria-label="Allow it as an exception: {@recommended}"
         >
           <Icon name={icons.shield_check}/>"Allow it as an exception"
