@@ -68,6 +68,27 @@ test "a match that she keeps stays kept while she edits around it" {
   })
 }
 
+test "a kept match stays kept when she types its own first letter in front of it" {
+  play(() => {
+    _ = editor_with_rules()
+    tab = open_draft(joined("wren"), "Manpower Group")
+    tab.click("Keep as written, match 1")
+    tab.press_in("Draft", "home")
+    for letter in ["M", "y", " "] { tab.paste("Draft", letter) }
+    expect corrected_copy(tab) == "My Manpower Group"
+  })
+}
+
+test "a new draft doesn't inherit a choice that she made about another word" {
+  play(() => {
+    _ = add_rule(editor_with_rules(), "mankind", "people")
+    tab = open_draft(joined("wren"), "Manpower Group")
+    tab.click("Keep as written, match 1")
+    tab.type("Draft", "Mankind will agree")
+    expect corrected_copy(tab) == "People will agree"
+  })
+}
+
 test "the tab and the copied text have the same full stops, and keeping a match restores hers" {
   play(() => {
     editor = signed_in("admin")
