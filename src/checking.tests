@@ -89,6 +89,38 @@ test "a new draft doesn't inherit a choice that she made about another word" {
   })
 }
 
+// The words are all alike, so that comparing two texts can't tell where an edit was made. The
+// model has the kept one as a capital.
+test "whatever she types or deletes, and wherever, just the match that she ticked is kept" {
+  play(() => {
+    editor = signed_in("admin")
+    _ = (add_rule(editor, "a", "x"), add_rule(editor, "aa", "y"))
+    tab = open_draft(editor, "a a a")
+    tab.click("Keep as written, match 2")
+
+    caret = each(0..=5)
+    tab.press_in("Draft", "home")
+    for _ in 0..caret { tab.press("right") }
+    stroke = each("a", " ", "a ", " a", "backspace", "delete")
+    if stroke is "backspace" | "delete" { tab.press(stroke) } else { tab.paste("Draft", stroke) }
+
+    (left, right) = ("a A a"[..caret], "a A a"[caret..])
+    model = match stroke {
+      "backspace" => left[..max(0, left.size - 1)] + right
+      "delete" => left + right[min(1, right.size)..]
+      else => left + stroke + right
+    }
+
+    expected = model.split(' ').list().map(word => match word {
+      "a" => "x"
+      "aa" | "Aa" | "aA" => "y"
+      else => word.lower_ascii()
+    })
+
+    expect tab.value("Draft") == model.lower_ascii() and corrected_copy(tab) == expected.join(" ")
+  })
+}
+
 test "the tab and the copied text have the same full stops, and keeping a match restores hers" {
   play(() => {
     editor = signed_in("admin")
