@@ -49,7 +49,7 @@
 - README.md says when an abbreviation's full stop is kept. If keeping it leaves the text as she wrote it, no match is shown. A hyphen ends a word there as it does in matching, so "In-house" counts as "In".
 - Where the recommended wording ends in a full stop and the draft has one straight after the match, the draft's serves for both. If another correction removes that stop or supplies one, there's still just one. The match's note shows the whole wording.
 - A word that replaces a sign gets spaces, so "R&D" becomes "R and D".
-- A writer can keep any match as she wrote it. That affects only her own copy, and goes with the draft when she reloads the page.
+- A writer can keep any match as she wrote it. That affects only her own copy, and goes with the draft when she reloads the page. It stays kept as she edits around it, until the match itself changes.
 
 ### Proposals and exceptions
 - "Propose an exception" offers the words around the match, and shows the signs that stand between them.

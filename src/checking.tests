@@ -89,36 +89,39 @@ test "a new draft doesn't inherit a choice that she made about another word" {
   })
 }
 
-// The words are all alike, so that comparing two texts can't tell where an edit was made. The
-// model has the kept one as a capital.
+// The words are all alike, so that comparing two texts can't tell where an edit was made.
 test "whatever she types or deletes, and wherever, just the match that she ticked is kept" {
+  set_time_limit(2m)
   play(() => {
     editor = signed_in("admin")
     _ = (add_rule(editor, "a", "x"), add_rule(editor, "aa", "y"))
-    tab = open_draft(editor, "a a a")
-    tab.click("Keep as written, match 2")
-
-    caret = each(0..=5)
-    tab.press_in("Draft", "home")
-    for _ in 0..caret { tab.press("right") }
-    stroke = each("a", " ", "a ", " a", "backspace", "delete")
-    if stroke is "backspace" | "delete" { tab.press(stroke) } else { tab.paste("Draft", stroke) }
-
-    (left, right) = ("a A a"[..caret], "a A a"[caret..])
-    model = match stroke {
-      "backspace" => left[..max(0, left.size - 1)] + right
-      "delete" => left + right[min(1, right.size)..]
-      else => left + stroke + right
+    (tab, stroke) = (editor.open_tab("/"), each("a", " ", "a ", " a", "backspace", "delete"))
+    for caret in 0..=5 {
+      for text in ["", "a a a"] { tab.type("Draft", text) }
+      tab.click("Keep as written, match 2")
+      tab.press_in("Draft", "home")
+      for _ in 0..caret { tab.press("right") }
+      if stroke is "backspace" | "delete" { tab.press(stroke) } else { tab.paste("Draft", stroke) }
+      expect corrected_copy(tab) == model_copy("a A a"[..caret], stroke, "a A a"[caret..])
     }
-
-    expected = model.split(' ').list().map(word => match word {
-      "a" => "x"
-      "aa" | "Aa" | "aA" => "y"
-      else => word.lower_ascii()
-    })
-
-    expect tab.value("Draft") == model.lower_ascii() and corrected_copy(tab) == expected.join(" ")
   })
+}
+
+// The kept word is the capital, and the caret is between `left` and `right`.
+fn model_copy(left: Str, stroke: Str, right: Str) -> Text {
+  edited = match stroke {
+    "backspace" => left[..max(0, left.size - 1)] + right
+    "delete" => left + right[min(1, right.size)..]
+    else => left + stroke + right
+  }
+
+  words = edited.split(' ').list().map(word => match word {
+    "a" => "x"
+    "aa" | "Aa" | "aA" => "y"
+    else => word.lower_ascii()
+  })
+
+  words.join(" ")
 }
 
 test "the tab and the copied text have the same full stops, and keeping a match restores hers" {

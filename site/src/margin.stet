@@ -10,7 +10,7 @@ import ./surroundings
 
 // `on.pick` gives the offset of a match that the writer wants to see in her text.
 pub view Margin(checked: Report, rule_count: Int, selected: Size?, on.pick: Int) {
-  live kept_count = checked.findings.count(finding => draft.kept.has(finding.offset))
+  live kept_count = draft.kept_offsets(checked).size
   live all_rules = rule_count.with_noun("rule", "rules")
 
   <aside aria-label="Matches">
@@ -68,7 +68,7 @@ view Notes(checked: Report, selected: Size?, on.pick: Int) {
 }
 
 view Note(finding: Finding, index: Size, is_selected: Bool, is_proposed: Bool, on.pick, on.report) {
-  live is_kept = draft.kept.has(finding.offset)
+  live is_kept = draft.is_kept(finding)
   live number = index + 1
 
   <li id="note-{index}" class="note" class.selected={is_selected} class.kept={@is_kept}>
@@ -85,7 +85,7 @@ view Note(finding: Finding, index: Size, is_selected: Bool, is_proposed: Bool, o
           type="checkbox"
           aria-label="Keep as written, match {@number}"
           checked={@is_kept}
-          on.change={draft.toggle_kept(finding.offset)}
+          on.change={draft.toggle_kept(finding)}
         />
         "Keep as written"
       </label>

@@ -1,23 +1,35 @@
 // Follows places in a text as it's edited.
 
-// Returns where these offsets are once `before` has become `after`. Those in the part that changed
-// are dropped.
-pub fn after_edit(offsets: [Size], before: Str, after: Str) -> List<Size> {
-  shorter = min(before.size, after.size)
-  var same_start = 0, same_end = 0
-  while same_start < shorter and before[same_start] == after[same_start] { same_start += 1 }
-  while same_start + same_end < shorter
-      and before[before.size - 1 - same_end] == after[after.size - 1 - same_end] {
-    same_end += 1
-  }
+// The bytes from `start` up to `end`.
+pub data Span { start: Int, end: Int }
 
-  offsets.filter_map(offset => {
-    if offset < same_start { return some(offset) }
-    if offset < before.size - same_end { return none }
-    Size.of(offset + after.size - before.size)
+// Returns where these spans are once `before` has become `after`. Those that the edit reached into
+// are dropped. `caret` is where the edit ended, which the texts can't settle if a letter repeats.
+pub fn after_edit(spans: [Span], before: Str, after: Str, caret: Int) -> List<Span> {
+  shorter = min(before.size, after.size)
+  past_caret = common_end(before, after, min(shorter, after.size - caret))
+  same_start = common_start(before, after, shorter - past_caret)
+  same_end = common_end(before, after, shorter - same_start)
+  growth = after.size - before.size
+
+  spans.filter_map(span => {
+    if span.end <= same_start { return some(span) }
+    if span.start < before.size - same_end { return none }
+    Span { start: span.start + growth, end: span.end + growth }
   })
 }
 
-expect after_edit([0, 4, 8], "one two six", "one seven six") == [0, 10]
-expect after_edit([0, 8], "one two six", "one six") == [0, 4]
-expect after_edit([0], "one", "") == []
+fn common_start(first: Str, second: Str, limit: Int) -> Int {
+  var size = 0
+  while size < limit and first[size] == second[size] { size += 1 }
+  size
+}
+
+fn common_end(first: Str, second: Str, limit: Int) -> Int {
+  var size = 0
+  while size < limit and first[first.size - 1 - size] == second[second.size - 1 - size] {
+    size += 1
+  }
+
+  size
+}

@@ -33,7 +33,7 @@ pub view DraftEditor(stretches: [Passage], selected: Size?, on.caret: Int) {
       autocomplete="off"
       data-never-store=""
       value={draft.text}
-      on.input={draft.rewrite(value)}
+      on.input={draft.rewrite(value, caret: event.selection?.1 else value.size)}
       on.keyup={if event.selection is some((start, _)) { on.caret(start) }}
       on.pointerup={if clicked_offset(event) is some(offset) { on.caret(offset) }}
     ></textarea>
