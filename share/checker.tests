@@ -31,6 +31,16 @@ test "a rule matches whole words, however they're spaced" {
   expect correct("", ["man>person"]) == "" and correct("man", []) == "man"
 }
 
+test "a correction doesn't break an address" {
+  text = each("Mail r&d@a.example", "chairman.o’brien@a.example", "See https://a.example/jobs/ now")
+  expect correct(text, ["&>and", "chairman>chair", "/>or"]) == text
+}
+
+test "an exception still protects a name that's written up against an address" {
+  text = each("hr@a.example,Acme Manpower Group", "Acme Manpower Group...hr@a.example")
+  expect correct(text, ["manpower>staff"], ["Acme Manpower Group"]) == text
+}
+
 test "the longest phrase wins, whichever rule was added first" {
   rules: [Str] = each(["order>sequence", "in order to>to"], ["in order to>to", "order>sequence"])
   expect correct("in order to keep order", rules) == "to keep sequence"
