@@ -18,6 +18,34 @@ test "an address is one token, without the punctuation that follows it" {
   expect parts("vice.chairman@a.example, @home") == "vice.chairman@a.example|,| |@|home"
 }
 
+fn expect_only_address(before: Str, address: Str, after: Str) {
+  expect parts(before + address + after) == "{parts(before)}|{address}|{parts(after)}"
+}
+
+test "any email address is one token, and the text around it is split as it would be alone" {
+  joint = each("", ".", "-", "\u{2011}", "_", "+", "&", "'", "’", "%", "=")
+  domain = each("my-host", "a.example", "mail.a-b.example", "xn--bcher-kva.example", "é.example")
+  for before in ["Ask ", "Ask:", "Ask...", "Ask–", "Ask/", "(", "‘", "<"] {
+    for after in [
+      " Acme", ",Acme", ";Acme", "/Acme", "–Acme", "...Acme", "|Acme", ")Acme", "’s", ".",
+    ] {
+      expect_only_address(before, "ann{joint}lee@{domain}", after)
+    }
+  }
+
+  for after in ["--Acme", "-based"] { expect_only_address(" ", "a{joint}b@a-b.example", after) }
+}
+
+test "so is any web address" {
+  start = each("http://a.example", "https://a.example", "www.a.example")
+  path = each("", "/", "/a/", "/a,b", "/a–b", "/?a=1&b=", "/?a=1&", "/#", "/100%", "/c++", "/a-")
+  for after in [
+    " Acme", "—Acme", "\"Acme", "”Acme", ">Acme", ".", "...", ",", ").", "?", "_", "*",
+  ] {
+    expect_only_address("See ", start + path, after)
+  }
+}
+
 test "capitals, spacing and typography make no difference to a phrase's key" {
   expect phrase_key(" In\u{a0}ORDER \r\n to ") == "in order to"
   expect phrase_key("Workman’s e\u{2011}mail") == "workman's e-mail"
