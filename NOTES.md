@@ -39,7 +39,7 @@
 - No phrase, whether a rule's or an exception's, matches across a blank line.
 - A rule finds "chairman" in "chairman's" and "vice-chairman", but not "chairmen". Each other form needs its own rule.
 - Words are told apart by spaces and punctuation, so languages that are written without spaces aren't supported.
-- Nothing matches inside an email address, or inside a web address that begins with http://, https:// or www.
+- Nothing matches inside an email address, or inside a web address that begins with http://, https:// or www. An email address ends with its domain. A web address runs to the next space, double quotation mark, angle bracket or em dash, less the sentence's punctuation.
 - A match that has lost to a longer one, or to an exception, doesn't hide a shorter one beside it.
 - A rule doesn't match inside its own recommended wording, so "Covid" → "Covid-19" leaves "Covid-19" alone.
 

@@ -87,7 +87,7 @@ fn first_token(rest: [Char]) -> (Kind, Int) {
   }
 
   if not unicode.is_word_char(rest[0]) or is_invisible(rest[0]) { return (:sign, 1) }
-  if starts_address(rest) { (:address, address_size(rest)) } else { (:word, word_size(rest)) }
+  if address_size(rest) is some(size) { (:address, size) } else { (:word, word_size(rest)) }
 }
 
 fn run_size(rest: [Char], belongs: fn(Char) -> Bool) -> Int {
@@ -123,16 +123,6 @@ fn starts_with_ending(rest: [Char]) -> Bool {
   ["s", "d", "ll", "re", "ve"].any(ending => ending.size == size and starts_with(rest, ending))
 }
 
-// A web or email address is one token, since correcting a word inside it would break it.
-fn starts_address(rest: [Char]) -> Bool {
-  if ["http://", "https://", "www."].any(prefix => starts_with(rest, prefix)) { return true }
-  mailbox_size = run_size(rest[..min(rest.size, max_mailbox_size)], char => {
-    unicode.is_word_char(char) or char is '.' | '-' | '_' | '+'
-  })
-
-  rest.get(mailbox_size) == '@' and unicode.is_word_char(rest.get(mailbox_size + 1) else ' ')
-}
-
 fn starts_with(rest: [Char], ascii_prefix: Str) -> Bool {
   for i, byte in ascii_prefix.bytes {
     if i >= rest.size or unicode.lower_char(rest[i]) != Char(byte) { return false }
@@ -141,11 +131,56 @@ fn starts_with(rest: [Char], ascii_prefix: Str) -> Bool {
   true
 }
 
-// Punctuation at the end of an address belongs to the sentence.
-fn address_size(rest: [Char]) -> Int {
-  size = run_size(rest, char => not (char.is_space() or char is '"' | '<' | '>' | '—'))
-  (rest[..size].find_last_where(unicode.is_word_char) else 0) + 1
+// A web or email address is one token, since correcting a word inside it would break it.
+fn address_size(rest: [Char]) -> Int? {
+  claim if result is some(size) { size >= 1 }
+
+  if ["http://", "https://", "www."].any(prefix => starts_with(rest, prefix)) {
+    return link_size(rest)
+  }
+
+  mailbox_size = dotted_size(rest[..min(rest.size, max_mailbox_size)], char => {
+    is_domain_char(char) or char is '_' | '+' | '&' | '\'' | '’' | '%' | '='
+  })
+
+  if rest.get(mailbox_size) != '@' { return none }
+  size = mailbox_size + 1 + try domain_size(rest[mailbox_size + 1..])
+
+  // A mailto link can go on, as with "?subject=".
+  is_link = rest.get(size) == '?' and unicode.is_word_char(rest.get(size + 1) else ' ')
+  if is_link { link_size(rest) } else { size }
 }
+
+// Punctuation at the end of a link belongs to the sentence, unless it's a sign that links end in.
+fn link_size(rest: [Char]) -> Int {
+  size = run_size(rest, char => not (char.is_space() or char is '"' | '“' | '”' | '<' | '>' | '—'))
+  last = rest[..size].find_last_where(char => {
+    is_domain_char(char) or char is '/' | '=' | '&' | '#' | '%' | '+'
+  })
+
+  (last else 0) + 1
+}
+
+// What follows a domain's last dot has no hyphen, so "a.example-based" is a domain and a word.
+fn domain_size(rest: [Char]) -> Size? {
+  if not unicode.is_word_char(try rest.first()) { return none }
+  size = dotted_size(rest, is_domain_char)
+  last_dot = rest[..size].find_last_where(char => char == '.') else return size
+  last_dot + 1 + run_size(rest[last_dot + 1..], unicode.is_word_char)
+}
+
+// Like `run_size`, but the run also goes past a single dot that has more of it to follow.
+fn dotted_size(rest: [Char], belongs: fn(Char) -> Bool) -> Size {
+  for at, char in rest {
+    if not belongs(if char == '.' { rest.get(at + 1) else ' ' } else { char }) { return at }
+  }
+
+  rest.size
+}
+
+fn is_domain_char(char: Char) -> Bool { unicode.is_word_char(char) or is_hyphen(char) }
+
+fn is_hyphen(char: Char) -> Bool { char is '-' | '\u{2010}' | '\u{2011}' }
 
 fn key_of(kind: Kind, text: Str) -> Text {
   match kind {

@@ -15,6 +15,7 @@ test "a contraction, a number or an identifier is one word, and a possessive isn
 test "an address is one token, without the punctuation that follows it" {
   expect parts("(HTTPS://a.example/white-list).") == "(|HTTPS://a.example/white-list|)|."
   expect parts("www.a.example—or") == "www.a.example|—|or"
+  expect parts("mailto:a@b.example?cc=c&body=d?") == "mailto|:|a@b.example?cc=c&body=d|?"
   expect parts("vice.chairman@a.example, @home") == "vice.chairman@a.example|,| |@|home"
 }
 
