@@ -72,6 +72,16 @@ test "an exception still protects a name that has a soft hyphen in it" {
   expect correct(text, ["manpower>staff"], ["O'Regan Manpower"]) == text
 }
 
+test "an exception still protects a name that's wrapped at its hyphen" {
+  text = "the Vice-\nChairman Fund"
+  expect correct(text, ["chairman>chair"], ["Vice-Chairman Fund"]) == text
+}
+
+test "an exception protects the very text that it was copied from" {
+  text = "Manpower Gr\u{feff}oup"
+  expect correct(text, ["manpower>staff"], [text]) == text
+}
+
 test "an exception holds against a longer rule, which then doesn't hide a shorter one" {
   rules: [Str] = ["due to the fact that>because", "due to>owing to"]
   expect correct("due to the Fact that", rules, ["The Fact"]) == "owing to the Fact that"
