@@ -122,3 +122,24 @@ test "a text has the same keys, however a word processor has dressed it" (
   expect visible_keys(text.replace("'", "’")) == expected
   expect visible_keys(text.replace(" ", "\u{a0}\t")) == expected
 }
+
+test "a phrase that's copied from a paragraph has the keys that it had there" (
+  before: List<u8>,
+  after: List<u8>,
+) {
+  for inside in ["", "\u{ad}", "\u{200b}", "\u{feff}", "a-\nb"] {
+    text = "a{awkward_text(before)}{inside}{awkward_text(after)}z"
+    expect phrase_key(text) == visible_keys(text).join("").replace("\n", " ")
+  }
+}
+
+test "a phrase has the same keys, wherever a line is wrapped in it" {
+  phrase = each("Vice-Chairman Fund", "rock-and-roll", "Covid-19", "pre- and post-war", "a - b")
+  line_end = each("\n", "\r\n", " \n  ")
+  for at in 0..phrase.size - 1 {
+    if phrase[at] is not (' ' | '-') { continue }
+    wrapped = "{phrase[..at + 1].trim()}{line_end}{phrase[at + 1..].trim()}"
+    expect visible_keys(wrapped) == keys(phrase) and tidy(wrapped) == phrase
+    expect visible_keys(wrapped.replace("\n", "\n\n")).has("\n")
+  }
+}
