@@ -35,7 +35,8 @@
 ## Other rules that a user would notice
 
 ### Matching
-- A phrase matches whole words. Capitals, spacing, single line breaks, curly quotes and invisible characters make no difference. Accents and hyphens do.
+- A phrase matches whole words. Capitals, the width of a space, single line breaks, curly quotes and invisible characters make no difference. Accents, hyphens and a missing space do, so "J.P. Morgan" isn't "J. P. Morgan".
+- A line break after a word's hyphen counts as no space, unless the next word is "and", "or" or "to" on its own.
 - No phrase, whether a rule's or an exception's, matches across a blank line.
 - A rule finds "chairman" in "chairman's" and "vice-chairman", but not "chairmen". Each other form needs its own rule.
 - Words are told apart by spaces and punctuation, so languages that are written without spaces aren't supported.

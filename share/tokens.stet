@@ -39,7 +39,7 @@ pub fn split(text: Str) -> List<Token> {
     decreases chars.size - at
     invariant text_of(found) == text.bytes[..offsets[at]]
 
-    (kind, size) = first_token(chars[at..])
+    (kind, size) = first_token(chars[at..], follows_word: found.last()?.kind == :word)
     piece = text[offsets[at]..offsets[at + size]]
     found.push(Token { text: piece, start: offsets[at], kind, key: key_of(kind, piece) })
     at += size
@@ -64,7 +64,18 @@ pub fn keys(phrase: Str) -> List<Text> { split(tidy(phrase)).map(token => token.
 pub fn phrase_key(phrase: Str) -> Text { keys(phrase).join("") }
 
 // Returns the phrase on one line, with single spaces.
-pub fn tidy(phrase: Str) -> Text { unicode.words(trim(phrase)).join(" ") }
+pub fn tidy(phrase: Str) -> Text {
+  var tidied = ""
+  for token in split(trim(phrase)) {
+    tidied.add(if token.is_gap() { " " } else { before_space(token.text) })
+  }
+
+  tidied
+}
+
+fn before_space(text: Str) -> Str {
+  unicode.split_prefix_where(text, char => not char.is_space()).0
+}
 
 // Unlike a comparison of keys, this tells capitals apart.
 pub fn are_spelled_alike(first: Str, second: Str) -> Bool { spelling(first) == spelling(second) }
@@ -77,17 +88,33 @@ fn spelling(phrase: Str) -> Text { unicode.nfc(plain(tidy(phrase))) }
 fn trim(phrase: Str) -> Str { unicode.trim_where(phrase, is_gap) }
 
 // Returns the kind of token that `rest` begins with, and how many characters it has.
-fn first_token(rest: [Char]) -> (Kind, Int) {
+fn first_token(rest: [Char], follows_word: Bool) -> (Kind, Int) {
   claim result.1 >= 1
 
   if rest[0].is_space() {
     size = run_size(rest, is_gap)
-    is_break = rest[..size].count(char => char == '\n') > 1
-    return (if is_break { :paragraph_break } else { :space }, size)
+    return (if line_breaks(rest[..size]) > 1 { :paragraph_break } else { :space }, size)
   }
 
+  if follows_word and is_hyphen(rest[0]) { return (:sign, 1 + wrap_size(rest[1..])) }
   if not unicode.is_word_char(rest[0]) or is_invisible(rest[0]) { return (:sign, 1) }
   if address_size(rest) is some(size) { (:address, size) } else { (:word, word_size(rest)) }
+}
+
+fn line_breaks(gap: [Char]) -> Int { gap.count(char => char == '\n') }
+
+// Where a line is wrapped at a word's hyphen, the break stands for no space, and so it's part of
+// the hyphen's token. It does stand for one in "pre- and post-war".
+fn wrap_size(rest: [Char]) -> Size {
+  size = run_size(rest, is_gap)
+  next = rest[size..]
+  is_wrap = line_breaks(rest[..size]) == 1
+    and unicode.is_word_char(next.first() else ' ')
+    and not ["and", "or", "to"].any(word => {
+      starts_with(next, word) and (next.get(word.size) else '.').is_space()
+    })
+
+  if is_wrap { size } else { 0 }
 }
 
 fn run_size(rest: [Char], belongs: fn(Char) -> Bool) -> Int {
@@ -186,7 +213,7 @@ fn key_of(kind: Kind, text: Str) -> Text {
   match kind {
     :space => " "
     :paragraph_break => "\n"
-    else => if text.is_ascii() { text.lower_ascii() } else { unicode.name_key(plain(text)) }
+    else => if text.is_ascii() { text.trim().lower_ascii() } else { unicode.name_key(plain(text)) }
   }
 }
 
