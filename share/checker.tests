@@ -109,6 +109,7 @@ test "a rule about capitals only reports what it would change" {
 
 test "a word that replaces a sign gets the spaces that it needs" {
   expect correct("R&D, salt & 5%.", ["&>and", "%>per cent"]) == "R and D, salt and 5 per cent."
+  expect correct("up 20%+", ["%>per cent", "+>plus"]) == "up 20 per cent plus"
 }
 
 test "a rule leaves its own recommended wording alone" {
