@@ -149,3 +149,24 @@ test "each sentence ends in one full stop, whichever matches she keeps" (
   expect checked.corrected(checked.findings.map(finding => finding.offset)) == draft
   expect checked.findings.all(finding => finding.replacement != finding.written)
 }
+
+// ## Spaces
+
+test "a word that replaces a sign is still a word in the copy, with no space doubled" {
+  checker = Checker(list_of(["&>and", "%>percent", "+>plus", "w/>with", "R>research"]))
+  middle = each("&", "%", "+") + each("", "&", "%", "+")
+  for before in ["", "5", "R", "a ", "(", "w/", "a@b.example"] {
+    for after in ["", "5", "R", " a", ")", "www.b.example"] {
+      checked = checker.check(before + middle + after)
+
+      // She keeps whichever match is at this offset, if any is.
+      for kept in 0..=before.size + middle.size + 1 {
+        corrected = checked.corrected([kept])
+        advised =
+          checked.findings.filter(it => it.offset != kept).map(it => Text(it.rule.advice.prefer))
+        expect tokens.keys(corrected).filter(key => advised.has(key)) == advised
+        expect not corrected.contains("  ")
+      }
+    }
+  }
+}
