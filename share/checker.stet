@@ -73,14 +73,20 @@ pub fn Checker.check(self, text: Str, source: Source = :prose) -> Report {
       findings.any(finding => finding.place == earlier) or @needs_no_change(draft, earlier, source)
     }
 
-    if @finding(draft, place, source) is some(finding) { findings.push(finding) }
+    if @finding(draft, place, source, findings) is some(finding) { findings.push(finding) }
   }
 
   Report(draft, findings, protected)
 }
 
 // Returns none if the match needs no correction.
-fn Checker.finding(self, draft: [Token], place: Match, source: Source) -> Finding? {
+fn Checker.finding(
+  self,
+  draft: [Token],
+  place: Match,
+  source: Source,
+  earlier: [Finding],
+) -> Finding? {
   claim if result is some(found) {
     found.place == place and @is_right(draft, found)
   } else {
@@ -88,7 +94,13 @@ fn Checker.finding(self, draft: [Token], place: Match, source: Source) -> Findin
   }
 
   rule = @rules[place.phrase]
-  replacement = try replacements.fitted(rule.advice, draft, place, source)
+  touching = if earlier.last() is some(last) and last.place.end == place.start {
+    last.replacement[..]
+  } else {
+    ""
+  }
+
+  replacement = try replacements.fitted(rule.advice, draft, place, source, touching)
   written = tokens.join(draft[place.start..place.end])
   Finding { offset: draft[place.start].start, place, rule, written, replacement }
 }

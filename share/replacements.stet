@@ -10,7 +10,14 @@ pub type Source = prose | phrase
 // Returns what to write in the match's place, or none if that's what is there already. That happens
 // with a rule that only changes capitals, since matching ignores those, and with one that only
 // drops a full stop, where the sentence needs it.
-pub fn fitted(advice: Advice, draft: [Token], place: Match, source: Source) -> Text? {
+// `touching` is the replacement that ends where this one starts, or else is empty.
+pub fn fitted(
+  advice: Advice,
+  draft: [Token],
+  place: Match,
+  source: Source,
+  touching: Str,
+) -> Text? {
   require place.end <= draft.size
 
   // Whatever is put in is this rule's recommended wording.
@@ -38,9 +45,11 @@ pub fn fitted(advice: Advice, draft: [Token], place: Match, source: Source) -> T
   }
 
   // A word that replaces a sign needs room, as when "5%" becomes "5 per cent".
+  follows_word =
+    before.last()?.is_word() == true or unicode.is_word_char(touching.char_list().last() else ' ')
   chars = wording.char_list()
-  opening = gap(before.last()?.kind, chars.first())
-  closing = gap(after.first()?.kind, chars.last())
+  opening = gap(follows_word, chars.first())
+  closing = gap(after.first()?.is_word() == true, chars.last())
   "{opening}{wording}{closing}"
 }
 
@@ -68,8 +77,8 @@ pub fn reads_as_advised(advice: Advice, draft: [Token], place: Match, ending: St
   tokens.are_spelled_alike(with_capitals(advice, written, draft[..place.start]) + ending, written)
 }
 
-fn gap(neighbor: tokens.Kind?, edge: Char?) -> Literal {
-  if neighbor == :word and unicode.is_word_char(edge else ' ') { " " } else { "" }
+fn gap(touches_word: Bool, edge: Char?) -> Literal {
+  if touches_word and unicode.is_word_char(edge else ' ') { " " } else { "" }
 }
 
 // After an abbreviation, only these are taken to open a sentence. Another word may have its capital
@@ -127,7 +136,7 @@ fn capitalized(text: Str) -> Text {
 // A line's end counts too, since it may be that of a heading or of an item in a list.
 pub fn ends_sentence(run: [Token]) -> Bool {
   for token in reverse run {
-    if token.kind is :word | :address { return false }
+    if token.is_word() { return false }
     if token.key is "." | "!" | "?" or token.text.has('\n') { return true }
   }
 

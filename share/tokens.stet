@@ -7,6 +7,7 @@ pub type Kind = word | address | space | paragraph_break | sign
 // `start` is a byte offset. Two tokens match if their keys are equal.
 pub data Token { text: Text, start: Size, kind: Kind, key: Text }
 
+pub fn Token.is_word(self) -> Bool { @kind is :word | :address }
 pub fn Token.is_gap(self) -> Bool { @kind is :space | :paragraph_break }
 
 // The part of an email address before its @ can't be longer than this (RFC 5321).

@@ -29,7 +29,7 @@ pub fn around(draft: [Token], place: Match) -> Surroundings {
     (draft[..place.start].find_last_where(token => token.kind == :paragraph_break) else -1) + 1
   while at < draft.size and draft[at].kind != :paragraph_break {
     end = if at == place.start { place.end } else { at + 1 }
-    if at == place.start or draft[at].kind is :word | :address {
+    if at == place.start or draft[at].is_word() {
       if at == place.start { center = words.size }
       text = tokens.join(draft[at..end])
       words.push(Word { joint, text, starts_sentence: ends_sentence(draft[..at]) })
