@@ -100,6 +100,12 @@ test "a correction keeps the capitals that the writer added" {
   expect correct("Do it ASAP. “ASAP?”", ["ASAP>soon"]) == "Do it soon. “Soon?”"
 }
 
+test "a sentence keeps its capital, even with an apostrophe before it or a name after a hyphen" {
+  expect correct("Sub-Saharan trade", ["Sub-Saharan>sub-Saharan"]) == "Sub-Saharan trade"
+  expect correct("Third country goods", ["third country>non-EU"]) == "Non-EU goods"
+  expect correct("’Til then", ["'til>until"]) == "Until then"
+}
+
 test "a rule about capitals only reports what it would change" {
   checker = Checker(list_of(["Internet>internet", "Github>GitHub"]))
   checked = checker.check("Internet use: the Internet, the internet, GitHub, github")
