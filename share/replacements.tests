@@ -170,3 +170,32 @@ test "a word that replaces a sign is still a word in the copy, with no space dou
     }
   }
 }
+
+// ## Capitals
+// The claims use `capitalized` themselves, so only this would notice if it changed the wording.
+
+// Each wording as it is in the middle of a sentence, and at the start of one.
+const casings: [(Str, Str)] = [
+  ("use", "Use"),
+  ("élite few", "Élite few"),
+  ("the Gambia", "The Gambia"),
+  ("non-EU", "Non-EU"),
+  ("sub\u{2011}Saharan", "Sub\u{2011}Saharan"),
+  ("post/DX", "Post/DX"),
+  ("d’Arcy", "D’Arcy"),
+  ("’til", "’Til"),
+  ("“smart” meters", "“Smart” meters"),
+  ("(re)build", "(Re)build"),
+  ("p.m. trains", "P.m. trains"),
+]
+
+test "a correction begins a sentence just as its writer would have" {
+  never_capitalized: [Str] = ["iPhone", "“eBay”", "mRNA-based", ".org sites", "3 days", "& co", "“"]
+  (avoid, opening_avoid) = each(casings)
+  for (prefer, opening_prefer) in casings + never_capitalized.map(it => (it, it)) {
+    // Where the two are the same wording, the rule is about its capital.
+    rule = "{if prefer == avoid { opening_avoid } else { avoid }}>{prefer}"
+    expect correct("{opening_avoid} go, so {avoid} go! {opening_avoid} go", [rule])
+      == "{opening_prefer} go, so {prefer} go! {opening_prefer} go"
+  }
+}
