@@ -46,7 +46,7 @@
 
 ### Correcting
 - A draft is corrected once, so a correction isn't corrected again. Grammar around it, such as "a" or "an", isn't mended.
-- A correction keeps a first capital, or all capitals, that the writer added. A rule may change only capitals, and then allows one at the start of a sentence or a line.
+- A correction keeps a first capital, or all capitals, that the writer added. A word with a capital inside it, such as "iPhone", gets no first one. A rule may change only capitals, and then allows one at the start of a sentence or a line.
 - README.md says when an abbreviation's full stop is kept. If keeping it leaves the text as she wrote it, no match is shown. A hyphen ends a word there as it does in matching, so "In-house" counts as "In".
 - Where the recommended wording ends in a full stop and the draft has one straight after the match, the draft's serves for both. If another correction removes that stop or supplies one, there's still just one. The match's note shows the whole wording.
 - A word that replaces a sign gets a space wherever it would run into a word, an address or another correction, so "R&D" becomes "R and D".

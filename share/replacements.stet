@@ -120,7 +120,17 @@ fn with_capitals(advice: Advice, written: Str, before: [Token]) -> Text {
   if needs_capital { capitalized(advice.prefer) } else { advice.prefer }
 }
 
-pub fn is_capitalized(text: Str) -> Bool { unicode.is_upper(text.char_list().first() else ' ') }
+pub fn is_capitalized(text: Str) -> Bool {
+  unicode.is_upper(split_opening(text).1.char_list().first() else ' ')
+}
+
+// A first capital comes after any apostrophe, quotation mark or bracket, as in "’Til".
+fn split_opening(text: Str) -> (Str, Str) {
+  unicode.split_prefix_where(
+    text,
+    char => char is '\'' | '‘' | '’' | '"' | '“' | '„' | '«' | '(' | '[',
+  )
+}
 
 fn is_all_capitals(text: Str) -> Bool {
   text.char_list().count(unicode.is_upper) > 1 and not text.chars.any(unicode.is_lower)
@@ -128,9 +138,11 @@ fn is_all_capitals(text: Str) -> Bool {
 
 // A word with a capital inside it, such as "iPhone", stays as it is.
 fn capitalized(text: Str) -> Text {
-  first = text.char_list().first() else return ""
-  if text.cut(' ').0.chars.any(unicode.is_upper) { return text }
-  "{unicode.title_char(first)}{text[first.utf8_size()..]}"
+  (opening, rest) = split_opening(text)
+  word = unicode.split_prefix_where(rest, unicode.is_word_char).0
+  first = word.char_list().first() else return text
+  if word.chars.any(unicode.is_upper) { return text }
+  "{opening}{unicode.title_char(first)}{rest[first.utf8_size()..]}"
 }
 
 // A line's end counts too, since it may be that of a heading or of an item in a list.
