@@ -69,11 +69,16 @@ test "only its writer can withdraw a proposal, and another writer can't see it" 
 
 test "a writer can have 50 proposals waiting, whatever the others have" {
   play(() => {
-    (_, rule, wren) = set_up()
+    (editor, rule, wren) = set_up()
     for number in 1..=50 { _ = proposed(wren, rule, "Manpower {number}") }
     expect proposed(wren, rule, "Manpower 51") fails e
       and e.message.contains("50 proposals waiting")
     _ = proposed(joined("will"), rule, "Manpower 1")
+
+    // One that has been decided no longer counts.
+    latest = Seen.of(wren.send(Server.proposals.mine())[0])
+    editor.send(Server.proposals.decide(latest, :declined, ""))
+    _ = proposed(wren, rule, "Manpower 51")
   })
 }
 
@@ -98,6 +103,41 @@ test "only an editor's approval makes an exception, and it lasts through a resta
     start([])
     expect approved_phrases(wren) == ["Manpower Group"]
     expect verdicts(wren) == [some(:declined), some(:approved)]
+  })
+}
+
+test "editors see the latest 20 decisions" {
+  play(() => {
+    (editor, rule, wren) = set_up()
+    sent = List.filled_by(22, i => proposed(wren, rule, "Manpower {i}"))
+    for seen in reverse sent { editor.send(Server.proposals.decide(seen, :declined, "")) }
+    expect editor.send(Server.proposals.queue()).recently_decided.map(it => it.phrase)
+      == List.filled_by(20, i => "Manpower {i}")
+  })
+}
+
+// The access test can't try this, since it has no id of hers to use.
+test "an editor who is demoted can only withdraw her own, and one who is disabled can't do that" {
+  play(() => {
+    (admin, rule, _) = set_up()
+    (edie, id) = invited("edie", :editor)
+    (seen, is_disabled) = (proposed(edie, rule, "Manpower Group"), each(false, true))
+    admin.send(
+      if is_disabled {
+        Server.people.set_disabled(id, true)
+      } else {
+        Server.people.set_role(id, :writer)
+      }
+    )
+
+    replies = [
+      edie.post_call(Server.proposals.queue()),
+      edie.post_call(Server.proposals.decide(seen, :approved, "")),
+      edie.post_call(Server.proposals.withdraw(seen)),
+    ]
+
+    expect replies.map(reply => reply.status())
+      == if is_disabled { [401, 401, 401] } else { [403, 403, 200] }
   })
 }
 

@@ -17,11 +17,15 @@ export query last_edit(_: Staff, db: State, id: Text) -> LastEdit {
 }
 
 export mutation add(editor: Staff, edit db: State, edit tx: Tx, typed: Advice) -> Text {
+  claim db.differs_only_in_rules(old db)
+
   insert(editor, edit db, edit tx, typed)
 }
 
 // Returns how many were added. A wording that already has a rule keeps it.
 export mutation add_many(editor: Staff, edit db: State, edit tx: Tx, rows: List<Advice>) -> Int {
+  claim db.differs_only_in_rules(old db)
+
   var added = 0
   for typed in rows {
     if rule_for(db, typed.avoid) is not none { continue }
@@ -46,6 +50,8 @@ export mutation update(
   id: Text,
   change: Edit<Advice>,
 ) -> Advice {
+  claim db.differs_only_in_rules(old db) and db.rules.differs_only_at(old db.rules, id)
+
   saved = access.rule(db, id)
   advice = checked(db, id, change.over(saved.advice))
   if advice != saved.advice {
@@ -56,6 +62,8 @@ export mutation update(
 }
 
 export mutation remove(_: Staff, edit db: State, seen: Seen<Rule>) {
+  claim db.differs_only_in_rules(old db) and db.rules.differs_only_at(old db.rules, seen.value.id)
+
   id = seen.value.id
   seen.check_unchanged(Rule { id, advice: access.rule(db, id).advice })
   db.rules.remove(id)

@@ -157,6 +157,12 @@ pub spec fn State.request(self, id: Str) -> Request? {
   if @proposals.row(id) is some(stored) { contents(stored).request } else { none }
 }
 
+pub spec fn State.differs_only_in_rules(self, earlier: State) -> Bool {
+  identical(@names, earlier.names)
+    and identical(@exceptions, earlier.exceptions)
+    and identical(@proposals, earlier.proposals)
+}
+
 // Whether the only change since `earlier` is that some proposals of this exception were decided.
 pub spec fn State.only_answers(self, earlier: State, exception_id: Str) -> Bool {
   identical(@names, earlier.names)
