@@ -1,5 +1,5 @@
 // What the word list does to a phrase that a writer uses: a recommended wording, a proposal or an
-// exception. Everything that editors are told about one comes from here.
+// exception.
 import ./checker { Checker }
 import ./report { Report }
 import ./word_list { Rule, max_phrase_length }

@@ -48,7 +48,7 @@ view TripCard(trip: Trip, checker: Checker, on.change: Text) {
 
   fn allow(phrase: Phrase) {
     warnings = checker.rules_containing(phrase)
-      .map(rule => { "This would switch off the rule for “{rule.advice.avoid}”." })
+      .map(rule => "This would switch off the rule for “{rule.advice.avoid}”.")
 
     if not warnings.is_empty() {
       is_sure = await dialog.confirm(
