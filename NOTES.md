@@ -3,6 +3,12 @@
 ## Open questions
 - **Is a dot in a typed ellipsis a full stop?** Today it is, since the rule for abbreviations makes no exception. So "USA..." becomes "U.S...", and a rule "..." → "…" turns "Wait... Then" into "Wait…. Then".
 - **Is it a conflict if a recommended wording only trips a rule together with the words around it?** Today it isn't. So editors aren't told of "previous" → "prior" beside "prior to" → "before", though "previous to" is corrected to something that's then flagged.
+- **Should an exception hold where its first or last word runs into other text?** Today it only matches whole words. So "Manpower Group" is altered in "Manpower Group1", which is how a footnote's number is pasted, and "Acme Manpower" is altered in "www.acme.example,Acme Manpower". A looser match would also protect "Manpower Groups".
+- **Should a rule match across a single line break?** Today it does, and the break goes with the match. That suits wrapped text, but a heading "The night prior" above "To begin" becomes "The night before begin".
+- **Are initials with stops one word, and is a bare domain an address?** Today neither is. So "U.S." → "US" turns "U.S.S.R." into "US S.R.", and "manpower.com" becomes "staff.com", until each is an exception.
+- **Should a rule that's in capitals match only capitals?** Today it doesn't, so "US" → "U.S." also corrects "let us go".
+- **Should a writer be asked before a reload or a closed tab discards her draft?** Today she isn't, and any edits that she made in the page are lost.
+- **If anyone may join, should names be unique, and calls be limited?** Today a writer can join under an editor's name, and Review shows only the name. One account can also propose and withdraw as fast as it likes, up to Stet's limit of 100,000 changes a day.
 
 ## Rules that always hold
 
