@@ -23,6 +23,20 @@ pub fn correct(text: Str, rules: [Str], exceptions: [Str] = []) -> Text {
   Checker(list_of(rules, exceptions)).check(text).corrected()
 }
 
+pub const house_rules: [Str] = [
+  "manpower>staff",
+  "prior to>before",
+  "prior>earlier",
+  "e-mail>email",
+  "U.S.>US",
+  "...>…",
+  "etc.>and so on",
+]
+
+pub fn in_house_style(text: Str) -> Text {
+  correct(text, house_rules, ["Manpower Group", "Acme Manpower", "Manpower 2000"])
+}
+
 test "a rule matches whole words, however they're spaced" {
   expect correct("a manual for the man's men", ["man>person"]) == "a manual for the person's men"
   expect correct("é  prior\n to\tnoon ", ["prior to>before"]) == "é  before\tnoon "
@@ -65,6 +79,13 @@ test "an exception protects its own words, and not the same word elsewhere" {
 test "an exception still protects a name that has an ending" {
   text = "Manpower Group{each("’s", "'ll", "'d", "'VE", "'re", "’", "-owned", "²")}"
   expect correct(text, ["manpower>staff"], ["Manpower Group"]) == text
+}
+
+test "an exception still protects a name that has a footnote's number" {
+  expect in_house_style("Manpower Group1 and Manpower Group12,13 need manpower.")
+    == "Manpower Group1 and Manpower Group12,13 need staff."
+  expect in_house_style("Manpower Groups, Manpower Group1a, Manpower 20001, manpower1")
+    == "Staff Groups, Staff Group1a, Staff 20001, manpower1"
 }
 
 test "an exception still protects a name that has a soft hyphen in it" {
