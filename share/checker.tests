@@ -197,3 +197,64 @@ test "the corrected copy is the model's" (
   expect correct(spaced(text), rules.map(it => it[..]), phrases.map(it => it[..]))
     == model(text, wordings, exceptions)
 }
+
+// ## Footnotes
+
+// Each of these ends in a letter, though in another kind of token.
+const last_words: [Str] = [
+  "Group",
+  "Café",
+  "Cafe\u{301}",
+  "Straße",
+  "B2B",
+  "X",
+  "Co-op",
+  "O’Shea",
+  "Lloyd's",
+  "We’ll",
+  "U.S.A",
+  "A1 Group",
+  "hr@a.example",
+  "www.a.example/jobs",
+]
+
+type Joint = comma | stop | colon
+
+fn number(first: u16, more: [(Joint, u8)]) -> Text {
+  "{first}{more.map(((joint, digits)) => "{[",", ".", ":"][Int(joint)]}{digits}").join("")}"
+}
+
+test "any number may be joined to an exception that ends in a letter, and nothing else may" (
+  first: u16,
+  more: List<(Joint, u8)>,
+) {
+  note = number(first, more)
+  for last in last_words {
+    checker = Checker(list_of(["acme>firm"], ["Acme {last}"]))
+    for after in ["", ".", ", and", "—so", ")", "\nThen"] {
+      for joined in [note, "\u{200b}{note}", "٣"] {
+        expect checker.check("acme, Acme {last}{joined}{after}").corrected()
+          == "firm, Acme {last}{joined}{after}"
+      }
+    }
+
+    for joined in ["x", "x{note}", "{first}x", "_{note}"] {
+      expect checker.check("Acme {last}{joined}").corrected() == "Firm {last}{joined}"
+    }
+  }
+
+  for (phrase, text) in [
+    ("Acme 20", "Acme 20{note}"),
+    ("Acme A1", "Acme A1{note}"),
+    ("Acme B Group", "Acme B{note} Group{note}"),
+    ("B Acme", "{note}B Acme"),
+  ] {
+    expect correct(text, ["acme>firm"], [phrase]) == text.replace("Acme", "Firm")
+  }
+}
+
+test "no rule alters an exception's last word, even one that has the number in its wording" {
+  (phrase, rule) = (each("Group", "Acme Group"), each("group1>x", "acme group1>x", "group1 is>x"))
+  expect correct("Acme Group1 is", [rule], [phrase]) == "Acme Group1 is"
+  expect Checker(list_of([rule])).rules_containing("Group").size == 1
+}
