@@ -3,7 +3,6 @@
 ## Open questions
 - **Is a dot in a typed ellipsis a full stop?** Today it is, since the rule for abbreviations makes no exception. So "USA..." becomes "U.S...", and a rule "..." → "…" turns "Wait... Then" into "Wait…. Then".
 - **Is it a conflict if a recommended wording only trips a rule together with the words around it?** Today it isn't. So editors aren't told of "previous" → "prior" beside "prior to" → "before", though "previous to" is corrected to something that's then flagged.
-- **Should an exception hold where its first or last word runs into other text?** Today it only matches whole words. So "Manpower Group" is altered in "Manpower Group1", which is how a footnote's number is pasted, and "Acme Manpower" is altered in "www.acme.example,Acme Manpower". A looser match would also protect "Manpower Groups".
 - **Should a rule match across a single line break?** Today it does, and the break goes with the match. That suits wrapped text, but a heading "The night prior" above "To begin" becomes "The night before begin".
 - **Are initials with stops one word, and is a bare domain an address?** Today neither is. So "U.S." → "US" turns "U.S.S.R." into "US S.R.", and "manpower.com" becomes "staff.com", until each is an exception.
 - **Should a rule that's in capitals match only capitals?** Today it doesn't, so "US" → "U.S." also corrects "let us go".
@@ -23,6 +22,7 @@
 - Where rules overlap, the longest matching phrase wins. Its length is the number of characters in the rule's wording, where an accented letter is one, and an invisible character is none. Of two that are as long, the earlier in the draft wins.
 - Text inside an approved exception is never altered.
 - An exception holds against every rule, and not just the one that was reported. That includes a longer one that only partly overlaps it.
+- An exception that ends in a letter also holds where just a number is joined to its end, as in "Manpower Group12,13". It doesn't protect "Manpower Groups", and a rule still matches only whole words.
 - An exception doesn't have to match capitals, so "Manpower Group" also protects "manpower group".
 - The corrected copy differs from the draft only at the matches that the writer is shown.
 

@@ -2,6 +2,7 @@
 // has to leave it.
 import ./overlaps
 import ./phrases { Match, Phrases }
+import ./protection { Exceptions }
 import ./replacements { Source }
 import ./report { Finding, Report }
 import ./tokens { Token }
@@ -11,7 +12,7 @@ pub type Checker {
   rules: List<Rule>,
   wordings: Phrases,              // each rule's wording to avoid
   recommended: List<List<Text>>,  // the keys of each rule's recommended wording
-  exceptions: Phrases,
+  exceptions: Exceptions,
 }
   // A match's position in these lists is its rule's.
   claim @wordings.all == @rules.map(rule => tokens.keys(rule.advice.avoid))
@@ -21,24 +22,36 @@ pub type Checker {
 pub fn Checker.new(list: WordList) -> Checker {
   claim result.rules == list.rules
   claim result.wordings.all == list.rules.map(rule => tokens.keys(rule.advice.avoid))
-  claim result.exceptions.all == list.exceptions.map(exception => tokens.keys(exception.phrase))
+  claim result.exceptions.plain.all == list.exceptions.map(it => tokens.keys(it.phrase))
+  claim result.exceptions.footnoted
+    == list.exceptions.map(it => protection.footnoted_keys(it.phrase))
 
   Checker {
     rules: list.rules,
     wordings: Phrases(list.rules.map(rule => Text(rule.advice.avoid))),
     recommended: list.rules.map(rule => tokens.keys(rule.advice.prefer)),
-    exceptions: Phrases(list.exceptions.map(exception => Text(exception.phrase))),
+    exceptions: Exceptions(list.exceptions.map(exception => Text(exception.phrase))),
   }
 }
 
 pub fn Checker.check(self, text: Str, source: Source = :prose) -> Report {
   claim tokens.text_of(result.draft) == text
 
-  // No finding touches an exception.
-  claim every phrase in @exceptions.all {
+  // No finding touches an exception, with or without a footnote.
+  claim every phrase in @exceptions.plain.all {
     every start: Size {
       if phrases.occurs_at(result.draft.map(token => token.key), start, phrase)
           and phrase.size > 0 {
+        every finding in result.findings {
+          finding.place.end <= start or start + phrase.size <= finding.place.start
+        }
+      }
+    }
+  }
+
+  claim every phrase in @exceptions.footnoted {
+    every start: Size {
+      if protection.occurs_footnoted_at(result.draft.map(token => token.key), start, phrase) {
         every finding in result.findings {
           finding.place.end <= start or start + phrase.size <= finding.place.start
         }
@@ -130,7 +143,7 @@ pub spec fn Checker.has_exception_in(self, text: Str) -> Bool {
 
 // Returns the rules that could never apply if this phrase were an exception.
 pub fn Checker.rules_containing(self, phrase: Str) -> List<Rule> {
-  sought = Phrases([phrase])
+  sought = Exceptions([phrase])
   var found = List<Rule>()
   for i, wording in @wordings.all {
     if not sought.find_in(wording).is_empty() { found.push(@rules[i]) }
@@ -260,6 +273,32 @@ pub proof fn exceptions_are_never_altered(
   }
 
   if tokens.keys(list.exceptions[index].phrase) returns phrase
+      and Checker(list) returns checker
+      and checker.check(text) returns checked {
+    report.only_matches_change(checked, text, kept, start, start + phrase.size)
+  }
+}
+
+// The same holds where it has a footnote's number.
+pub proof fn footnoted_exceptions_are_never_altered(
+  list: WordList,
+  text: Str,
+  kept: [Size],
+  index: Size,
+  start: Size,
+) {
+  require index < list.exceptions.size
+
+  claim if protection.footnoted_keys(list.exceptions[index].phrase) returns phrase
+      and Checker(list) returns checker
+      and checker.check(text) returns checked
+      and checked.corrected_tokens(kept) returns corrected
+      and protection.occurs_footnoted_at(checked.draft.map(token => token.key), start, phrase) {
+    every at in start..start + phrase.size { corrected[at] == checked.draft[at].text }
+      and checked.leaves_alone(text, kept, start, start + phrase.size)
+  }
+
+  if protection.footnoted_keys(list.exceptions[index].phrase) returns phrase
       and Checker(list) returns checker
       and checker.check(text) returns checked {
     report.only_matches_change(checked, text, kept, start, start + phrase.size)

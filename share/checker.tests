@@ -238,7 +238,7 @@ test "any number may be joined to an exception that ends in a letter, and nothin
       }
     }
 
-    for joined in ["x", "x{note}", "{first}x", "_{note}"] {
+    for joined in ["x", "x{note}", "{first}x"] {
       expect checker.check("Acme {last}{joined}").corrected() == "Firm {last}{joined}"
     }
   }
@@ -247,6 +247,7 @@ test "any number may be joined to an exception that ends in a letter, and nothin
     ("Acme 20", "Acme 20{note}"),
     ("Acme A1", "Acme A1{note}"),
     ("Acme B Group", "Acme B{note} Group{note}"),
+    ("Acme Group", "Acme Group_{note}"),
     ("B Acme", "{note}B Acme"),
   ] {
     expect correct(text, ["acme>firm"], [phrase]) == text.replace("Acme", "Firm")

@@ -49,6 +49,11 @@ test "a rule is blocked by an exception inside its wording, and not by one aroun
   expect found.map(it => (it.rule.id, it.exceptions.join(", "))) == [("in order to", "in order")]
 }
 
+test "so is one whose wording is an exception with a number on it" {
+  found = find(list_of(["Covid19>Covid-19"], ["Covid"])).blocked
+  expect found.map(it => it.rule.id) == ["Covid19"]
+}
+
 // ## Generated word lists
 // Their phrases are made of so few pieces that rules often trip each other. The pieces have the
 // capitals, stops and signs that make a check depend on the text around a match.

@@ -296,6 +296,7 @@ test "a writer sees what became of each proposal, and withdraws one" with test_t
     expect tab.texts(css("li:nth-child(2) .byline")).map(line => Text(line.cut(',').0))
       == ["Proposed by wren", "Decided by Admin"]
     expect open_draft(wren, "Manpower C and Manpower D").count(css(".note .badge")) == 1
+    expect open_draft(wren, "Manpower C1 and Manpower D2").count(css(".note .badge")) == 1
 
     tab.click("Withdraw Manpower D")
     expect tab.texts(css("li .wording")) == ["Manpower C", "Manpower B", "Manpower A"]

@@ -1,6 +1,6 @@
 // The notes beside a draft, one for each match.
 import icons { Icon }
-import ../../share/phrases { Phrases }
+import ../../share/protection { Exceptions }
 import ../../share/report { Finding, Report }
 import ../../src/proposals
 import ./draft
@@ -45,7 +45,7 @@ pub view Margin(checked: Report, rule_count: Int, selected: Size?, on.pick: Int)
 view Notes(checked: Report, selected: Size?, on.pick: Int) {
   // Her waiting proposals only label the notes. They have no part in the check.
   live mine = Server.proposals.mine()
-  live waiting = Phrases((@mine else []).filter(it => it.decision is none).map(it => it.phrase))
+  live waiting = Exceptions((@mine else []).filter(it => it.decision is none).map(it => it.phrase))
   live proposed = @waiting.find_in(checked.draft.map(token => token.key))
   var alarm: FalseAlarm? = none
 
