@@ -55,6 +55,12 @@ test "an exception still protects a name that's written up against an address" {
   expect correct(text, ["manpower>staff"], ["Acme Manpower Group"]) == text
 }
 
+test "a comma ends a web address after its domain, and not in its path" {
+  expect in_house_style("www.acme.example,Acme Manpower,manpower")
+    == "www.acme.example,Acme Manpower,staff"
+  expect in_house_style("https://acme.example/a,manpower") == "https://acme.example/a,manpower"
+}
+
 test "the longest phrase wins, whichever rule was added first" {
   rules: [Str] = each(["order>sequence", "in order to>to"], ["in order to>to", "order>sequence"])
   expect correct("in order to keep order", rules) == "to keep sequence"
