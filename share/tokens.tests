@@ -47,6 +47,20 @@ test "so is any web address" {
   }
 }
 
+test "a comma or a semicolon ends any web address at its domain, and none once it's past that" {
+  start = each("http://", "HTTPS://", "www.", "https://www.", "https://ann@")
+  domain = each("host", "a.example", "my_a.b-c.example", "é.example", "10.0.0.1", "a.example:8080")
+  for mark in [",", ";"] {
+    for next in ["Acme Group", "5", "(Acme)", "a/b", "www.b.example/c,d", "hr@b.example"] {
+      expect_only_address("See ", start + domain, mark + next)
+    }
+
+    for path in ["/", "/a", "/a.example", "?a=b", "#a", "/?to=http://b.example"] {
+      expect_only_address("See ", "{start}{domain}{path}{mark}Acme", " Group")
+    }
+  }
+}
+
 test "capitals, spacing and typography make no difference to a phrase's key" {
   expect phrase_key(" In\u{a0}ORDER \r\n to ") == "in order to"
   expect phrase_key("Workman’s e\u{2011}mail") == "workman's e-mail"
