@@ -1,6 +1,7 @@
 # Notes
 
 ## Open questions
+- **Should an exception with a space after a hyphen hold where a line is wrapped there?** Today it doesn't, since such a break counts as no space. That now also goes for the words after an address's comma, so the exception "www.acme.example,Vice- Chairman" no longer protects that text wrapped after "Vice-". It has to be added without the space.
 - **Is a dot in a typed ellipsis a full stop?** Today it is, since the rule for abbreviations makes no exception. So "USA..." becomes "U.S...", and a rule "..." → "…" turns "Wait... Then" into "Wait…. Then".
 - **Is it a conflict if a recommended wording only trips a rule together with the words around it?** Today it isn't. So editors aren't told of "previous" → "prior" beside "prior to" → "before", though "previous to" is corrected to something that's then flagged.
 - **Should a rule match across a single line break?** Today it does, and the break goes with the match. That suits wrapped text, but a heading "The night prior" above "To begin" becomes "The night before begin".
@@ -46,7 +47,7 @@
 - No phrase, whether a rule's or an exception's, matches across a blank line.
 - A rule finds "chairman" in "chairman's" and "vice-chairman", but not "chairmen". Each other form needs its own rule.
 - Words are told apart by spaces and punctuation, so languages that are written without spaces aren't supported.
-- Nothing matches inside an email address, or inside a web address that begins with http://, https:// or www. An email address ends with its domain. A web address runs to the next space, double quotation mark, angle bracket or em dash, less the sentence's punctuation.
+- Nothing matches inside an email address, or inside a web address that begins with http://, https:// or www. An email address ends with its domain. A web address runs to the next space, double quotation mark, angle bracket or em dash, less the sentence's punctuation. A comma or a semicolon ends it straight after its domain or its port, but not in its path.
 - A match that has lost to a longer one, or to an exception, doesn't hide a shorter one beside it.
 - A rule doesn't match inside its own recommended wording, so "Covid" → "Covid-19" leaves "Covid-19" alone.
 

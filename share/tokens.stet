@@ -163,8 +163,11 @@ fn starts_with(rest: [Char], ascii_prefix: Str) -> Bool {
 fn address_size(rest: [Char]) -> Int? {
   claim if result is some(size) { size >= 1 }
 
-  if ["http://", "https://", "www."].any(prefix => starts_with(rest, prefix)) {
-    return link_size(rest)
+  for prefix in ["http://", "https://", "www."] {
+    if not starts_with(rest, prefix) { continue }
+    host_end = prefix.size + host_size(rest[prefix.size..])
+    is_listed = (rest.get(host_end) else ' ') is ',' | ';'
+    return link_size(if is_listed { rest[..host_end] } else { rest })
   }
 
   mailbox_size = dotted_size(rest[..min(rest.size, max_mailbox_size)], char => {
@@ -177,6 +180,13 @@ fn address_size(rest: [Char]) -> Int? {
   // A mailto link can go on, as with "?subject=".
   is_link = rest.get(size) == '?' and unicode.is_word_char(rest.get(size + 1) else ' ')
   if is_link { link_size(rest) } else { size }
+}
+
+// Measures a web address's domain, with any user's name before it and any port after it.
+fn host_size(rest: [Char]) -> Size {
+  size = dotted_size(rest, char => is_domain_char(char) or char is '_' | '@')
+  if rest.get(size) != ':' { return size }
+  size + 1 + run_size(rest[size + 1..], char => char.is_digit())
 }
 
 // Punctuation at the end of a link belongs to the sentence, unless it's a sign that links end in.
