@@ -7,3 +7,41 @@ test "a heading isn't run into its paragraph, but a wrapped line still matches" 
     == "The night earlier\nTo begin, sign in before lunch."
   expect in_house_style("Ask Manpower\nGroup by E-\nMail.") == "Ask Manpower\nGroup by Email."
 }
+
+// A word has a capital, or not, in the rule's wording and in the draft. `gap` comes before it
+// there.
+data Word { is_capital_in_rule: Bool, is_capital_in_draft: Bool, is_quoted: Bool, gap: Gap }
+
+table Gap  | text: Str | is_break: Bool {
+  space    | " "       | false
+  line     | "\n"      | true
+  indented | " \r\n\t" | true
+}
+
+fn Word.spelled(self, is_capital: Bool) -> Text {
+  letters = if is_capital { "Été" } else { "été" }
+  if @is_quoted { "“{letters}”" } else { letters }
+}
+
+test "a rule matches across its line breaks unless one has a new capital, and an exception always" (
+  first: Word,
+  second: Word,
+  third: Word?,
+) {
+  words = [some(first), some(second), third].filter_map(it => it)
+  wording = "go" + words.map(it => " {it.spelled(it.is_capital_in_rule)}").join("")
+  text = "go" + words.map(it => it.gap.text + it.spelled(it.is_capital_in_draft)).join("")
+  is_heading =
+    words.any(it => it.gap.is_break and it.is_capital_in_draft and not it.is_capital_in_rule)
+
+  rules: [Str] = ["{wording}>all", "go>1", "été>2"]
+  by_words = "1" + words.map(it => it.gap.text + if it.is_quoted { "“2”" } else { "2" }).join("")
+  expect correct("So\n{text}\nThen", rules)
+    == "So\n{if is_heading { by_words } else { "all" }}\nThen"
+  expect correct(text, rules, [wording]) == text
+}
+
+test "a line that ends at a word's hyphen is no heading" {
+  expect correct("PRE-\nAND POST-\nWAR", ["pre- and post-war>modern"]) == "MODERN"
+  expect correct("pre -\nAnd", ["pre - and>x"]) == "pre -\nAnd"
+}
