@@ -4,7 +4,6 @@
 - **Should an exception with a space after a hyphen hold where a line is wrapped there?** Today it doesn't, since such a break counts as no space. That now also goes for the words after an address's comma, so the exception "www.acme.example,Vice- Chairman" no longer protects that text wrapped after "Vice-". It has to be added without the space.
 - **Is a dot in a typed ellipsis a full stop?** Today it is, since the rule for abbreviations makes no exception. So "USA..." becomes "U.S...", and a rule "..." → "…" turns "Wait... Then" into "Wait…. Then".
 - **Is it a conflict if a recommended wording only trips a rule together with the words around it?** Today it isn't. So editors aren't told of "previous" → "prior" beside "prior to" → "before", though "previous to" is corrected to something that's then flagged.
-- **Should a rule match across a single line break?** Today it does, and the break goes with the match. That suits wrapped text, but a heading "The night prior" above "To begin" becomes "The night before begin".
 - **Are initials with stops one word, and is a bare domain an address?** Today neither is. So "U.S." → "US" turns "U.S.S.R." into "US S.R.", and "manpower.com" becomes "staff.com", until each is an exception.
 - **Should a rule that's in capitals match only capitals?** Today it doesn't, so "US" → "U.S." also corrects "let us go".
 - **Should a writer be asked before a reload or a closed tab discards her draft?** Today she isn't, and any edits that she made in the page are lost.
@@ -42,7 +41,8 @@
 ## Other rules that a user would notice
 
 ### Matching
-- A phrase matches whole words. Capitals, the width of a space, single line breaks, curly quotes and invisible characters make no difference. Accents, hyphens and a missing space do, so "J.P. Morgan" isn't "J. P. Morgan".
+- A phrase matches whole words. Capitals, the width of a space, single line breaks, curly quotes and invisible characters make no difference, except as the next line says. Accents, hyphens and a missing space do, so "J.P. Morgan" isn't "J. P. Morgan".
+- A rule doesn't match across a line break if the next line begins with a capital that its wording doesn't have there, unless the line is wrapped at a word's hyphen. A shorter rule can then match on either line. An exception holds across any single break.
 - A line break after a word's hyphen counts as no space, unless the next word is "and", "or" or "to" on its own.
 - No phrase, whether a rule's or an exception's, matches across a blank line.
 - A rule finds "chairman" in "chairman's" and "vice-chairman", but not "chairmen". Each other form needs its own rule.

@@ -1,1 +1,23 @@
 // Judges a rule's match by the text that it lies in, since having the same keys isn't enough.
+import ./phrases { Match }
+import ./replacements { is_capitalized }
+import ./tokens { Token }
+
+// A line in the match begins with a capital that the wording doesn't have there, so the line above
+// it is taken for a heading.
+pub fn crosses_heading(draft: [Token], place: Match, wording: Str) -> Bool {
+  for at in place.start + 1..place.end {
+    if ends_line(draft[..at]) and is_capitalized(tokens.join(draft[at..place.end])) {
+      rest_of_wording = tokens.join(tokens.split(tokens.tidy(wording))[at - place.start..])
+      if not is_capitalized(rest_of_wording) { return true }
+    }
+  }
+
+  false
+}
+
+// A line that's wrapped at a word's hyphen goes on, even where the break stands for a space.
+fn ends_line(run: [Token]) -> Bool {
+  if run is [.., word, hyphen, _] and word.kind == :word and hyphen.key == "-" { return false }
+  run.last() is some(gap) and gap.kind == :space and gap.text.has('\n')
+}
