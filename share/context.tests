@@ -45,3 +45,10 @@ test "a line that ends at a word's hyphen is no heading" {
   expect correct("PRE-\nAND POST-\nWAR", ["pre- and post-war>modern"]) == "MODERN"
   expect correct("pre -\nAnd", ["pre - and>x"]) == "pre -\nAnd"
 }
+
+// ## Initials
+
+test "initials aren't cut up" {
+  expect in_house_style("The U.S.S.R., the U.S.A and the R.U.S. met U.S. envoys at U.S.-led talks.")
+    == "The U.S.S.R., the U.S.A and the R.U.S. met US envoys at US-led talks."
+}
