@@ -52,3 +52,26 @@ test "initials aren't cut up" {
   expect in_house_style("The U.S.S.R., the U.S.A and the R.U.S. met U.S. envoys at U.S.-led talks.")
     == "The U.S.S.R., the U.S.A and the R.U.S. met US envoys at US-led talks."
 }
+
+// No two of these are alike, so a stretch of them occurs only once.
+const initials: [Str] = ["U", "é", "O\u{301}", "ß", "Ж\u{ad}"]
+
+test "of all the rules for a stretch of initials, just those with all the letters or none match" {
+  count = each(2..=initials.size)
+  (before, after) = (each("The ", "anti-", "end.", "1."), each(" led", "-led", "Army", "1", ".x"))
+  pieces = initials[..count].flat_map(letter => [letter, "."])
+  text = "{before}{pieces.join("")}{after}"
+  for start in 0..pieces.size {
+    for end in start + 1..=pieces.size {
+      matched = pieces[start..end].count(piece => piece != ".")
+      checked = Checker(list_of(["{pieces[start..end].join("")}>new"])).check(text)
+      expect checked.findings.is_empty() == (0 < matched < count)
+    }
+  }
+}
+
+test "initials that are spaced, or that a rule is too short for, hide no other match" {
+  expect correct("J. U.S. Lee", ["U.S.>US"]) == "J. US Lee"
+  expect correct("the old U.S.A.", ["old U.S.>x", "old>former"]) == "the former U.S.A."
+  expect correct("the old U.S.A. team", ["old U.S.A. team>side"]) == "the side"
+}
