@@ -4,7 +4,6 @@
 - **Should an exception with a space after a hyphen hold where a line is wrapped there?** Today it doesn't, since such a break counts as no space. That now also goes for the words after an address's comma, so the exception "www.acme.example,Vice- Chairman" no longer protects that text wrapped after "Vice-". It has to be added without the space.
 - **Is a dot in a typed ellipsis a full stop?** Today it is, since the rule for abbreviations makes no exception. So "USA..." becomes "U.S...", and a rule "..." → "…" turns "Wait... Then" into "Wait…. Then".
 - **Is it a conflict if a recommended wording only trips a rule together with the words around it?** Today it isn't. So editors aren't told of "previous" → "prior" beside "prior to" → "before", though "previous to" is corrected to something that's then flagged.
-- **Are initials with stops one word, and is a bare domain an address?** Today neither is. So "U.S." → "US" turns "U.S.S.R." into "US S.R.", and "manpower.com" becomes "staff.com", until each is an exception.
 - **Should a rule that's in capitals match only capitals?** Today it doesn't, so "US" → "U.S." also corrects "let us go".
 - **Should a writer be asked before a reload or a closed tab discards her draft?** Today she isn't, and any edits that she made in the page are lost.
 - **If anyone may join, should names be unique, and calls be limited?** Today a writer can join under an editor's name, and Review shows only the name. One account can also propose and withdraw as fast as it likes, up to Stet's limit of 100,000 changes a day.
@@ -46,6 +45,7 @@
 - A line break after a word's hyphen counts as no space, unless the next word is "and", "or" or "to" on its own.
 - No phrase, whether a rule's or an exception's, matches across a blank line.
 - A rule finds "chairman" in "chairman's" and "vice-chairman", but not "chairmen". Each other form needs its own rule.
+- Where single letters are joined by stops, with no spaces, a rule matches all of those letters or none, so "U.S." → "US" leaves "U.S.S.R." alone.
 - Words are told apart by spaces and punctuation, so languages that are written without spaces aren't supported.
 - Nothing matches inside an email address, or inside a web address that begins with http://, https:// or www. An email address ends with its domain. A web address runs to the next space, double quotation mark, angle bracket or em dash, less the sentence's punctuation. A comma or a semicolon ends it straight after its domain or its port, but not in its path.
 - A match that has lost to a longer one, or to an exception, doesn't hide a shorter one beside it.

@@ -218,6 +218,7 @@ fn Checker.winning_matches(self, draft: [Token], keys: [Text], protected: [Match
 
 fn Checker.suits_context(self, draft: [Token], found: Match) -> Bool {
   not context.crosses_heading(draft, found, @rules[found.phrase].advice.avoid)
+    and not context.cuts_initials(draft, found)
 }
 
 fn Checker.is_contender(self, keys: [Text], protected: [Match], found: Match) -> Bool {

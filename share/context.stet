@@ -1,4 +1,5 @@
 // Judges a rule's match by the text that it lies in, since having the same keys isn't enough.
+import unicode
 import ./phrases { Match }
 import ./replacements { is_capitalized }
 import ./tokens { Token }
@@ -20,4 +21,22 @@ pub fn crosses_heading(draft: [Token], place: Match, wording: Str) -> Bool {
 fn ends_line(run: [Token]) -> Bool {
   if run is [.., word, hyphen, _] and word.kind == :word and hyphen.key == "-" { return false }
   run.last() is some(gap) and gap.kind == :space and gap.text.has('\n')
+}
+
+// The match has some of the single letters that are joined by stops, and not the rest.
+pub fn cuts_initials(draft: [Token], place: Match) -> Bool {
+  [place.start - 1, place.start, place.end - 1, place.end].any(stop => {
+    joins_initials(draft, stop) and place.has(stop - 1) != place.has(stop + 1)
+  })
+}
+
+fn joins_initials(draft: [Token], at: Int) -> Bool {
+  0 < at < draft.size - 1
+    and draft[at].key == "."
+    and is_letter(draft[at - 1])
+    and is_letter(draft[at + 1])
+}
+
+fn is_letter(token: Token) -> Bool {
+  token.text.chars.any(unicode.is_letter) and tokens.length(token.text) == 1
 }

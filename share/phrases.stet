@@ -5,6 +5,8 @@ import ./tokens
 // `length` is the number of characters in the phrase, however the text happens to be spaced.
 pub data Match { phrase: Size, start: Size, end: Size, length: Int } where start < end
 
+pub fn Match.has(self, at: Int) -> Bool { @start <= at < @end }
+
 pub fn Match.overlaps(self, other: Match) -> Bool {
   claim result == any at in @start..@end { other.start <= at < other.end }
 
