@@ -1,4 +1,4 @@
-import ./checker { Checker, correct, in_house_style, list_of }
+import ./checker { Checker, correct, house_rules, in_house_style, list_of }
 
 // ## Line breaks
 
@@ -74,4 +74,13 @@ test "initials that are spaced, or that a rule is too short for, hide no other m
   expect correct("J. U.S. Lee", ["U.S.>US"]) == "J. US Lee"
   expect correct("the old U.S.A.", ["old U.S.>x", "old>former"]) == "the former U.S.A."
   expect correct("the old U.S.A. team", ["old U.S.A. team>side"]) == "the side"
+}
+
+// ## Addresses
+
+test "an address isn't broken, though it has no www" {
+  text = "See manpower.com, manpower-jobs.co.uk, acme.org/manpower or Manpower Group.com."
+  expect in_house_style(text) == text
+  expect in_house_style("We lack manpower.Come soon.") == "We lack staff.Come soon."
+  expect correct("See twitter.com.", house_rules + ["twitter.com>x.com"]) == "See x.com."
 }
