@@ -84,3 +84,91 @@ test "an address isn't broken, though it has no www" {
   expect in_house_style("We lack manpower.Come soon.") == "We lack staff.Come soon."
   expect correct("See twitter.com.", house_rules + ["twitter.com>x.com"]) == "See x.com."
 }
+
+type Ending = com | org | net | gov | edu | co | io
+
+table Label  | text: Str {
+  word       | "acme"
+  capital    | "Acme"
+  accented   | "été"
+  digits     | "24h"
+  underlined | "my_site"
+}
+
+table Link    | text: Str {
+  dot         | "."
+  hyphen      | "-"
+  hyphens     | "--"
+  nonbreaking | "\u{2011}"
+  wrapped     | "-\n"
+}
+
+table Tail | text: Str {
+  nothing  | ""
+  country  | ".uk"
+  further  | "-my.example"
+  root     | "/"
+  page     | "/a-b/c.html"
+  list     | "/a,b;c"
+  search   | "/?a=(b)&c="
+}
+
+table Setting | before: Str | after: Str {
+  alone       | ""          | ""
+  sentence    | "See "      | ". So"
+  bracketed   | "or:("      | ")—so"
+  quoted      | "or/“"      | "”so"
+}
+
+data Address { lead: (Label, Link)?, name: Label, ending: Ending, tail: Tail }
+
+fn Address.text(self) -> Text {
+  lead = @lead.map(((label, link)) => label.text + link.text) else ""
+  "{lead}{@name.text}.{@ending.name}{@tail.text}"
+}
+
+// Returns where each phrase that could be picked out of the text starts and ends.
+fn stretches(text: Str) -> List<(Size, Int)> {
+  parts = tokens.split(text).filter(token => not token.is_gap())
+  pairs = parts.flat_map(first => parts.map(last => (first.start, last.start + last.text.size)))
+  pairs.filter(((start, end)) => start < end)
+}
+
+test "of all the rules for a stretch of text, just those with all of its address or none match" (
+  address: Address,
+  setting: Setting,
+) {
+  text = setting.before + address.text() + setting.after
+  (first, last) = (setting.before.size, text.size - setting.after.size)
+  for (start, end) in stretches(text) {
+    found = Checker(list_of(["{text[start..end]}>new"])).check(text).findings
+    expect found.any(it => it.offset == start) == not (first < start < last or first < end < last)
+  }
+}
+
+// If an address were one token, the exception's words would no longer be found.
+test "an exception still protects a name that runs into an address" (address: Address) {
+  rules: [Str] = ["big>small", "firm>company"]
+  starting = "Big Firm-{address.text()}"
+  expect correct(starting, rules, ["Big Firm"]) == starting
+  ending = "{address.text()}/Big Firm"
+  expect correct(ending, rules, ["Big Firm"]) == ending
+}
+
+test "an address ends with its domain unless a slash follows, and needs its ending in small letters" {
+  ending = each(Ending.all).name
+  for joint in [",", ";", ":", "-", "--", "...", "?", "’s ", "/ ", "-a/"] {
+    expect in_house_style("acme.{ending}{joint}manpower").ends_with("staff")
+  }
+
+  for rest in [
+    ".{ending.upper_ascii()}",
+    ".{ending}x",
+    "-{ending}",
+    ". {ending}",
+    "..{ending}",
+    ".uk",
+  ] {
+    expect in_house_style("manpower{rest}") == "staff{rest}"
+  }
+}
