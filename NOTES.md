@@ -47,7 +47,8 @@
 - A rule finds "chairman" in "chairman's" and "vice-chairman", but not "chairmen". Each other form needs its own rule.
 - Where single letters are joined by stops, with no spaces, a rule matches all of those letters or none, so "U.S." → "US" leaves "U.S.S.R." alone.
 - Words are told apart by spaces and punctuation, so languages that are written without spaces aren't supported.
-- Nothing matches inside an email address, or inside a web address that begins with http://, https:// or www. An email address ends with its domain. A web address runs to the next space, double quotation mark, angle bracket or em dash, less the sentence's punctuation. A comma or a semicolon ends it straight after its domain or its port, but not in its path.
+- No rule matches part of an address, though one for a whole address applies. A web address begins with http://, https:// or www. An email address ends with its domain. A web address runs to the next space, double quotation mark, angle bracket or em dash, less the sentence's punctuation. A comma or a semicolon ends it straight after its domain or its port, but not in its path.
+- Words that are joined by dots or hyphens are a web address too, if a word straight after a dot is com, org, net, gov, edu, co or io, in small letters. It ends with its domain, unless a "/" follows, and then it runs on as the others do. An exception may begin or end inside one.
 - A match that has lost to a longer one, or to an exception, doesn't hide a shorter one beside it.
 - A rule doesn't match inside its own recommended wording, so "Covid" → "Covid-19" leaves "Covid-19" alone.
 

@@ -1,6 +1,6 @@
 // Checks a draft against the word list. This runs in the writer's browser, so that her draft never
 // has to leave it.
-import ./context
+import ./context { Context }
 import ./overlaps
 import ./phrases { Match, Phrases }
 import ./protection { Exceptions }
@@ -62,9 +62,9 @@ pub fn Checker.check(self, text: Str, source: Source = :prose) -> Report {
 
   // The findings are the winning matches, apart from those that already read as their rules advise.
   spec draft_keys = result.draft.map(token => token.key)
-  spec won = @winning_matches(result.draft, draft_keys, result.protected)
+  spec won = @winning_matches(Context(result.draft), draft_keys, result.protected)
   claim result.draft == tokens.split(text) and result.protected == @exceptions.find_in(draft_keys)
-  claim @are_winners(result.draft, draft_keys, won)
+  claim @are_winners(Context(result.draft), draft_keys, won)
   claim every finding in result.findings {
     won.has(finding.place) and @is_right(result.draft, finding)
   }
@@ -78,7 +78,7 @@ pub fn Checker.check(self, text: Str, source: Source = :prose) -> Report {
   keys = draft.map(token => token.key)
   protected = @exceptions.find_in(keys)
   var findings = List<Finding>()
-  winners = @winning_matches(draft, keys, protected)
+  winners = @winning_matches(Context(draft), keys, protected)
   for done, place in winners {
     invariant report.are_in_order(findings, draft.size)
     invariant every finding in findings { winners[..done].has(finding.place) }
@@ -157,13 +157,13 @@ pub fn Checker.rules_containing(self, phrase: Str) -> List<Rule> {
 
 // A rule's wording occurs here, clear of every exception, not inside its own advice, and in a place
 // that allows it.
-spec fn Checker.takes_part(self, draft: [Token], keys: [Text], found: Match) -> Bool {
+spec fn Checker.takes_part(self, setting: Context, keys: [Text], found: Match) -> Bool {
   @wordings.is_match(keys, found)
     and every other: Match {
       not (@exceptions.is_match(keys, other) and found.overlaps(other))
     }
     and not @has_own_advice_around(keys, found)
-    and @suits_context(draft, found)
+    and @suits_context(setting, found)
 }
 
 // The rule's recommended wording is longer than the match, and occurs around it.
@@ -176,25 +176,25 @@ spec fn Checker.has_own_advice_around(self, keys: [Text], found: Match) -> Bool 
 }
 
 // The winners take part and don't overlap, and every other match that takes part has lost to one.
-spec fn Checker.are_winners(self, draft: [Token], keys: [Text], winners: [Match]) -> Bool {
+spec fn Checker.are_winners(self, setting: Context, keys: [Text], winners: [Match]) -> Bool {
   every later in 0..winners.size {
-    @takes_part(draft, keys, winners[later])
+    @takes_part(setting, keys, winners[later])
       and every earlier in 0..later { winners[earlier].end <= winners[later].start }
   }
     and every found: Match {
-      if @takes_part(draft, keys, found) {
+      if @takes_part(setting, keys, found) {
         any winner in winners { overlaps.prevails(winner, found) }
       }
     }
 }
 
-fn Checker.winning_matches(self, draft: [Token], keys: [Text], protected: [Match]) -> List<Match> {
+fn Checker.winning_matches(self, setting: Context, keys: [Text], protected: [Match]) -> List<Match> {
   // Each winner is a rule's wording, clear of every exception and of the other winners.
   claim every winner in result {
     @wordings.is_match(keys, winner)
       and not protected.any(it => winner.overlaps(it))
       and not @has_own_advice_around(keys, winner)
-      and @suits_context(draft, winner)
+      and @suits_context(setting, winner)
   }
 
   claim every later in 0..result.size {
@@ -206,19 +206,18 @@ fn Checker.winning_matches(self, draft: [Token], keys: [Text], protected: [Match
     if @wordings.is_match(keys, found)
         and not protected.any(it => found.overlaps(it))
         and not @has_own_advice_around(keys, found)
-        and @suits_context(draft, found) {
+        and @suits_context(setting, found) {
       any winner in result { overlaps.prevails(winner, found) }
     }
   }
 
   overlaps.winners(@wordings.find_in(keys).filter(found => {
-    @is_contender(keys, protected, found) and @suits_context(draft, found)
+    @is_contender(keys, protected, found) and @suits_context(setting, found)
   }))
 }
 
-fn Checker.suits_context(self, draft: [Token], found: Match) -> Bool {
-  not context.crosses_heading(draft, found, @rules[found.phrase].advice.avoid)
-    and not context.cuts_initials(draft, found)
+fn Checker.suits_context(self, setting: Context, found: Match) -> Bool {
+  setting.allows(found, @rules[found.phrase].advice.avoid)
 }
 
 fn Checker.is_contender(self, keys: [Text], protected: [Match], found: Match) -> Bool {
@@ -245,7 +244,7 @@ fn Checker.is_inside_own_advice(self, keys: [Text], found: Match) -> Bool {
 // no change. Either way she's shown none of the others.
 pub proof fn longest_phrase_wins(checker: Checker, text: Str, longest: Match) {
   claim if checker.check(text) returns checked
-      and checker.is_longest(checked.draft, checked.draft.map(token => token.key), longest) {
+      and checker.is_longest(Context(checked.draft), checked.draft.map(token => token.key), longest) {
     is_shown = any finding in checked.findings { finding.place == longest }
     (is_shown or checker.needs_no_change(checked.draft, longest, :prose))
       and every finding in checked.findings {
@@ -256,9 +255,9 @@ pub proof fn longest_phrase_wins(checker: Checker, text: Str, longest: Match) {
   }
 }
 
-spec fn Checker.is_longest(self, draft: [Token], keys: [Text], found: Match) -> Bool {
-  @takes_part(draft, keys, found) and every other: Match {
-    if @takes_part(draft, keys, other) and other.overlaps(found) {
+spec fn Checker.is_longest(self, setting: Context, keys: [Text], found: Match) -> Bool {
+  @takes_part(setting, keys, found) and every other: Match {
+    if @takes_part(setting, keys, other) and other.overlaps(found) {
       other == found or other.length < found.length
     }
   }

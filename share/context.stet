@@ -1,12 +1,30 @@
 // Judges a rule's match by the text that it lies in, since having the same keys isn't enough.
 import unicode
+import ./addresses
 import ./phrases { Match }
 import ./replacements { is_capitalized }
 import ./tokens { Token }
 
+pub type Context { draft: [Token], continues_address: List<Bool> }
+
+pub fn Context.new(draft: [Token]) -> Context {
+  Context { draft, continues_address: addresses.continuations(draft) }
+}
+
+// `wording` is the rule's, which occurs at this place.
+pub fn Context.allows(self, place: Match, wording: Str) -> Bool {
+  not crosses_heading(@draft, place, wording)
+    and not cuts_initials(@draft, place)
+    and not @cuts_address(place)
+}
+
+fn Context.cuts_address(self, place: Match) -> Bool {
+  @continues_address[place.start] or @continues_address.get(place.end) == true
+}
+
 // A line in the match begins with a capital that the wording doesn't have there, so the line above
 // it is taken for a heading.
-pub fn crosses_heading(draft: [Token], place: Match, wording: Str) -> Bool {
+fn crosses_heading(draft: [Token], place: Match, wording: Str) -> Bool {
   for at in place.start + 1..place.end {
     if ends_line(draft[..at]) and is_capitalized(tokens.join(draft[at..place.end])) {
       rest_of_wording = tokens.join(tokens.split(tokens.tidy(wording))[at - place.start..])
@@ -24,7 +42,7 @@ fn ends_line(run: [Token]) -> Bool {
 }
 
 // The match has some of the single letters that are joined by stops, and not the rest.
-pub fn cuts_initials(draft: [Token], place: Match) -> Bool {
+fn cuts_initials(draft: [Token], place: Match) -> Bool {
   [place.start - 1, place.start, place.end - 1, place.end].any(stop => {
     joins_initials(draft, stop) and place.has(stop - 1) != place.has(stop + 1)
   })

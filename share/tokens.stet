@@ -189,14 +189,18 @@ fn host_size(rest: [Char]) -> Size {
   size + 1 + run_size(rest[size + 1..], char => char.is_digit())
 }
 
-// Punctuation at the end of a link belongs to the sentence, unless it's a sign that links end in.
 fn link_size(rest: [Char]) -> Int {
-  size = run_size(rest, char => not (char.is_space() or char is '"' | '“' | '”' | '<' | '>' | '—'))
-  last = rest[..size].find_last_where(char => {
-    is_domain_char(char) or char is '/' | '=' | '&' | '#' | '%' | '+'
-  })
+  size = run_size(rest, char => not stops_link(char))
+  (rest[..size].find_last_where(may_end_link) else 0) + 1
+}
 
-  (last else 0) + 1
+pub fn stops_link(char: Char) -> Bool {
+  char.is_space() or char is '"' | '“' | '”' | '<' | '>' | '—'
+}
+
+// Punctuation at the end of a link belongs to the sentence, unless it's a sign that links end in.
+pub fn may_end_link(char: Char) -> Bool {
+  is_domain_char(char) or char is '/' | '=' | '&' | '#' | '%' | '+'
 }
 
 // What follows a domain's last dot has no hyphen, so "a.example-based" is a domain and a word.
