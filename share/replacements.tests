@@ -1,4 +1,4 @@
-import ./checker { Checker, correct, list_of }
+import ./checker { Checker, correct, in_house_style, list_of }
 
 const abbreviations: [Str] = ["etc.>and so on", "e.g.>for example", "Dr.>Dr", "USA>U.S.", "pm>p.m."]
 
@@ -94,6 +94,15 @@ test "an abbreviation ends in one stop, whatever becomes of the text after it" {
   if keeps_first { kept.push(0) }
   if keeps_next { kept.push(3) }
   expect checker.check("USA{after}").corrected(kept) == "{first}{rest}"
+}
+
+// ## Ellipses
+
+test "an ellipsis neither gains a dot nor loses one" {
+  expect in_house_style("Wait... Then bring pens, etc... or ink...")
+    == "Wait… Then bring pens, and so on... or ink…"
+  expect correct("etc... Then", ["etc.>and so on"]) == "and so on... Then"
+  expect correct("USA...", ["USA>U.S."]) == "U.S..."
 }
 
 // ## The same prose, written both ways
