@@ -44,6 +44,11 @@ test "a sentence can end inside a recommended wording, but doesn't end with it" 
     == ["RSVP trips etc.: reply, and so on. Then come, and so on"]
 }
 
+test "a recommended wording keeps its ellipsis, and trips no rule that would only take a dot of it" {
+  expect trips(["etc.>and so on", "Dr.>Dr", "RSVP>reply, etc...", "Doc>Dr..."])
+    == ["RSVP trips etc.: reply, and so on..."]
+}
+
 test "a rule is blocked by an exception inside its wording, and not by one around it" {
   found = find(list_of(["in order to>to", "order>calm"], ["in order"])).blocked
   expect found.map(it => (it.rule.id, it.exceptions.join(", "))) == [("in order to", "in order")]

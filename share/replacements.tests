@@ -105,6 +105,20 @@ test "an ellipsis neither gains a dot nor loses one" {
   expect correct("USA...", ["USA>U.S."]) == "U.S..."
 }
 
+test "a match that ends in three dots gets no stop, whatever follows it" {
+  (dots, next) = (each("...", "....", ". . .", "so..."), each("", " Then", "” We", "\nso", " so"))
+  expect correct("Wait {dots}{next}", ["{dots}>…"]) == "Wait …{next}"
+}
+
+test "no other rule takes the rest of an ellipsis that begins with a match's stop" {
+  other = each("..>.", "..>…", ". But>, but")
+  expect correct("etc... But", ["etc.>and so on", other]) == "and so on... But"
+}
+
+test "two dots or four are no ellipsis" {
+  expect styled("etc.. Then etc.... Then") == "and so on. Then and so on... Then"
+}
+
 // ## The same prose, written both ways
 // Correcting a draft should give what its writer would have typed if she had known the rules.
 
@@ -126,9 +140,16 @@ table Quotes | opening: Str | closing: Str {
 }
 
 data Mention { term: Term, is_kept: Bool }
-data Sentence { starts_line: Bool, quotes: Quotes, earlier: List<Mention>, last: Mention }
 
-// Returns the prose, in which each sentence ends in one full stop, and where its kept terms are.
+data Sentence {
+  starts_line: Bool,
+  quotes: Quotes,
+  earlier: List<Mention>,
+  last: Mention,
+  trails_off: Bool,
+}
+
+// Returns the prose, in which each sentence ends in one dot or three, and where its kept terms are.
 fn typed(sentences: [Sentence], knows_rules: Bool) -> (Text, List<Size>) {
   var text = "", kept = List<Size>()
   for sentence in sentences {
@@ -142,13 +163,14 @@ fn typed(sentences: [Sentence], knows_rules: Bool) -> (Text, List<Size>) {
     }
 
     if not text.ends_with(".") { text.add(".") }
+    if sentence.trails_off { text.add("..") }
     text.add(sentence.quotes.closing)
   }
 
   (text, kept)
 }
 
-test "each sentence ends in one full stop, whichever matches she keeps" (
+test "each sentence keeps its one full stop or its three dots, whichever matches she keeps" (
   sentences: List<Sentence>,
 ) {
   rules = Term.all.map(term => "{term.avoided}>{term.preferred}")
