@@ -2,7 +2,6 @@
 
 ## Open questions
 - **Should an exception with a space after a hyphen hold where a line is wrapped there?** Today it doesn't, since such a break counts as no space. That now also goes for the words after an address's comma, so the exception "www.acme.example,Vice- Chairman" no longer protects that text wrapped after "Vice-". It has to be added without the space.
-- **Is a dot in a typed ellipsis a full stop?** Today it is, since the rule for abbreviations makes no exception. So "USA..." becomes "U.S...", and a rule "..." → "…" turns "Wait... Then" into "Wait…. Then".
 - **Is it a conflict if a recommended wording only trips a rule together with the words around it?** Today it isn't. So editors aren't told of "previous" → "prior" beside "prior to" → "before", though "previous to" is corrected to something that's then flagged.
 - **Should a rule that's in capitals match only capitals?** Today it doesn't, so "US" → "U.S." also corrects "let us go".
 - **Should a writer be asked before a reload or a closed tab discards her draft?** Today she isn't, and any edits that she made in the page are lost.
@@ -57,6 +56,7 @@
 - A correction keeps a first capital, or all capitals, that the writer added. A word with a capital inside it, such as "iPhone", gets no first one. A rule may change only capitals, and then allows one at the start of a sentence or a line.
 - README.md says when an abbreviation's full stop is kept. If keeping it leaves the text as she wrote it, no match is shown. A hyphen ends a word there as it does in matching, so "In-house" counts as "In".
 - Where the recommended wording ends in a full stop and the draft has one straight after the match, the draft's serves for both. If another correction removes that stop or supplies one, there's still just one. The match's note shows the whole wording.
+- A match that ends in three dots gets no full stop added. Where a match's last stop is the first of exactly three dots, all three stay, and so no match begins at the second or the third. "USA" → "U.S." turns "USA..." into "U.S...".
 - A word that replaces a sign gets a space wherever it would run into a word, an address or another correction, so "R&D" becomes "R and D".
 - A writer can keep any match as she wrote it. That affects only her own copy, and goes with the draft when she reloads the page. It stays kept as she edits around it, until the match itself changes.
 

@@ -127,12 +127,12 @@ spec fn Checker.is_right(self, draft: [Token], finding: Finding) -> Bool {
     and offset == draft[place.start].start
     and written == tokens.text_of(draft[place.start..place.end])
     and replacements.is_fitting_of(replacement, rule.advice.prefer)
-    and not replacements.reads_as_advised(rule.advice, draft, place, "")
+    and not replacements.is_as_advised(rule.advice, draft, place)
 }
 
 spec fn Checker.needs_no_change(self, draft: [Token], place: Match, source: Source) -> Bool {
   @rules.get(place.phrase) is some(rule)
-    and (replacements.reads_as_advised(rule.advice, draft, place, "")
+    and (replacements.is_as_advised(rule.advice, draft, place)
       or (source == :prose and replacements.reads_as_advised(rule.advice, draft, place, ".")))
 }
 

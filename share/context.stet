@@ -1,6 +1,7 @@
 // Judges a rule's match by the text that it lies in, since having the same keys isn't enough.
 import unicode
 import ./addresses
+import ./ellipses
 import ./phrases { Match }
 import ./replacements { is_capitalized }
 import ./tokens { Token }
@@ -16,6 +17,7 @@ pub fn Context.allows(self, place: Match, wording: Str) -> Bool {
   not crosses_heading(@draft, place, wording)
     and not cuts_initials(@draft, place)
     and not @cuts_address(place)
+    and not starts_inside_ellipsis(@draft, place)
 }
 
 fn Context.cuts_address(self, place: Match) -> Bool {
@@ -57,4 +59,9 @@ fn joins_initials(draft: [Token], at: Int) -> Bool {
 
 fn is_letter(token: Token) -> Bool {
   token.text.chars.any(unicode.is_letter) and tokens.length(token.text) == 1
+}
+
+// Such a match could take the dots that an abbreviation before it has to leave.
+fn starts_inside_ellipsis(draft: [Token], place: Match) -> Bool {
+  ellipses.starts_at(draft, place.start - 1) or ellipses.starts_at(draft, place.start - 2)
 }

@@ -1,5 +1,6 @@
 // Fits a rule's recommended wording into the place of a match.
 import unicode
+import ./ellipses
 import ./phrases { Match }
 import ./tokens { Token }
 import ./word_list { Advice }
@@ -9,7 +10,7 @@ pub type Source = prose | phrase
 
 // Returns what to write in the match's place, or none if that's what is there already. That happens
 // with a rule that only changes capitals, since matching ignores those, and with one that only
-// drops a full stop, where the sentence needs it.
+// drops a full stop, where the sentence or an ellipsis needs it.
 // `touching` is the replacement that ends where this one starts, or else is empty.
 pub fn fitted(
   advice: Advice,
@@ -24,9 +25,9 @@ pub fn fitted(
   claim if result is some(replacement) { is_fitting_of(replacement, advice.prefer) }
 
   // A match is only passed over if it already reads that way. In a phrase, no stop is allowed for.
-  claim if reads_as_advised(advice, draft, place, "") { result is none }
+  claim if is_as_advised(advice, draft, place) { result is none }
   claim if result is none {
-    reads_as_advised(advice, draft, place, "")
+    is_as_advised(advice, draft, place)
       or (source == :prose and reads_as_advised(advice, draft, place, "."))
   }
 
@@ -36,7 +37,12 @@ pub fn fitted(
   if tokens.are_spelled_alike(wording, written) { return none }
 
   drops_stop = draft[place.end - 1].key == "." and not wording.ends_with(".")
-  if drops_stop and needs_stop_before(after, source) {
+  if ellipses.starts_at(draft, place.end - 1) {
+    if tokens.are_spelled_alike("{wording}.", written) { return none }
+    if drops_stop { wording.add(".") }
+  } else if drops_stop
+      and not ellipses.ends_in_three_dots(draft[place.start..place.end])
+      and needs_stop_before(after, source) {
     if not tokens.are_spelled_alike("{wording}.", written) {
       wording.add(".")
     } else if source == :prose {
@@ -67,6 +73,12 @@ spec fn is_casing_of(wording: Str, prefer: Str) -> Bool {
 
 spec fn is_spaced(text: [u8], core: [u8]) -> Bool {
   text == core or text == " " + core or text == core + " " or text == " " + core + " "
+}
+
+// The match is the recommended wording already, apart from any first dot of an ellipsis.
+pub spec fn is_as_advised(advice: Advice, draft: [Token], place: Match) -> Bool {
+  reads_as_advised(advice, draft, place, "")
+    or (ellipses.starts_at(draft, place.end - 1) and reads_as_advised(advice, draft, place, "."))
 }
 
 // The match is spelled as the recommended wording would be in its place, followed by `ending`.

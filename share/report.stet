@@ -1,4 +1,5 @@
 // What a check found in a draft, and the corrected copy that follows from it.
+import ./ellipses
 import ./phrases { Match }
 import ./tokens { Token }
 import ./word_list { Rule }
@@ -86,14 +87,19 @@ pub fn Report.corrected_tokens(self, kept: [Size]) -> List<Text> {
     }
   }
 
-  claim every finding in @findings { kept.has(finding.offset) or is_replaced(finding, result) }
+  claim every finding in @findings { kept.has(finding.offset) or is_replaced(@draft, finding, result) }
 
   var texts = @draft.map(token => token.text)
 
   // This goes backwards, since a replacement depends on what the text after it becomes.
   for finding in reverse @findings {
     if kept.has(finding.offset) { continue }
-    replacement = sharing_stop(finding.replacement, texts[finding.place.end..])
+    replacement = if ellipses.starts_at(@draft, finding.place.end - 1) {
+      finding.replacement
+    } else {
+      sharing_stop(finding.replacement, texts[finding.place.end..])
+    }
+
     for at in finding.place.start..finding.place.end {
       texts[at] = if at == finding.place.start { replacement } else { "" }
     }
@@ -102,11 +108,16 @@ pub fn Report.corrected_tokens(self, kept: [Size]) -> List<Text> {
   texts
 }
 
-// The finding's tokens have become its own replacement, and nothing more.
-spec fn is_replaced(finding: Finding, texts: [Text]) -> Bool {
+// The finding's tokens have become its own replacement, and nothing more. If the match had the
+// first dot of an ellipsis, the other two don't serve for that one.
+spec fn is_replaced(draft: [Token], finding: Finding, texts: [Text]) -> Bool {
   place = finding.place
   place.end <= texts.size
-    and stands_for(texts[place.start], finding.replacement, texts[place.end..])
+    and if ellipses.starts_at(draft, place.end - 1) {
+      texts[place.start] == finding.replacement
+    } else {
+      stands_for(texts[place.start], finding.replacement, texts[place.end..])
+    }
     and every at in place.start + 1..place.end { texts[at] == "" }
 }
 
