@@ -226,6 +226,21 @@ test "a draft lasts while she looks at the rules, but the next person at her des
   })
 }
 
+test "the browser asks before a reload would lose her draft, and not once she has emptied it" {
+  play(() => {
+    tab = open_draft(joined("wren"))
+    tab.click("Word list")
+    expect tab.browser_messages() == []
+    tab.reload()
+    expect tab.browser_messages() == ["Leave site?"]
+
+    tab.click("Check")
+    for text in [sample_draft, ""] { tab.type("Draft", text) }
+    tab.reload()
+    expect tab.browser_messages() == ["Leave site?"]
+  })
+}
+
 test "putting the caret in a match picks out its note" {
   play(() => {
     _ = editor_with_rules()
