@@ -241,6 +241,40 @@ test "the browser asks before a reload would lose her draft, and not once she ha
   })
 }
 
+test "on any screen, leaving the page asks just if she has a draft, and moving about never does" {
+  set_time_limit(2m)
+  play(() => {
+    (editor, text) = (editor_with_rules(), each("", sample_draft))
+    for screen in [
+      "/", "/rules", "/exceptions", "/proposals", "/review", "/conflicts", "/account", "/people",
+    ] {
+      tab = open_draft(editor, text)
+      tab.click("Word list")
+      tab.back()
+      if screen is "/account" | "/people" { tab.click("Account menu") }
+      tab.click(css("nav [href='{screen}'], [role=menu] [href='{screen}']"))
+      expect tab.address() == screen and tab.browser_messages() == []
+      tab.reload()
+      expect tab.browser_messages() == if text == "" { [] } else { ["Leave site?"] }
+      tab.close()
+    }
+  })
+}
+
+// If she were asked, she could choose to stay, and leave her draft to the next person.
+test "signing out asks nothing, and clears the draft in each of her tabs" {
+  play(() => {
+    wren = joined("wren")
+    tabs = [open_draft(wren, "zanzibar"), open_draft(wren, "zanzibar")]
+    tabs[0].click("Account menu")
+    tabs[0].click("Sign out")
+    wait(1m)
+    for tab in tabs {
+      expect tab.browser_messages() == [] and not tab.has_text(css("body"), "zanzibar")
+    }
+  })
+}
+
 test "putting the caret in a match picks out its note" {
   play(() => {
     _ = editor_with_rules()

@@ -1,5 +1,8 @@
 #!/usr/bin/env python3
-"""Checks a draft in Chromium, online, and reads every byte that the browser sends the server."""
+"""Checks a draft in Chromium, online, and reads every byte that the browser sends the server.
+
+It also stays on the page when the browser asks, which a scene's tab never does.
+"""
 import http.cookiejar
 import itertools
 import json
@@ -73,10 +76,15 @@ class Tab:
         command = ["sh", "-c", 'exec "$@" 3<&0 4>&1 </dev/null >/dev/null 2>&1', "sh", chromium, *flags]
         self.process = subprocess.Popen(command, stdin=subprocess.PIPE, stdout=subprocess.PIPE, bufsize=0)
         self.ids, self.session, self.unread = itertools.count(1), {}, b""
+        self.questions, self.agrees = [], False
 
-    def send(self, method, **params):
+    def post(self, method, **params):
         sent = {"id": next(self.ids), "method": method, "params": params} | self.session
         self.process.stdin.write(json.dumps(sent).encode() + b"\0")
+        return sent["id"]
+
+    def send(self, method, **params):
+        sent_id = self.post(method, **params)
         while True:
             while b"\0" not in self.unread:
                 assert select.select([self.process.stdout], [], [], 120)[0], "Chromium didn't answer."
@@ -84,17 +92,25 @@ class Tab:
                 assert data, "Chromium has gone."
                 self.unread += data
             message, _, self.unread = self.unread.partition(b"\0")
-            if (reply := json.loads(message)).get("id") == sent["id"]:
+            if (reply := json.loads(message)).get("id") == sent_id:
                 return reply.get("result", {})
+            if reply.get("method") == "Page.javascriptDialogOpening":
+                self.questions.append(reply["params"]["type"])
+                self.post("Page.handleJavaScriptDialog", accept=self.agrees)
 
     def open(self, address):
         target = self.send("Target.createTarget", url=address)
         self.session = self.send("Target.attachToTarget", flatten=True, **target)
+        self.send("Page.enable")
+
+    def evaluate(self, script):
+        """Runs a script as if the person had, since a browser only asks someone who has used the page."""
+        return self.send("Runtime.evaluate", expression=script, userGesture=True).get("result", {}).get("value")
 
     def on(self, selector, action="isConnected"):
         """Waits for an element, and does something to it."""
         script = f"(it => it != null && (it.{action}, true))(document.querySelector({json.dumps(selector)}))"
-        wait_until(selector, lambda: self.send("Runtime.evaluate", expression=script).get("result", {}).get("value"))
+        wait_until(selector, lambda: self.evaluate(script))
 
     def click(self, selector):
         self.on(selector, "click()")
@@ -145,11 +161,18 @@ def check_and_propose(tab):
     tab.on(".note .badge")
     tab.click("nav [href='/rules']")
     tab.on("table")
+    assert tab.questions == []
+    tab.evaluate("location.reload()")
+    tab.on("table")
+    assert tab.questions == ["beforeunload"], "The browser didn't ask before a reload."
     tab.click("nav [href='/']")
     tab.on(".note .badge")
+    assert tab.evaluate("document.querySelector('[aria-label=Draft]').value") == DRAFT
+    assert tab.evaluate("[...document.querySelectorAll('.note input')].map(it => it.checked).join()") == "false,true"
 
     # A page might also send something after a pause, or as it goes.
     time.sleep(3)
+    tab.agrees = True
     tab.send("Page.navigate", url="about:blank")
     time.sleep(1)
 
