@@ -4,7 +4,6 @@
 - **Should an exception with a space after a hyphen hold where a line is wrapped there?** Today it doesn't, since such a break counts as no space. That now also goes for the words after an address's comma, so the exception "www.acme.example,Vice- Chairman" no longer protects that text wrapped after "Vice-". It has to be added without the space.
 - **Is it a conflict if a recommended wording only trips a rule together with the words around it?** Today it isn't. So editors aren't told of "previous" → "prior" beside "prior to" → "before", though "previous to" is corrected to something that's then flagged.
 - **Should a rule that's in capitals match only capitals?** Today it doesn't, so "US" → "U.S." also corrects "let us go".
-- **Should a writer be asked before a reload or a closed tab discards her draft?** Today she isn't, and any edits that she made in the page are lost.
 - **If anyone may join, should names be unique, and calls be limited?** Today a writer can join under an editor's name, and Review shows only the name. One account can also propose and withdraw as fast as it likes, up to Stet's limit of 100,000 changes a day.
 
 ## Rules that always hold
@@ -58,6 +57,7 @@
 - Where the recommended wording ends in a full stop and the draft has one straight after the match, the draft's serves for both. If another correction removes that stop or supplies one, there's still just one. The match's note shows the whole wording.
 - A match that ends in three dots gets no full stop added. Where a match's last stop is the first of exactly three dots, all three stay, and so no match begins at the second or the third. "USA" → "U.S." turns "USA..." into "U.S...".
 - A word that replaces a sign gets a space wherever it would run into a word, an address or another correction, so "R&D" becomes "R and D".
+- While she has a draft, on whichever screen, the browser asks before a reload or a closed tab. Moving between screens asks nothing. Nor does signing out, which clears the draft in each of her tabs.
 - A writer can keep any match as she wrote it. That affects only her own copy, and goes with the draft when she reloads the page. It stays kept as she edits around it, until the match itself changes.
 
 ### Proposals and exceptions

@@ -244,20 +244,28 @@ test "the browser asks before a reload would lose her draft, and not once she ha
 test "on any screen, leaving the page asks just if she has a draft, and moving about never does" {
   set_time_limit(2m)
   play(() => {
-    (editor, text) = (editor_with_rules(), each("", sample_draft))
-    for screen in [
-      "/", "/rules", "/exceptions", "/proposals", "/review", "/conflicts", "/account", "/people",
-    ] {
-      tab = open_draft(editor, text)
-      tab.click("Word list")
-      tab.back()
-      if screen is "/account" | "/people" { tab.click("Account menu") }
-      tab.click(css("nav [href='{screen}'], [role=menu] [href='{screen}']"))
-      expect tab.address() == screen and tab.browser_messages() == []
-      tab.reload()
-      expect tab.browser_messages() == if text == "" { [] } else { ["Leave site?"] }
-      tab.close()
-    }
+    (text, is_closed) = (each("", sample_draft), each(false, true))
+    screen = each(
+      "/",
+      "/rules",
+      "/exceptions",
+      "/proposals",
+      "/review",
+      "/conflicts",
+      "/account",
+      "/people",
+    )
+    editor = signed_in("admin")
+    tab = open_draft(editor, text)
+    tab.click("Word list")
+    tab.back()
+    if screen is "/account" | "/people" { tab.click("Account menu") }
+    tab.click(css("nav [href='{screen}'], [role=menu] [href='{screen}']"))
+    expect tab.address() == screen and tab.browser_messages() == []
+    if is_closed { tab.close() } else { tab.reload() }
+
+    // The messages are the whole browser's, so another tab can read them.
+    expect editor.open_tab("/").browser_messages() == if text == "" { [] } else { ["Leave site?"] }
   })
 }
 
@@ -272,6 +280,20 @@ test "signing out asks nothing, and clears the draft in each of her tabs" {
     for tab in tabs {
       expect tab.browser_messages() == [] and not tab.has_text(css("body"), "zanzibar")
     }
+  })
+}
+
+test "once her session has ended, she gets her draft back by signing in, and nobody else does" {
+  play(() => {
+    (_, tab) = (joined("will"), open_draft(joined("wren"), "zanzibar"))
+    signed_in("wren").send(Server.account.change_password("a-password", "a-new-password"))
+    tab.click("Word list")
+    expect becomes_true(1m, () => tab.is_visible("Your session has ended."))
+    (name, password) = each(("wren", "a-new-password"), ("will", "a-password"))
+    sign_in_by_form(tab, name, password)
+    tab.click("Check")
+    expect tab.value("Draft") == if name == "wren" { "zanzibar" } else { "" }
+    expect tab.browser_messages() == []
   })
 }
 

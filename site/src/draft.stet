@@ -1,5 +1,6 @@
 // The writer's draft. It's only ever here, in the page's memory, so it lasts while she looks at
 // other screens, and goes when she reloads the page or signs out.
+import browser
 import ../../share/report { Finding, Report }
 import ./offsets { Span }
 
@@ -7,6 +8,19 @@ pub var text = ""
 
 // The matches that she has chosen to leave as she wrote them.
 var kept: List<Span> = []
+
+// router.ask_before_leaving would also ask at each link, though moving between screens loses
+// nothing.
+task ask_before_losing {
+  run while not @text.is_empty()
+
+  window.on_beforeunload(event => {
+    // A sign-out blanks each tab before reloading it. Staying then would leave the draft in memory.
+    if document.get_element_by_id("screen") is not none { event.prevent_default() }
+  })
+
+  await until false
+}
 
 pub fn rewrite(new_text: Str, caret: Int) {
   @kept = offsets.after_edit(@kept, @text, new_text, caret)

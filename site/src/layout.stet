@@ -14,8 +14,8 @@ pub view Layout(children: view()) {
   <title>"The House Word List"</title>
   if Server.session_ended { <SignInAgain/> }
 
-  // An invisible screen keeps its typing and its scroll position.
-  <div class.signed-out={Server.session_ended}>children()</div>
+  // An invisible screen keeps its typing and its scroll position. draft.stet looks for this id.
+  <div id="screen" class.signed-out={Server.session_ended}>children()</div>
 
   // The last title wins, and the screen's may be private.
   if Server.session_ended { <title>"Sign in again"</title> }
