@@ -2,9 +2,6 @@
 
 ## Open questions
 - **Should an exception with a space after a hyphen hold where a line is wrapped there?** Today it doesn't, since such a break counts as no space. That now also goes for the words after an address's comma, so the exception "www.acme.example,Vice- Chairman" no longer protects that text wrapped after "Vice-". It has to be added without the space.
-- **Is it a conflict if a recommended wording only trips a rule together with the words around it?** Today it isn't. So editors aren't told of "previous" → "prior" beside "prior to" → "before", though "previous to" is corrected to something that's then flagged.
-- **Should a rule that's in capitals match only capitals?** Today it doesn't, so "US" → "U.S." also corrects "let us go".
-- **If anyone may join, should names be unique, and calls be limited?** Today a writer can join under an editor's name, and Review shows only the name. One account can also propose and withdraw as fast as it likes, up to Stet's limit of 100,000 changes a day.
 
 ## Rules that always hold
 
@@ -42,6 +39,7 @@
 - A rule doesn't match across a line break if the next line begins with a capital that its wording doesn't have there, unless the line is wrapped at a word's hyphen. A shorter rule can then match on either line. An exception holds across any single break.
 - A line break after a word's hyphen counts as no space, unless the next word is "and", "or" or "to" on its own.
 - No phrase, whether a rule's or an exception's, matches across a blank line.
+- Writing a rule in capitals doesn't make it match only capitals, so "US" → "U.S." also corrects "let us go".
 - A rule finds "chairman" in "chairman's" and "vice-chairman", but not "chairmen". Each other form needs its own rule.
 - Where single letters are joined by stops, with no spaces, a rule matches all of those letters or none, so "U.S." → "US" leaves "U.S.S.R." alone.
 - Words are told apart by spaces and punctuation, so languages that are written without spaces aren't supported.
@@ -71,6 +69,10 @@
 ### Rules
 - A wording or a phrase has up to 120 characters, a reason 600, and a note or a reply 300. Every rule has a replacement and a reason.
 - A conflict is a warning, and doesn't stop a save. A rule that can never apply, because its wording has an exception in it, counts as one too.
+- It's no conflict if a recommended wording only trips a rule together with the words around it, as "previous" → "prior" does with "prior to" → "before".
 - A recommended wording, a proposal or an exception is judged as it's spelled, in the middle of a sentence, and a full stop inside one hides no match. So "Doctor" → "Dr." conflicts with "Dr." → "Dr".
 - An editor who approves a proposal, or allows a recommended wording as an exception, is first told of any rule that this would switch off.
 - Pasting several rules skips any wording that already has one.
+
+### Accounts
+- Names needn't be unique, and calls have no limit beyond Stet's own, since an editor can disable a writer.

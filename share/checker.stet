@@ -188,7 +188,12 @@ spec fn Checker.are_winners(self, setting: Context, keys: [Text], winners: [Matc
     }
 }
 
-fn Checker.winning_matches(self, setting: Context, keys: [Text], protected: [Match]) -> List<Match> {
+fn Checker.winning_matches(
+  self,
+  setting: Context,
+  keys: [Text],
+  protected: [Match],
+) -> List<Match> {
   // Each winner is a rule's wording, clear of every exception and of the other winners.
   claim every winner in result {
     @wordings.is_match(keys, winner)
@@ -244,7 +249,11 @@ fn Checker.is_inside_own_advice(self, keys: [Text], found: Match) -> Bool {
 // no change. Either way she's shown none of the others.
 pub proof fn longest_phrase_wins(checker: Checker, text: Str, longest: Match) {
   claim if checker.check(text) returns checked
-      and checker.is_longest(Context(checked.draft), checked.draft.map(token => token.key), longest) {
+      and checker.is_longest(
+        Context(checked.draft),
+        checked.draft.map(token => token.key),
+        longest,
+      ) {
     is_shown = any finding in checked.findings { finding.place == longest }
     (is_shown or checker.needs_no_change(checked.draft, longest, :prose))
       and every finding in checked.findings {

@@ -133,6 +133,10 @@ test "a sentence keeps its capital, even with an apostrophe before it or a name 
   expect correct("’Til then", ["'til>until"]) == "Until then"
 }
 
+test "a rule that's written in capitals matches small letters too" {
+  expect correct("let us go", ["US>U.S."]) == "let U.S. go"
+}
+
 test "a rule about capitals only reports what it would change" {
   checker = Checker(list_of(["Internet>internet", "Github>GitHub"]))
   checked = checker.check("Internet use: the Internet, the internet, GitHub, github")

@@ -25,6 +25,10 @@ test "an exception settles a conflict" {
   expect trips(["HR>Human Resources", "resources>means"], ["human resources"]) == []
 }
 
+test "it's no conflict if a recommended wording only trips a rule with the words around it" {
+  expect trips(["previous>prior", "prior to>before"]) == []
+}
+
 test "a rule doesn't trip itself" {
   expect trips(["Covid>Covid-19", "Github>GitHub", "NATO>Nato"]) == []
 }

@@ -87,7 +87,9 @@ pub fn Report.corrected_tokens(self, kept: [Size]) -> List<Text> {
     }
   }
 
-  claim every finding in @findings { kept.has(finding.offset) or is_replaced(@draft, finding, result) }
+  claim every finding in @findings {
+    kept.has(finding.offset) or is_replaced(@draft, finding, result)
+  }
 
   var texts = @draft.map(token => token.text)
 
