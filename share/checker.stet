@@ -60,6 +60,8 @@ pub fn Checker.check(self, text: Str, source: Source = :prose) -> Report {
     }
   }
 
+  claim result.protected.is_empty() == not @has_exception_in(text)
+
   // The findings are the winning matches, apart from those that already read as their rules advise.
   spec draft_keys = result.draft.map(token => token.key)
   spec won = @winning_matches(Context(result.draft), draft_keys, result.protected)

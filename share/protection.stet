@@ -83,7 +83,11 @@ spec fn Exceptions.is_covered(
 
 // Returns every match and nothing else, in the order of the text.
 pub fn Exceptions.find_in(self, keys: [Text]) -> List<Match> {
-  claim every found: Match { result.has(found) == @is_match(keys, found) }
+  claim every found in result { @is_match(keys, found) }
+  claim every found: Match {
+    if @is_match(keys, found) { result.has(found) }
+  }
+
   claim every phrase in @plain.all {
     every start: Size {
       if phrase.size > 0 and phrases.occurs_at(keys, start, phrase) {
