@@ -93,5 +93,11 @@ pub proof fn editors_see_what_a_writer_would(list: WordList, rule: Rule) {
 
   if Checker(list) returns writers {
     checker.phrase_has_findings_of_prose(writers, in_use(rule.advice.prefer))
+    if writers.check(in_use(rule.advice.prefer), source: :phrase) returns phrase
+        and find(list) returns conflicts {
+      prove phrase.findings.is_empty() or any found in conflicts.trips {
+        found.rule == rule and found.has_just_the_rules_of(phrase)
+      }
+    }
   }
 }
