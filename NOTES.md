@@ -1,7 +1,7 @@
 # Notes
 
 ## Open questions
-- **Should an exception with a space after a hyphen hold where a line is wrapped there?** Today it doesn't, since such a break counts as no space. That now also goes for the words after an address's comma, so the exception "www.acme.example,Vice- Chairman" no longer protects that text wrapped after "Vice-". It has to be added without the space.
+- **Should the count of conflicts take a rule once if it both trips another and is never flagged?** Today it takes it once for each, since the two need different mends. Several wordings that trip count as one.
 
 ## Rules that always hold
 
@@ -15,6 +15,8 @@
 ### Checking a draft
 - Where rules overlap, the longest matching phrase wins. Its length is the number of characters in the rule's wording, where an accented letter is one, and an invisible character is none. Of two that are as long, the earlier in the draft wins.
 - Text inside an approved exception is never altered.
+- Both hold whatever the writer picks. A waiting match competes by length like any other, and an exception silences it.
+- A match waits if its rule has several recommended wordings or none, or if any of it is in a quotation. It's never changed in the copy unless she picks a wording for it, and then it becomes that wording.
 - An exception holds against every rule, and not just the one that was reported. That includes a longer one that only partly overlaps it.
 - An exception that ends in a letter also holds where just a number is joined to its end, as in "Manpower Group12,13". It doesn't protect "Manpower Groups", and a rule still matches only whole words.
 - An exception doesn't have to match capitals, so "Manpower Group" also protects "manpower group".
@@ -22,6 +24,7 @@
 
 ### Privacy
 - A draft stays private. It's checked in the writer's browser, and is never sent to the server or stored on her device.
+- Her picks are as private as her draft, and change nobody else's results.
 - A proposal carries only the rule, the phrase and the note that she confirmed. No other writer can see it. Approval makes just the phrase public.
 
 ### The word list
@@ -30,14 +33,14 @@
 - Nobody proposes in someone else's name, or rewords a proposal once it's sent.
 - A proposal is decided once, by an editor, and is only marked approved if its phrase is then an exception.
 - No wording has two rules, and no phrase is an exception twice.
-- Editors are shown every rule whose recommended wording would trip another rule.
+- Editors are shown every recommended wording that would trip another rule, even a rule whose matches wait, and are told which wording it is. Quotation marks in a wording hide no conflict.
 
 ## Other rules that a user would notice
 
 ### Matching
 - A phrase matches whole words. Capitals, the width of a space, single line breaks, curly quotes and invisible characters make no difference, except as the next line says. Accents, hyphens and a missing space do, so "J.P. Morgan" isn't "J. P. Morgan".
 - A rule doesn't match across a line break if the next line begins with a capital that its wording doesn't have there, unless the line is wrapped at a word's hyphen. A shorter rule can then match on either line. An exception holds across any single break.
-- A line break after a word's hyphen counts as no space, unless the next word is "and", "or" or "to" on its own.
+- A line break after a word's hyphen counts as no space, unless the next word is "and", "or" or "to" on its own. But an exception holds wherever a line is wrapped at one of its spaces, so "Vice- Chairman" protects those words wrapped after "Vice-".
 - No phrase, whether a rule's or an exception's, matches across a blank line.
 - Writing a rule in capitals doesn't make it match only capitals, so "US" → "U.S." also corrects "let us go".
 - A rule finds "chairman" in "chairman's" and "vice-chairman", but not "chairmen". Each other form needs its own rule.
@@ -46,7 +49,15 @@
 - No rule matches part of an address, though one for a whole address applies. A web address begins with http://, https:// or www. An email address ends with its domain. A web address runs to the next space, double quotation mark, angle bracket or em dash, less the sentence's punctuation. A comma or a semicolon ends it straight after its domain or its port, but not in its path.
 - Words that are joined by dots or hyphens are a web address too, if a word straight after a dot is com, org, net, gov, edu, co or io, in small letters. It ends with its domain, unless a "/" follows, and then it runs on as the others do. An exception may begin or end inside one.
 - A match that has lost to a longer one, or to an exception, doesn't hide a shorter one beside it.
-- A rule doesn't match inside its own recommended wording, so "Covid" → "Covid-19" leaves "Covid-19" alone.
+- A rule doesn't match inside any of its own recommended wordings, so "Covid" → "Covid-19" leaves "Covid-19" alone. No match is shown where the text already reads as one of them would.
+
+### Deciding
+- A quotation opens at “, or at a straight " that begins a line or follows a space or one of ( [ { <. It runs through the next ”, or the next straight " that isn't so placed, and its marks are part of it. It never passes a blank line. Single marks don't count.
+- A waiting match looks different from a corrected one in both tabs, and not by color alone. Its note gives the reason, says if it's in a quotation, and offers each wording, fitted as a correction is.
+- She picks a wording or keeps the match as written, and either undoes the other. If she takes back her choice, the match waits again.
+- A pick lasts as a kept match does. If an editor removes or rewords the picked wording, the pick is forgotten, even if that wording is put back. Reordering the wordings changes nothing.
+- The count of matches says how many still wait, if any do. So does the message after copying, which isn't prevented.
+- "False alarm" works on any match.
 
 ### Correcting
 - A draft is corrected once, so a correction isn't corrected again. Grammar around it, such as "a" or "an", isn't mended.
@@ -54,7 +65,7 @@
 - README.md says when an abbreviation's full stop is kept. If keeping it leaves the text as she wrote it, no match is shown. A hyphen ends a word there as it does in matching, so "In-house" counts as "In".
 - Where the recommended wording ends in a full stop and the draft has one straight after the match, the draft's serves for both. If another correction removes that stop or supplies one, there's still just one. The match's note shows the whole wording.
 - A match that ends in three dots gets no full stop added. Where a match's last stop is the first of exactly three dots, all three stay, and so no match begins at the second or the third. "USA" → "U.S." turns "USA..." into "U.S...".
-- A word that replaces a sign gets a space wherever it would run into a word, an address or another correction, so "R&D" becomes "R and D".
+- A word that replaces a sign gets a space wherever it would run into a word, an address or another correction, so "R&D" becomes "R and D". Straight after another match, it gets that space if any wording of that match would need it, whatever she decides there.
 - While she has a draft, on whichever screen, the browser asks before a reload or a closed tab. Moving between screens asks nothing. Nor does signing out, which clears the draft in each of her tabs.
 - A writer can keep any match as she wrote it. That affects only her own copy, and goes with the draft when she reloads the page. It stays kept as she edits around it, until the match itself changes.
 
@@ -67,11 +78,15 @@
 - Editors see all the waiting proposals, and the latest 20 that were decided.
 
 ### Rules
-- A wording or a phrase has up to 120 characters, a reason 600, and a note or a reply 300. Every rule has a replacement and a reason.
-- A conflict is a warning, and doesn't stop a save. A rule that can never apply, because its wording has an exception in it, counts as one too.
+- A wording or a phrase has up to 120 characters, a reason 600, and a note or a reply 300. Every rule has a reason.
+- A rule has up to five recommended wordings, in the editor's order. With none, it only advises. It's refused if one is spelled just like another of them, or like the one to avoid. The form skips a wording that's left empty.
+- The Word list shows and searches all of a rule's wordings.
+- A spreadsheet's row has the wording to avoid, the first recommended wording, the reason, and then any further wordings, one to a column. Empty wording cells are skipped. Copying the list and pasting it into an empty one gives the same rules.
+- A conflict is a warning, and doesn't stop a save. A rule that can never apply, because its wording has an exception in it, counts as one too. The count takes a rule once, however many of its wordings trip.
 - It's no conflict if a recommended wording only trips a rule together with the words around it, as "previous" → "prior" does with "prior to" → "before".
 - A recommended wording, a proposal or an exception is judged as it's spelled, in the middle of a sentence, and a full stop inside one hides no match. So "Doctor" → "Dr." conflicts with "Dr." → "Dr".
 - An editor who approves a proposal, or allows a recommended wording as an exception, is first told of any rule that this would switch off.
+- Where a recommended wording or a proposal has a match that would wait, editors are told that it's left to the writer, and aren't shown a correction for it.
 - Pasting several rules skips any wording that already has one.
 
 ### Accounts
