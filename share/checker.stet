@@ -60,12 +60,19 @@ pub fn Checker.check(self, text: Str, source: Source = :prose) -> Report {
     }
   }
 
+  claim every found: Match {
+    if @exceptions.is_wrapped_match(result.draft, found) {
+      every finding in result.findings { not finding.place.overlaps(found) }
+    }
+  }
+
   claim result.protected.is_empty() == not @has_exception_in(text)
 
   // The findings are the winning matches, apart from those that already read as their rules advise.
   spec draft_keys = result.draft.map(token => token.key)
   spec won = @winning_matches(Context(result.draft), draft_keys, result.protected)
-  claim result.draft == tokens.split(text) and result.protected == @exceptions.find_in(draft_keys)
+  claim result.draft == tokens.split(text)
+    and result.protected == @exceptions.places_in(result.draft)
   claim @are_winners(Context(result.draft), draft_keys, won)
   claim every finding in result.findings {
     won.has(finding.place) and @is_right(result.draft, finding)
@@ -78,7 +85,7 @@ pub fn Checker.check(self, text: Str, source: Source = :prose) -> Report {
 
   draft = tokens.split(text)
   keys = draft.map(token => token.key)
-  protected = @exceptions.find_in(keys)
+  protected = @exceptions.places_in(draft)
   var findings = List<Finding>()
   winners = @winning_matches(Context(draft), keys, protected)
   for done, place in winners {
@@ -139,9 +146,7 @@ spec fn Checker.needs_no_change(self, draft: [Token], place: Match, source: Sour
 }
 
 pub spec fn Checker.has_exception_in(self, text: Str) -> Bool {
-  any found: Match {
-    @exceptions.is_match(tokens.split(text).map(token => token.key), found)
-  }
+  any found: Match { @exceptions.holds_at(tokens.split(text), found) }
 }
 
 // Returns the rules that could never apply if this phrase were an exception.
@@ -162,7 +167,7 @@ pub fn Checker.rules_containing(self, phrase: Str) -> List<Rule> {
 spec fn Checker.takes_part(self, setting: Context, keys: [Text], found: Match) -> Bool {
   @wordings.is_match(keys, found)
     and every other: Match {
-      not (@exceptions.is_match(keys, other) and found.overlaps(other))
+      not (@exceptions.holds_at(setting.draft, other) and found.overlaps(other))
     }
     and not @has_own_advice_around(keys, found)
     and @suits_context(setting, found)
@@ -324,6 +329,25 @@ pub proof fn footnoted_exceptions_are_never_altered(
       and Checker(list) returns checker
       and checker.check(text) returns checked {
     report.only_matches_change(checked, text, kept, start, start + phrase.size)
+  }
+}
+
+// And it holds where a line is wrapped at a space that follows one of its hyphens.
+pub proof fn wrapped_exceptions_are_never_altered(
+  checker: Checker,
+  text: Str,
+  kept: [Size],
+  place: Match,
+) {
+  claim if checker.check(text) returns checked
+      and checked.corrected_tokens(kept) returns corrected
+      and checker.exceptions.is_wrapped_match(checked.draft, place) {
+    every at in place.start..place.end { corrected[at] == checked.draft[at].text }
+      and checked.leaves_alone(text, kept, place.start, place.end)
+  }
+
+  if checker.check(text) returns checked {
+    report.only_matches_change(checked, text, kept, place.start, place.end)
   }
 }
 

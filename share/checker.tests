@@ -104,6 +104,56 @@ test "an exception still protects a name that's wrapped at its hyphen" {
   expect correct(text, ["chairman>chair"], ["Vice-Chairman Fund"]) == text
 }
 
+test "an exception holds where a line is wrapped at its space, even after a hyphen" {
+  checker = Checker(list_of(["chairman>chair"], ["www.acme.example,Vice- Chairman"]))
+  checked = checker.check("www.acme.example,Vice-\nChairman")
+  expect checked.findings.is_empty()
+  expect checked.protected_phrases() == ["www.acme.example,Vice-\nChairman"]
+}
+
+test "a space after an exception's hyphen isn't optional, and a rule's is still no line break" {
+  for gap in ["", "\n\n"] {
+    expect correct("Vice-{gap}Chairman", ["chairman>chair"], ["Vice- Chairman"])
+      == "Vice-{gap}Chair"
+  }
+
+  expect correct("Vice-\nChairmen", ["vice>deputy"], ["Vice- Chairman"]) == "Deputy-\nChairmen"
+  expect correct("vice-\nchairman", ["vice- chairman>deputy"]) == "vice-\nchairman"
+}
+
+// What comes between two of an exception's words, and how a draft may wrap a line there.
+table Joining   | in_phrase: Str | in_draft: Str {
+  space         | " "            | " "
+  wrapped_space | " "            | "\n"
+  hyphen        | "-"            | "-"
+  split_word    | "-"            | "-\n"
+  spaced_hyphen | "- "           | "- "
+  wrapped       | "- "           | "-\n"
+  indented      | "- "           | "\u{2011}\u{ad}\u{a0}\r\n\t"
+}
+
+// No hyphen comes straight before the mailbox, where it would be inside the address.
+table Part | text: Str {
+  name     | "Acme"
+  accented | "Été"
+  owner    | "Acme's"
+  listed   | "www.a.example,Acme"
+  mailbox  | "Acme,hr@a.example;Acme"
+}
+
+test "an exception holds however many of its lines are wrapped, with or without a footnote" (
+  first: Part,
+  rest: List<(Joining, Part)>,
+  has_footnote: Bool,
+) {
+  parts = rest[..min(rest.size, 4)]  // One more could make it too long to be a phrase.
+  phrase = first.text + parts.map(((joining, part)) => joining.in_phrase + part.text).join("")
+  written = first.text + parts.map(((joining, part)) => joining.in_draft + part.text).join("")
+  text = "{written}{if has_footnote { "12,13" } else { "" }}"
+  expect correct("so {text} so", ["so>thus", "acme>firm", "été>summer", "->–"], [phrase])
+    == "thus {text} thus"
+}
+
 test "an exception protects the very text that it was copied from" {
   text = "Manpower Gr\u{feff}oup"
   expect correct(text, ["manpower>staff"], [text]) == text

@@ -6,7 +6,7 @@ import ./phrases { Match }
 import ./replacements { is_capitalized }
 import ./tokens { Token }
 
-pub type Context { draft: [Token], continues_address: List<Bool> }
+pub type Context { pub readonly draft: [Token], continues_address: List<Bool> }
 
 pub fn Context.new(draft: [Token]) -> Context {
   Context { draft, continues_address: addresses.continuations(draft) }

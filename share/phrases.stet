@@ -47,6 +47,13 @@ pub fn Phrases.new(texts: [Text]) -> Phrases {
   Phrases { all, lengths: texts.map(text => tokens.length(text)), by_first_key }
 }
 
+// Returns the positions of the phrases that begin with this key.
+pub fn Phrases.starting_with(self, key: Str) -> [Size] {
+  claim every i, phrase in @all { if phrase.first() == key { result.has(i) } }
+
+  @by_first_key.get(key) else []
+}
+
 pub spec fn Phrases.is_match(self, keys: [Text], found: Match) -> Bool {
   @all.get(found.phrase) is some(phrase)
     and found.end == found.start + phrase.size

@@ -1,8 +1,9 @@
-// Finds where exceptions hold in a text, which is given as its tokens' keys. One holds wherever its
-// phrase occurs, even with a footnote's number joined to its last letter, as in "Manpower Group12".
+// Finds where exceptions hold in a text. One holds wherever its phrase occurs, even with a
+// footnote's number joined to its last letter, as in "Manpower Group12", and wherever a line is
+// wrapped at one of its spaces.
 import unicode
 import ./phrases { Match, Phrases }
-import ./tokens
+import ./tokens { Token }
 
 // Whichever number a footnote has, it's compared as this one.
 const any_number = "1"
@@ -53,6 +54,19 @@ pub fn occurs_footnoted_at(keys: [Text], start: Int, phrase: [Text]) -> Bool {
     and phrases.occurs_at(keys, start, phrase[..last])
 }
 
+pub spec fn Exceptions.holds_at(self, draft: [Token], found: Match) -> Bool {
+  @is_match(draft.map(token => token.key), found) or @is_wrapped_match(draft, found)
+}
+
+// Returns every place where an exception holds and nothing else, in the order of the text.
+pub fn Exceptions.places_in(self, draft: [Token]) -> List<Match> {
+  claim every found: Match { result.has(found) == @holds_at(draft, found) }
+
+  (@find_in(draft.map(token => token.key)) + @find_wrapped_in(draft)).sorted_by(it => it.start)
+}
+
+// ## By a text's keys
+
 pub spec fn Exceptions.is_match(self, keys: [Text], found: Match) -> Bool {
   @plain.is_match(keys, found) or @is_footnoted_match(keys, found)
 }
@@ -81,7 +95,7 @@ spec fn Exceptions.is_covered(
   }
 }
 
-// Returns every match and nothing else, in the order of the text.
+// Returns every match and nothing else. That's all of the places in a text that has just one line.
 pub fn Exceptions.find_in(self, keys: [Text]) -> List<Match> {
   claim every found in result { @is_match(keys, found) }
   claim every found: Match {
@@ -100,7 +114,7 @@ pub fn Exceptions.find_in(self, keys: [Text]) -> List<Match> {
     every start: Size { @is_covered(keys, index, start, result) }
   }
 
-  (@plain.find_in(keys) + @find_footnoted_in(keys)).sorted_by(found => found.start)
+  @plain.find_in(keys) + @find_footnoted_in(keys)
 }
 
 fn Exceptions.find_footnoted_in(self, keys: [Text]) -> List<Match> {
@@ -137,4 +151,47 @@ fn Exceptions.find_footnoted_in(self, keys: [Text]) -> List<Match> {
   }
 
   matches
+}
+
+// ## Where a line is wrapped after a hyphen
+// Such a break has no key of its own, so the keys alone can't show that it stands for a space.
+
+pub spec fn Exceptions.is_wrapped_match(self, draft: [Token], found: Match) -> Bool {
+  @wrapped_at(draft, found.start, found.phrase) == found
+}
+
+fn Exceptions.find_wrapped_in(self, draft: [Token]) -> List<Match> {
+  claim every found: Match { result.has(found) == @is_wrapped_match(draft, found) }
+
+  var matches = List<Match>()
+  for start, token in draft {
+    for index in @plain.starting_with(token.key) {
+      if @wrapped_at(draft, start, index) is some(found) { matches.push(found) }
+    }
+  }
+
+  matches
+}
+
+// Returns the match if the phrase at `index` occurs at `start`, with or without a footnote, and has
+// such a break for at least one of its spaces.
+pub fn Exceptions.wrapped_at(self, draft: [Token], start: Size, index: Size) -> Match? {
+  phrase = try @plain.all.get(index)
+  if phrase.first() != (try draft.get(start)).key { return none }
+  size = try (wrapped_size(draft[start..], phrase, has_footnote: false)
+    else wrapped_size(draft[start..], @footnoted[index], has_footnote: true))
+  Match { phrase: index, start, end: start + size, length: @plain.lengths[index] }
+}
+
+fn wrapped_size(rest: [Token], phrase: [Text], has_footnote: Bool) -> Size? {
+  var size: Size = 0
+  for i, sought in phrase {
+    if sought == " " and size > 0 and rest[size - 1].is_wrapped_hyphen() { continue }
+    key = (try rest.get(size)).key
+    is_numbered = has_footnote and i == phrase.size - 1
+    if not (if is_numbered { with_any_number(key) == sought } else { key == sought }) { return none }
+    size += 1
+  }
+
+  if size < phrase.size { size } else { none }
 }

@@ -10,6 +10,9 @@ pub data Token { text: Text, start: Size, kind: Kind, key: Text }
 pub fn Token.is_word(self) -> Bool { @kind is :word | :address }
 pub fn Token.is_gap(self) -> Bool { @kind is :space | :paragraph_break }
 
+// It's a word's hyphen, together with the line break that follows it.
+pub fn Token.is_wrapped_hyphen(self) -> Bool { @kind == :sign and @text.has('\n') }
+
 // The part of an email address before its @ can't be longer than this (RFC 5321).
 const max_mailbox_size = 64
 

@@ -46,7 +46,7 @@ view Notes(checked: Report, selected: Size?, on.pick: Int) {
   // Her waiting proposals only label the notes. They have no part in the check.
   live mine = Server.proposals.mine()
   live waiting = Exceptions((@mine else []).filter(it => it.decision is none).map(it => it.phrase))
-  live proposed = @waiting.find_in(checked.draft.map(token => token.key))
+  live proposed = @waiting.places_in(checked.draft)
   var alarm: FalseAlarm? = none
 
   <ol>
