@@ -86,7 +86,7 @@
 - It's no conflict if a recommended wording only trips a rule together with the words around it, as "previous" → "prior" does with "prior to" → "before".
 - A recommended wording, a proposal or an exception is judged as it's spelled, in the middle of a sentence, and a full stop inside one hides no match. So "Doctor" → "Dr." conflicts with "Dr." → "Dr".
 - An editor who approves a proposal, or allows a recommended wording as an exception, is first told of any rule that this would switch off.
-- Where a recommended wording or a proposal has a match that would wait, editors are told that it's left to the writer, and aren't shown a correction for it.
+- Where a recommended wording or a proposal has a match that would wait, editors are told that it's left to the writer.
 - Pasting several rules skips any wording that already has one.
 
 ### Accounts

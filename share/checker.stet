@@ -4,8 +4,9 @@ import ./context { Context }
 import ./overlaps
 import ./phrases { Match, Phrases }
 import ./protection { Exceptions }
+import ./quotations
 import ./replacements { Source }
-import ./report { Finding, Report }
+import ./report { Choices, Finding, Report }
 import ./tokens { Token }
 import ./word_list { Rule, WordList }
 
@@ -86,6 +87,7 @@ pub fn Checker.check(self, text: Str, source: Source = :prose) -> Report {
   draft = tokens.split(text)
   keys = draft.map(token => token.key)
   protected = @exceptions.places_in(draft)
+  quoted = quotations.covered(draft)
   var findings = List<Finding>()
   winners = @winning_matches(Context(draft), keys, protected)
   for done, place in winners {
@@ -96,7 +98,10 @@ pub fn Checker.check(self, text: Str, source: Source = :prose) -> Report {
       findings.any(finding => finding.place == earlier) or @needs_no_change(draft, earlier, source)
     }
 
-    if @finding(draft, place, source, findings) is some(finding) { findings.push(finding) }
+    is_quoted = quoted[place.start..place.end].has(true)
+    if @finding(draft, place, is_quoted, source, findings) is some(finding) {
+      findings.push(finding)
+    }
   }
 
   Report(draft, findings, protected)
@@ -107,9 +112,12 @@ fn Checker.finding(
   self,
   draft: [Token],
   place: Match,
+  is_quoted: Bool,
   source: Source,
   earlier: [Finding],
 ) -> Finding? {
+  proved require is_quoted == quotations.has_some_of(draft, place)
+
   claim if result is some(found) {
     found.place == place and @is_right(draft, found)
   } else {
@@ -117,25 +125,27 @@ fn Checker.finding(
   }
 
   rule = @rules[place.phrase]
-  touching = if earlier.last() is some(last) and last.place.end == place.start {
-    last.replacement[..]
+  touching: [Text] = if earlier.last() is some(last) and last.place.end == place.start {
+    last.offers
   } else {
-    ""
+    []
   }
 
-  replacement = try replacements.fitted(rule.advice, draft, place, source, touching)
+  offers: List<Text> = [try replacements.fitted(rule.advice, draft, place, source, touching)]
   written = tokens.join(draft[place.start..place.end])
-  Finding { offset: draft[place.start].start, place, rule, written, replacement }
+  Finding { offset: draft[place.start].start, place, rule, written, offers, is_quoted }
 }
 
 // The finding has its match's own rule and text, and that rule's advice, which isn't there already.
 spec fn Checker.is_right(self, draft: [Token], finding: Finding) -> Bool {
-  Finding { offset, place, rule, written, replacement } = finding
+  Finding { offset, place, rule, written, offers, is_quoted } = finding
   @rules.get(place.phrase) == rule
     and place.end <= draft.size
     and offset == draft[place.start].start
     and written == tokens.text_of(draft[place.start..place.end])
-    and replacements.is_fitting_of(replacement, rule.advice.prefer)
+    and is_quoted == quotations.has_some_of(draft, place)
+    and offers.size == 1
+    and replacements.is_fitting_of(offers[0], rule.advice.prefer)
     and not replacements.is_as_advised(rule.advice, draft, place)
 }
 
@@ -280,11 +290,11 @@ spec fn Checker.is_longest(self, setting: Context, keys: [Text], found: Match) -
 }
 
 // Wherever an exception's phrase occurs in a draft, the corrected copy has those tokens just as
-// they were written, whatever the rules are and whichever matches the writer has chosen to keep.
+// they were written, whatever the rules are and whatever the writer has picked or kept.
 pub proof fn exceptions_are_never_altered(
   list: WordList,
   text: Str,
-  kept: [Size],
+  choices: Choices,
   index: Size,
   start: Size,
 ) {
@@ -293,16 +303,16 @@ pub proof fn exceptions_are_never_altered(
   claim if tokens.keys(list.exceptions[index].phrase) returns phrase
       and Checker(list) returns checker
       and checker.check(text) returns checked
-      and checked.corrected_tokens(kept) returns corrected
+      and checked.corrected_tokens(choices) returns corrected
       and phrases.occurs_at(checked.draft.map(token => token.key), start, phrase) {
     every at in start..start + phrase.size { corrected[at] == checked.draft[at].text }
-      and checked.leaves_alone(text, kept, start, start + phrase.size)
+      and checked.leaves_alone(text, choices, start, start + phrase.size)
   }
 
   if tokens.keys(list.exceptions[index].phrase) returns phrase
       and Checker(list) returns checker
       and checker.check(text) returns checked {
-    report.only_matches_change(checked, text, kept, start, start + phrase.size)
+    report.only_matches_change(checked, text, choices, start, start + phrase.size)
   }
 }
 
@@ -310,7 +320,7 @@ pub proof fn exceptions_are_never_altered(
 pub proof fn footnoted_exceptions_are_never_altered(
   list: WordList,
   text: Str,
-  kept: [Size],
+  choices: Choices,
   index: Size,
   start: Size,
 ) {
@@ -319,16 +329,16 @@ pub proof fn footnoted_exceptions_are_never_altered(
   claim if protection.footnoted_keys(list.exceptions[index].phrase) returns phrase
       and Checker(list) returns checker
       and checker.check(text) returns checked
-      and checked.corrected_tokens(kept) returns corrected
+      and checked.corrected_tokens(choices) returns corrected
       and protection.occurs_footnoted_at(checked.draft.map(token => token.key), start, phrase) {
     every at in start..start + phrase.size { corrected[at] == checked.draft[at].text }
-      and checked.leaves_alone(text, kept, start, start + phrase.size)
+      and checked.leaves_alone(text, choices, start, start + phrase.size)
   }
 
   if protection.footnoted_keys(list.exceptions[index].phrase) returns phrase
       and Checker(list) returns checker
       and checker.check(text) returns checked {
-    report.only_matches_change(checked, text, kept, start, start + phrase.size)
+    report.only_matches_change(checked, text, choices, start, start + phrase.size)
   }
 }
 
@@ -336,31 +346,31 @@ pub proof fn footnoted_exceptions_are_never_altered(
 pub proof fn wrapped_exceptions_are_never_altered(
   checker: Checker,
   text: Str,
-  kept: [Size],
+  choices: Choices,
   place: Match,
 ) {
   claim if checker.check(text) returns checked
-      and checked.corrected_tokens(kept) returns corrected
+      and checked.corrected_tokens(choices) returns corrected
       and checker.exceptions.is_wrapped_match(checked.draft, place) {
     every at in place.start..place.end { corrected[at] == checked.draft[at].text }
-      and checked.leaves_alone(text, kept, place.start, place.end)
+      and checked.leaves_alone(text, choices, place.start, place.end)
   }
 
   if checker.check(text) returns checked {
-    report.only_matches_change(checked, text, kept, place.start, place.end)
+    report.only_matches_change(checked, text, choices, place.start, place.end)
   }
 }
 
 // A writer who is shown no match, or who keeps them all, gets back exactly what she pasted.
-pub proof fn unchanged_if_all_are_kept(checker: Checker, text: Str, kept: [Size]) {
+pub proof fn unchanged_if_all_are_kept(checker: Checker, text: Str, choices: Choices) {
   claim if checker.check(text) returns checked
-      and checked.corrected(kept) returns corrected
-      and checked.findings.all(finding => kept.has(finding.offset)) {
+      and checked.corrected(choices) returns corrected
+      and checked.findings.all(finding => choices.get(finding.offset) == :kept) {
     corrected == text
   }
 
   if checker.check(text) returns checked {
-    report.only_matches_change(checked, text, kept, 0, checked.draft.size)
+    report.only_matches_change(checked, text, choices, 0, checked.draft.size)
   }
 }
 

@@ -1,3 +1,4 @@
+import ./report { Choice }
 import ./word_list { Advice, Exception }
 
 // Each rule is written as "avoid>prefer", and its id is the wording to avoid.
@@ -22,6 +23,20 @@ pub fn list_of(rules: [Str], exceptions: [Str] = []) -> WordList {
 pub fn correct(text: Str, rules: [Str], exceptions: [Str] = []) -> Text {
   Checker(list_of(rules, exceptions)).check(text).corrected()
 }
+
+pub fn keeping(offsets: [Size]) -> Choices { Map.of(offsets, offset => (offset, Choice.kept)) }
+
+// Returns the copy once she has picked the first offer for each match that isn't `kept`.
+pub fn accepted(checked: Report, kept: [Size] = []) -> Text {
+  var choices = keeping(kept)
+  for finding in checked.findings {
+    if finding.still_waits(choices) { choices[finding.offset] = :picked(0) }
+  }
+
+  checked.corrected(choices)
+}
+
+pub fn accept_all(text: Str, rules: [Str]) -> Text { accepted(Checker(list_of(rules)).check(text)) }
 
 pub const house_rules: [Str] = [
   "manpower>staff",
@@ -174,7 +189,7 @@ test "a correction keeps the capitals that the writer added" {
   expect correct("Utilize it. UTILIZE IT.", ["utilize>use"]) == "Use it. USE IT."
   expect correct("Top people", ["top>élite"]) == "Élite people"
   expect correct("Apple phone", ["apple phone>iPhone"]) == "iPhone"
-  expect correct("Do it ASAP. “ASAP?”", ["ASAP>soon"]) == "Do it soon. “Soon?”"
+  expect accept_all("Do it ASAP. “ASAP?”", ["ASAP>soon"]) == "Do it soon. “Soon?”"
 }
 
 test "a sentence keeps its capital, even with an apostrophe before it or a name after a hyphen" {
@@ -205,7 +220,15 @@ test "a rule leaves its own recommended wording alone" {
 }
 
 test "a match that the writer keeps stays as it was written" {
-  expect Checker(list_of(["a>x"])).check("a a a").corrected([2]) == "x a x"
+  expect Checker(list_of(["a>x"])).check("a a a").corrected(keeping([2])) == "x a x"
+}
+
+test "a match waits if any of it is in a quotation, and is then only changed by a pick" {
+  checker = Checker(list_of(["say “so>reply “thus", "so” now>thus” then", "go>leave"]))
+  checked = checker.check("go say “so, go, so” now go")
+  expect checked.findings.map(finding => finding.waits()) == [false, true, true, true, false]
+  expect checked.corrected() == "leave say “so, go, so” now leave"
+  expect accepted(checked) == "leave reply “thus, leave, thus” then leave"
 }
 
 // ## A slow, plain model

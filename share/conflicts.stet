@@ -5,8 +5,8 @@ import ./report { Report }
 import ./word_list { Rule, WordList }
 
 // A writer who followed `rule` would be flagged by the `tripped` rules, and told to write
-// `becomes`.
-pub data Trip { rule: Rule, tripped: List<Rule>, becomes: Text }
+// `becomes`, apart from any match that `waits`.
+pub data Trip { rule: Rule, tripped: List<Rule>, becomes: Text, waits: Bool }
 
 // The rule can never apply, since its wording has these exceptions in it.
 pub data Blocked { rule: Rule, exceptions: List<Text> }
@@ -65,7 +65,7 @@ fn trip(checker: Checker, rule: Rule) -> Trip? {
 
   effect = effects.of(checker, rule.advice.prefer)
   if effect.rules.is_empty() { return none }
-  Trip { rule, tripped: effect.rules, becomes: effect.becomes }
+  Trip { rule, tripped: effect.rules, becomes: effect.becomes, waits: effect.waits }
 }
 
 fn blocked(checker: Checker, rule: Rule) -> Blocked? {

@@ -2,7 +2,8 @@ import ./checker { list_of }
 
 fn trips(rules: [Str], exceptions: [Str] = []) -> List<Text> {
   find(list_of(rules, exceptions)).trips.map(found => {
-    "{found.rule.id} trips {found.tripped.map(rule => rule.id).join(", ")}: {found.becomes}"
+    outcome = if found.waits { "{found.becomes} (waits)" } else { found.becomes }
+    "{found.rule.id} trips {found.tripped.map(rule => rule.id).join(", ")}: {outcome}"
   })
 }
 
@@ -40,7 +41,8 @@ test "a rule about capitals is tripped only by the wrong capitals" {
 
 test "a rule that drops a full stop is tripped even where a sentence would keep the stop" {
   (before, after) = (each("", "the ", "“"), each("", "”", " Lee", " He", " A. Lee"))
-  expect trips(["Dr.>Dr", "Doctor>{before}Dr.{after}"]) == ["Doctor trips Dr.: {before}Dr{after}"]
+  outcome = if before == "“" { "“Dr.{after} (waits)" } else { "{before}Dr{after}" }
+  expect trips(["Dr.>Dr", "Doctor>{before}Dr.{after}"]) == ["Doctor trips Dr.: {outcome}"]
 }
 
 test "a sentence can end inside a recommended wording, but doesn't end with it" {

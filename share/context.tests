@@ -1,4 +1,4 @@
-import ./checker { Checker, correct, house_rules, in_house_style, list_of }
+import ./checker { Checker, accept_all, correct, house_rules, in_house_style, list_of }
 
 // ## Line breaks
 
@@ -36,9 +36,9 @@ test "a rule matches across its line breaks unless one has a new capital, and an
 
   rules: [Str] = ["{wording}>all", "go>1", "été>2"]
   by_words = "1" + words.map(it => it.gap.text + if it.is_quoted { "“2”" } else { "2" }).join("")
-  expect correct("So\n{text}\nThen", rules)
+  expect accept_all("So\n{text}\nThen", rules)
     == "So\n{if is_heading { by_words } else { "all" }}\nThen"
-  expect correct(text, rules, [wording]) == text
+  expect Checker(list_of(rules, [wording])).check(text).findings.is_empty()
 }
 
 test "a line that ends at a word's hyphen is no heading" {

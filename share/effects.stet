@@ -4,8 +4,8 @@ import ./checker { Checker }
 import ./report { Report }
 import ./word_list { Rule, max_phrase_length }
 
-// The `rules` flag the phrase, and it's corrected to `becomes`.
-pub data Effect { rules: List<Rule>, becomes: Text }
+// The `rules` flag the phrase, and it's corrected to `becomes`, apart from any match that `waits`.
+pub data Effect { rules: List<Rule>, becomes: Text, waits: Bool }
 
 pub fn of(checker: Checker, phrase: Str) -> Effect {
   spec expected = checker.check(in_use(phrase), source: :phrase)
@@ -13,7 +13,11 @@ pub fn of(checker: Checker, phrase: Str) -> Effect {
   claim result.rules.is_empty() == expected.findings.is_empty()
 
   checked = checker.check(in_use(phrase), source: :phrase)
-  Effect { rules: checked.rules(), becomes: checked.corrected()[opening.size..] }
+  Effect {
+    rules: checked.rules(),
+    becomes: checked.corrected()[opening.size..],
+    waits: checked.findings.any(finding => finding.waits()),
+  }
 }
 
 // A rule about capitals allows one at the start of a sentence, so a phrase is tried after another

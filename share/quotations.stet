@@ -1,4 +1,5 @@
 // Guesses which parts of a draft are someone else's words. README.md gives the limits.
+import ./phrases { Match }
 import ./tokens { Token }
 
 // Says, for each token, whether it's in a quotation.
@@ -17,8 +18,12 @@ pub fn covered(draft: [Token]) -> List<Bool> {
   quoted
 }
 
+pub spec fn has_some_of(draft: [Token], place: Match) -> Bool {
+  any at in place.start..place.end { is_quoted(draft, at) }
+}
+
 // A quotation has its own marks in it.
-pub spec fn is_quoted(draft: [Token], at: Int) -> Bool {
+spec fn is_quoted(draft: [Token], at: Int) -> Bool {
   0 <= at < draft.size and any start in 0..=at {
     opens(draft, start)
       and every it in start..at { not closes(draft, it) }

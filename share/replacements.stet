@@ -11,13 +11,13 @@ pub type Source = prose | phrase
 // Returns what to write in the match's place, or none if that's what is there already. That happens
 // with a rule that only changes capitals, since matching ignores those, and with one that only
 // drops a full stop, where the sentence or an ellipsis needs it.
-// `touching` is the replacement that ends where this one starts, or else is empty.
+// `touching` has the offers for the match that ends where this one starts, if there is one.
 pub fn fitted(
   advice: Advice,
   draft: [Token],
   place: Match,
   source: Source,
-  touching: Str,
+  touching: [Text],
 ) -> Text? {
   require place.end <= draft.size
 
@@ -51,8 +51,8 @@ pub fn fitted(
   }
 
   // A word that replaces a sign needs room, as when "5%" becomes "5 per cent".
-  follows_word =
-    before.last()?.is_word() == true or unicode.is_word_char(touching.char_list().last() else ' ')
+  follows_word = before.last()?.is_word() == true
+    or touching.any(offer => unicode.is_word_char(offer.char_list().last() else ' '))
   chars = wording.char_list()
   opening = gap(follows_word, chars.first())
   closing = gap(after.first()?.is_word() == true, chars.last())

@@ -1,8 +1,8 @@
-import ./checker { Checker, correct, in_house_style, list_of }
+import ./checker { Checker, accept_all, accepted, correct, in_house_style, keeping, list_of }
 
 const abbreviations: [Str] = ["etc.>and so on", "e.g.>for example", "Dr.>Dr", "USA>U.S.", "pm>p.m."]
 
-fn styled(text: Str) -> Text { correct(text, abbreviations) }
+fn styled(text: Str) -> Text { accept_all(text, abbreviations) }
 
 test "a sentence that ends in an abbreviation keeps its full stop" {
   expect styled("Bring pens, paper, etc. Then sign in.")
@@ -39,7 +39,7 @@ test "the draft's full stop serves for a recommended abbreviation too" {
   draft = "Is it 5 pm? At 5 pm, we close in the USA. We open at 1 pm."
   checked = Checker(list_of(abbreviations)).check(draft)
   expect checked.corrected() == "Is it 5 p.m.? At 5 p.m., we close in the U.S. We open at 1 p.m."
-  expect checked.corrected([checked.findings[2].offset])
+  expect checked.corrected(keeping([checked.findings[2].offset]))
     == "Is it 5 p.m.? At 5 p.m., we close in the USA. We open at 1 p.m."
 }
 
@@ -87,13 +87,13 @@ test "an abbreviation ends in one stop, whatever becomes of the text after it" {
   checker = Checker(list_of(["USA>U.S.", ". But>, but", ". Hence>. So", "!>.", "..>."], [". Net"]))
   after = each(". But no", ". Hence no", ". Net", "!", "!!", "..", "...", "?", " .", "”.", "")
   (keeps_first, keeps_next) = (each(false, true), each(false, true))
-  rest = checker.check(after).corrected(if keeps_next { [0] } else { [] })
+  rest = checker.check(after).corrected(keeping(if keeps_next { [0] } else { [] }))
   first = if keeps_first { "USA" } else if rest.starts_with(".") { "U.S" } else { "U.S." }
 
   var kept = List<Size>()
   if keeps_first { kept.push(0) }
   if keeps_next { kept.push(3) }
-  expect checker.check("USA{after}").corrected(kept) == "{first}{rest}"
+  expect checker.check("USA{after}").corrected(keeping(kept)) == "{first}{rest}"
 }
 
 // ## Ellipses
@@ -176,9 +176,9 @@ test "each sentence keeps its one full stop or its three dots, whichever matches
   rules = Term.all.map(term => "{term.avoided}>{term.preferred}")
   (draft, kept) = typed(sentences, knows_rules: false)
   checked = Checker(list_of(rules.map(it => it[..]))).check(draft)
-  expect checked.corrected(kept) == typed(sentences, knows_rules: true).0
-  expect checked.corrected(checked.findings.map(finding => finding.offset)) == draft
-  expect checked.findings.all(finding => finding.replacement != finding.written)
+  expect accepted(checked, kept) == typed(sentences, knows_rules: true).0
+  expect checked.corrected(keeping(checked.findings.map(finding => finding.offset))) == draft
+  expect checked.findings.all(finding => not finding.offers.has(finding.written))
 }
 
 // ## Spaces
@@ -192,7 +192,7 @@ test "a word that replaces a sign is still a word in the copy, with no space dou
 
       // She keeps whichever match is at this offset, if any is.
       for kept in 0..=before.size + middle.size + 1 {
-        corrected = checked.corrected([kept])
+        corrected = checked.corrected(keeping([kept]))
         advised =
           checked.findings.filter(it => it.offset != kept).map(it => Text(it.rule.advice.prefer))
         expect tokens.keys(corrected).filter(key => advised.has(key)) == advised
@@ -226,7 +226,7 @@ test "a correction begins a sentence just as its writer would have" {
   for (prefer, opening_prefer) in casings + never_capitalized.map(it => (it, it)) {
     // Where the two are the same wording, the rule is about its capital.
     rule = "{if prefer == avoid { opening_avoid } else { avoid }}>{prefer}"
-    expect correct("{opening_avoid} go, so {avoid} go! {opening_avoid} go", [rule])
+    expect accept_all("{opening_avoid} go, so {avoid} go! {opening_avoid} go", [rule])
       == "{opening_prefer} go, so {prefer} go! {opening_prefer} go"
   }
 }

@@ -4,8 +4,36 @@ import ./phrases { Match }
 import ./tokens { Token }
 import ./word_list { Rule }
 
-// A match that the writer is shown. `offset` is where it starts in the draft, in bytes.
-pub data Finding { offset: Size, place: Match, rule: Rule, written: Text, replacement: Text }
+// A match that the writer is shown. `offset` is where it starts in the draft, in bytes. `offers` has
+// each of the rule's recommended wordings, fitted to that place.
+pub data Finding {
+  offset: Size,
+  place: Match,
+  rule: Rule,
+  written: Text,
+  offers: List<Text>,
+  is_quoted: Bool,
+}
+
+// The writer keeps a match as she wrote it, or picks the offer at this position.
+pub type Choice = kept | picked(Size)
+
+// By each finding's offset.
+pub type Choices = Map<Size, Choice>
+
+// No one correction is always right here, so it's for the writer to decide.
+pub fn Finding.waits(self) -> Bool { @is_quoted or @offers.size != 1 }
+
+pub fn Finding.still_waits(self, choices: Choices) -> Bool { @waits() and not choices.has(@offset) }
+
+// Returns none if the match stays as it was written.
+pub fn Finding.replacement(self, choices: Choices) -> Text? {
+  match choices.get(@offset) {
+    some(:kept) => none
+    some(:picked(index)) => @offers[index]
+    none => if @waits() { none } else { @offers[0] }
+  }
+}
 
 pub type Report {
   pub readonly draft: List<Token>,
@@ -70,36 +98,39 @@ pub fn Report.word_count(self) -> Int {
   count
 }
 
-// `kept` has the offsets of the findings that the writer wants left as she wrote them.
-pub fn Report.corrected(self, kept: [Size] = []) -> Text {
-  claim result == joined(@corrected_tokens(kept))
+pub fn Report.waiting_count(self, choices: Choices) -> Int {
+  @findings.count(finding => finding.still_waits(choices))
+}
 
-  @corrected_tokens(kept).join("")
+pub fn Report.corrected(self, choices: Choices = Map()) -> Text {
+  claim result == joined(@corrected_tokens(choices))
+
+  @corrected_tokens(choices).join("")
 }
 
 // Returns what each of the draft's tokens becomes. A replacement stands in for its match's first
 // token, and the rest become empty.
-pub fn Report.corrected_tokens(self, kept: [Size]) -> List<Text> {
+pub fn Report.corrected_tokens(self, choices: Choices) -> List<Text> {
   claim result.size == @draft.size
   claim every at, token in @draft {
     result[at] == token.text or any finding in @findings {
-      finding.place.start <= at < finding.place.end and not kept.has(finding.offset)
+      finding.place.start <= at < finding.place.end and finding.replacement(choices) is not none
     }
   }
 
   claim every finding in @findings {
-    kept.has(finding.offset) or is_replaced(@draft, finding, result)
+    if finding.replacement(choices) is some(wording) { is_replaced(@draft, finding.place, wording, result) }
   }
 
   var texts = @draft.map(token => token.text)
 
   // This goes backwards, since a replacement depends on what the text after it becomes.
   for finding in reverse @findings {
-    if kept.has(finding.offset) { continue }
+    wording = finding.replacement(choices) else continue
     replacement = if ellipses.starts_at(@draft, finding.place.end - 1) {
-      finding.replacement
+      wording
     } else {
-      sharing_stop(finding.replacement, texts[finding.place.end..])
+      sharing_stop(wording, texts[finding.place.end..])
     }
 
     for at in finding.place.start..finding.place.end {
@@ -110,15 +141,14 @@ pub fn Report.corrected_tokens(self, kept: [Size]) -> List<Text> {
   texts
 }
 
-// The finding's tokens have become its own replacement, and nothing more. If the match had the
+// The match's tokens have become this replacement, and nothing more. If the match had the
 // first dot of an ellipsis, the other two don't serve for that one.
-spec fn is_replaced(draft: [Token], finding: Finding, texts: [Text]) -> Bool {
-  place = finding.place
+pub spec fn is_replaced(draft: [Token], place: Match, replacement: Str, texts: [Text]) -> Bool {
   place.end <= texts.size
     and if ellipses.starts_at(draft, place.end - 1) {
-      texts[place.start] == finding.replacement
+      texts[place.start] == replacement
     } else {
-      stands_for(texts[place.start], finding.replacement, texts[place.end..])
+      stands_for(texts[place.start], replacement, texts[place.end..])
     }
     and every at in place.start + 1..place.end { texts[at] == "" }
 }
@@ -143,25 +173,25 @@ fn sharing_stop(replacement: Str, rest: [Text]) -> Text {
 
 // The tokens from `start` up to `end` have the same bytes in `text` and in the corrected copy,
 // where they come between what becomes of the tokens on each side.
-pub spec fn Report.leaves_alone(self, text: Str, kept: [Size], start: Int, end: Int) -> Bool {
+pub spec fn Report.leaves_alone(self, text: Str, choices: Choices, start: Int, end: Int) -> Bool {
   0 <= start <= end <= @draft.size
-    and if @corrected_tokens(kept) returns texts and @corrected(kept) returns copied {
+    and if @corrected_tokens(choices) returns texts and @corrected(choices) returns copied {
       stretch = tokens.text_of(@draft[start..end])
       text == tokens.text_of(@draft[..start]) + stretch + tokens.text_of(@draft[end..])
         and copied == joined(texts[..start]) + stretch + joined(texts[end..])
     }
 }
 
-// Any stretch of the text that's clear of the matches, or has only kept ones, is copied as it is.
-pub proof fn only_matches_change(checked: Report, text: Str, kept: [Size], start: Int, end: Int) {
+// Any stretch of the text that's clear of the matches, or has only those that are kept or still wait, is copied as it is.
+pub proof fn only_matches_change(checked: Report, text: Str, choices: Choices, start: Int, end: Int) {
   require tokens.text_of(checked.draft) == text
 
   spec is_clear = every finding in checked.findings {
-    kept.has(finding.offset) or max(start, finding.place.start) >= min(end, finding.place.end)
+    finding.replacement(choices) is none or max(start, finding.place.start) >= min(end, finding.place.end)
   }
 
   claim if 0 <= start <= end <= checked.draft.size and is_clear {
-    checked.leaves_alone(text, kept, start, end)
+    checked.leaves_alone(text, choices, start, end)
   }
 }
 

@@ -90,6 +90,22 @@ test "editors are shown what a writer gets for a phrase, whatever the rule and w
   })
 }
 
+test "editors are told where a phrase's match would wait for the writer" {
+  play(() => {
+    editor = signed_in("admin")
+    (rule, _) = (add_rule(editor, "order", "calm"), add_rule(editor, "rank", "“order”"))
+    _ = proposed(joined("wren"), rule, "New “Order”")
+    tab = editor.open_tab("/review")
+    expect tab.texts(css(".effect")) == [
+      "Reported against “order”. Today it waits for the writer. Until she decides, the copy has New “Order”",
+    ]
+
+    tab.visit("/conflicts")
+    expect tab.texts(css(".advice")) == ["rank → “order”", "order → calm"]
+    expect tab.is_visible("A writer who takes the advice is next asked to decide about it.")
+  })
+}
+
 test "of two editors who decide the same proposal, the slower is told what the other did" {
   play(() => {
     (editor, (edie, _)) = (signed_in("admin"), invited("edie", :editor))

@@ -20,7 +20,7 @@ view CheckScreen() at "/" in Shell {
   live list = await Server.checking.current_list()
   live checker = Checker(@list)
   live checked = @checker.check(draft.text)
-  live stretches = passages.of(@checked, draft.kept_offsets(@checked))
+  live stretches = passages.of(@checked, draft.choices(@checked))
   var side = Side.draft
 
   // The place in the draft that she's attending to, and the finding that's there, if any.
@@ -86,7 +86,7 @@ view CheckScreen() at "/" in Shell {
 
 view Tools(checked: Report) {
   fn copy_corrected() {
-    if await Clipboard.write(checked.corrected(draft.kept_offsets(checked))) {
+    if await Clipboard.write(checked.corrected(draft.choices(checked))) {
       toasts.show("The corrected copy is on your clipboard.", kind: :success)
     } else {
       toasts.show("This browser wouldn't copy it. Select the corrected copy instead.", kind: :error)

@@ -66,7 +66,11 @@ view TripCard(trip: Trip, checker: Checker, on.change: Text) {
   <article class="card stack">
     <hgroup>
       <h2>"“{@recommended}” is recommended, and then flagged"</h2>
-      <p>"A writer who takes the advice is next told to write “{trip.becomes}”."</p>
+      if trip.waits {
+        <p>"A writer who takes the advice is next asked to decide about it."</p>
+      } else {
+        <p>"A writer who takes the advice is next told to write “{trip.becomes}”."</p>
+      }
     </hgroup>
     <ul>
       <RuleLine label="This rule" rule={trip.rule} on.change={on.change(value)}/>

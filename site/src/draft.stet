@@ -1,7 +1,7 @@
 // The writer's draft. It's only ever here, in the page's memory, so it lasts while she looks at
 // other screens, and goes when she reloads the page or signs out.
 import browser
-import ../../share/report { Finding, Report }
+import ../../share/report { Choice, Choices, Finding, Report }
 import ./offsets { Span }
 
 pub var text = ""
@@ -34,8 +34,8 @@ pub fn toggle_kept(finding: Finding) {
 
 pub fn is_kept(finding: Finding) -> Bool { @kept.has(span_of(finding)) }
 
-pub fn kept_offsets(checked: Report) -> List<Size> {
-  checked.findings.filter(finding => is_kept(finding)).map(finding => finding.offset)
+pub fn choices(checked: Report) -> Choices {
+  Map.of(checked.findings.filter(it => is_kept(it)), it => (it.offset, Choice.kept))
 }
 
 fn span_of(finding: Finding) -> Span {

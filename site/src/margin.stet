@@ -10,7 +10,7 @@ import ./surroundings
 
 // `on.pick` gives the offset of a match that the writer wants to see in her text.
 pub view Margin(checked: Report, rule_count: Int, selected: Size?, on.pick: Int) {
-  live kept_count = draft.kept_offsets(checked).size
+  live kept_count = draft.choices(checked).size
   live all_rules = rule_count.with_noun("rule", "rules")
 
   <aside aria-label="Matches">
@@ -76,7 +76,7 @@ view Note(finding: Finding, index: Size, is_selected: Bool, is_proposed: Bool, o
     <button class="plain change" on.click={on.pick()}>
       <span class="wording avoid">{finding.written}</span>
       <span class="muted">" → "</span>
-      <span class="wording prefer">{finding.replacement}</span>
+      <span class="wording prefer">{finding.offers[0]}</span>
     </button>
     <p class="reason">{finding.rule.advice.reason}</p>
     <div class="row choices">

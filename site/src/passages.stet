@@ -1,5 +1,5 @@
 // Cuts a checked draft into the stretches that are drawn differently.
-import ../../share/report { Report }
+import ../../share/report { Choices, Report }
 import ../../share/tokens
 
 // A finding's mark has its position in the report.
@@ -7,10 +7,10 @@ pub type Mark = plain | protected | finding(Size)
 
 pub data Passage { mark: Mark, written: Text, corrected: Text }
 
-pub fn of(checked: Report, kept: [Size]) -> List<Passage> {
+pub fn of(checked: Report, choices: Choices) -> List<Passage> {
   // The two tabs have just her draft, and just the text that she would copy.
   claim result.flat_map(it => it.written.bytes) == tokens.text_of(checked.draft)
-  claim result.flat_map(it => it.corrected.bytes) == checked.corrected(kept)
+  claim result.flat_map(it => it.corrected.bytes) == checked.corrected(choices)
 
   var marks = List.filled(checked.draft.size, Mark.plain)
   for place in checked.protected { marks[place.start..place.end].fill(:protected) }
@@ -18,7 +18,7 @@ pub fn of(checked: Report, kept: [Size]) -> List<Passage> {
     marks[finding.place.start..finding.place.end].fill(:finding(i))
   }
 
-  corrected = checked.corrected_tokens(kept)
+  corrected = checked.corrected_tokens(choices)
   var passages = List<Passage>()
   for at, token in checked.draft {
     invariant passages.flat_map(it => it.written.bytes) == tokens.text_of(checked.draft[..at])

@@ -1,4 +1,4 @@
-import ../../share/checker { Checker, list_of }
+import ../../share/checker { Checker, keeping, list_of }
 
 // These make matches that touch each other, or an exception.
 const pieces: [Str] = ["é", " ", "&", "%", ".", " USA", " etc.", " R&D"]
@@ -7,7 +7,7 @@ test "each match is marked once, and nothing else is" (picks: List<u8>, kept_bef
   checker = Checker(list_of(["&>and", "%>per cent", "USA>U.S.", "etc.>and so on"], ["R&D"]))
   checked = checker.check(picks.map(pick => pieces[Int(pick) % pieces.size]).join(""))
   kept = checked.findings.map(it => it.offset).filter(offset => offset < kept_before)
-  stretches = of(checked, kept)
+  stretches = of(checked, keeping(kept))
 
   marked = stretches.filter(it => it.mark is :finding(_))
   expect marked.size == checked.findings.size

@@ -2,7 +2,7 @@
 import calls
 import icons { Icon }
 import ../../share/checker { Checker }
-import ../../share/effects
+import ../../share/effects { Effect }
 import ../../share/word_list { Remark, Rule }
 import ../../src/checking
 import ../../src/proposals { Proposal }
@@ -28,7 +28,7 @@ view ReviewScreen() at "/review" in Shell {
       for proposal in @queue.waiting {
         <ProposalCard
           proposal={proposal}
-          corrected={effects.of(@checker, proposal.phrase).becomes}
+          effect={effects.of(@checker, proposal.phrase)}
           blocked={@checker.rules_containing(proposal.phrase)}
         />
       }
@@ -44,9 +44,9 @@ view ReviewScreen() at "/review" in Shell {
   </main>
 }
 
-// `corrected` is what the checker makes of the phrase today, and `blocked` has the rules that
+// `effect` is what the checker makes of the phrase today, and `blocked` has the rules that
 // approving it would switch off.
-view ProposalCard(proposal: Proposal, corrected: Str, blocked: [Rule]) {
+view ProposalCard(proposal: Proposal, effect: Effect, blocked: [Rule]) {
   <article class="card stack">
     <div>
       <h2>{proposal.phrase}</h2>
@@ -54,10 +54,13 @@ view ProposalCard(proposal: Proposal, corrected: Str, blocked: [Rule]) {
     </div>
     <div class="effect">
       "Reported against “{proposal.wording}”. "
-      if corrected == proposal.phrase {
+      if effect.waits {
+        "Today it waits for the writer. Until she decides, the copy has "
+        <span class="wording avoid">{effect.becomes}</span>
+      } else if effect.becomes == proposal.phrase {
         "No rule alters it any more."
       } else {
-        "Today it's corrected to " <span class="wording avoid">{corrected}</span>
+        "Today it's corrected to " <span class="wording avoid">{effect.becomes}</span>
       }
     </div>
     for rule in blocked {
