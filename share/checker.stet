@@ -5,21 +5,21 @@ import ./overlaps
 import ./phrases { Match, Phrases }
 import ./protection { Exceptions }
 import ./quotations
-import ./replacements { Source }
+import ./replacements { Source, Swap }
 import ./report { Choices, Finding, Report }
 import ./tokens { Token }
 import ./word_list { Rule, WordList }
 
 pub type Checker {
   rules: List<Rule>,
-  wordings: Phrases,              // each rule's wording to avoid
-  recommended: List<List<Text>>,  // the keys of each rule's recommended wording
+  wordings: Phrases,                    // each rule's wording to avoid
+  recommended: List<List<List<Text>>>,  // for each rule, its recommended wordings' keys
   exceptions: Exceptions,
 }
   // A match's position in these lists is its rule's.
   claim @wordings.all == @rules.map(rule => tokens.keys(rule.advice.avoid))
   claim @wordings.lengths == @rules.map(rule => tokens.length(rule.advice.avoid))
-  claim @recommended == @rules.map(rule => tokens.keys(rule.advice.prefer))
+  claim @recommended == @rules.map(rule => rule.advice.prefer.map(it => tokens.keys(it)))
 
 pub fn Checker.new(list: WordList) -> Checker {
   claim result.rules == list.rules
@@ -31,7 +31,7 @@ pub fn Checker.new(list: WordList) -> Checker {
   Checker {
     rules: list.rules,
     wordings: Phrases(list.rules.map(rule => Text(rule.advice.avoid))),
-    recommended: list.rules.map(rule => tokens.keys(rule.advice.prefer)),
+    recommended: list.rules.map(rule => rule.advice.prefer.map(it => tokens.keys(it))),
     exceptions: Exceptions(list.exceptions.map(exception => Text(exception.phrase))),
   }
 }
@@ -107,7 +107,7 @@ pub fn Checker.check(self, text: Str, source: Source = :prose) -> Report {
   Report(draft, findings, protected)
 }
 
-// Returns none if the match needs no correction.
+// Returns none if the match already reads as one of its rule's wordings would.
 fn Checker.finding(
   self,
   draft: [Token],
@@ -131,12 +131,18 @@ fn Checker.finding(
     []
   }
 
-  offers: List<Text> = [try replacements.fitted(rule.advice, draft, place, source, touching)]
+  var offers = List<Text>()
+  for prefer in rule.advice.prefer {
+    swap = Swap { avoid: rule.advice.avoid, prefer }
+    offers.push(try replacements.fitted(swap, draft, place, source, touching))
+  }
+
   written = tokens.join(draft[place.start..place.end])
   Finding { offset: draft[place.start].start, place, rule, written, offers, is_quoted }
 }
 
-// The finding has its match's own rule and text, and that rule's advice, which isn't there already.
+// The finding has its match's own rule and text, and offers each of that rule's wordings, in
+// order. None of them is there already.
 spec fn Checker.is_right(self, draft: [Token], finding: Finding) -> Bool {
   Finding { offset, place, rule, written, offers, is_quoted } = finding
   @rules.get(place.phrase) == rule
@@ -144,15 +150,19 @@ spec fn Checker.is_right(self, draft: [Token], finding: Finding) -> Bool {
     and offset == draft[place.start].start
     and written == tokens.text_of(draft[place.start..place.end])
     and is_quoted == quotations.has_some_of(draft, place)
-    and offers.size == 1
-    and replacements.is_fitting_of(offers[0], rule.advice.prefer)
-    and not replacements.is_as_advised(rule.advice, draft, place)
+    and offers.size == rule.advice.prefer.size
+    and every i, prefer in rule.advice.prefer {
+      replacements.is_fitting_of(offers[i], prefer)
+        and not replacements.is_as_advised(Swap { avoid: rule.advice.avoid, prefer }, draft, place)
+    }
 }
 
 spec fn Checker.needs_no_change(self, draft: [Token], place: Match, source: Source) -> Bool {
-  @rules.get(place.phrase) is some(rule)
-    and (replacements.is_as_advised(rule.advice, draft, place)
-      or (source == :prose and replacements.reads_as_advised(rule.advice, draft, place, ".")))
+  @rules.get(place.phrase) is some(rule) and any prefer in rule.advice.prefer {
+    swap = Swap { avoid: rule.advice.avoid, prefer }
+    replacements.is_as_advised(swap, draft, place)
+      or (source == :prose and replacements.reads_as_advised(swap, draft, place, "."))
+  }
 }
 
 pub spec fn Checker.has_exception_in(self, text: Str) -> Bool {
@@ -183,13 +193,16 @@ spec fn Checker.takes_part(self, setting: Context, keys: [Text], found: Match) -
     and @suits_context(setting, found)
 }
 
-// The rule's recommended wording is longer than the match, and occurs around it.
+// One of the rule's recommended wordings is longer than the match, and occurs around it.
 spec fn Checker.has_own_advice_around(self, keys: [Text], found: Match) -> Bool {
-  @recommended.get(found.phrase) is some(advised)
-    and advised.size > found.end - found.start
-    and any start in 0..=found.start {
-      found.end <= start + advised.size and phrases.occurs_at(keys, start, advised)
-    }
+  @recommended.get(found.phrase) is some(wordings)
+    and any advised in wordings { occurs_around(keys, found, advised) }
+}
+
+spec fn occurs_around(keys: [Text], found: Match, advised: [Text]) -> Bool {
+  advised.size > found.end - found.start and any start in 0..=found.start {
+    found.end <= start + advised.size and phrases.occurs_at(keys, start, advised)
+  }
 }
 
 // The winners take part and don't overlap, and every other match that takes part has lost to one.
@@ -250,7 +263,13 @@ fn Checker.is_contender(self, keys: [Text], protected: [Match], found: Match) ->
 fn Checker.is_inside_own_advice(self, keys: [Text], found: Match) -> Bool {
   claim result == @has_own_advice_around(keys, found)
 
-  advised = @recommended.get(found.phrase) else return false
+  wordings = @recommended.get(found.phrase) else return false
+  wordings.any(advised => is_inside(keys, found, advised))
+}
+
+fn is_inside(keys: [Text], found: Match, advised: [Text]) -> Bool {
+  claim result == occurs_around(keys, found, advised)
+
   extra = advised.size - (found.end - found.start)
   if extra <= 0 { return false }
   for lead in 0..=extra {

@@ -1,14 +1,19 @@
 import ./report { Choice }
-import ./word_list { Advice, Exception }
+import ./word_list { Advice, Exception, Phrase, Wordings }
 
-// Each rule is written as "avoid>prefer", and its id is the wording to avoid.
+pub fn wordings_in(text: Str) -> Wordings {
+  if text == "" { [] } else { text.split('|').list().map(wording => Phrase(wording)) }
+}
+
+// Each rule is written as "avoid>prefer", "avoid>this|that" or "avoid>", and its id is the wording
+// to avoid.
 pub fn list_of(rules: [Str], exceptions: [Str] = []) -> WordList {
   WordList {
     rules: rules.map(line => {
       (avoid, prefer) = line.cut('>')
       Rule {
         id: avoid,
-        advice: Advice { avoid, prefer: prefer else never, reason: "It's plainer." },
+        advice: Advice { avoid, prefer: wordings_in(prefer else never), reason: "It's plainer." },
       }
     }),
     exceptions: exceptions.map(phrase => Exception {
@@ -217,6 +222,13 @@ test "a word that replaces a sign gets the spaces that it needs" {
 test "a rule leaves its own recommended wording alone" {
   expect correct("Covid and Covid-19", ["Covid>Covid-19"]) == "Covid-19 and Covid-19"
   expect correct("in Gambia, the Gambia", ["Gambia>the Gambia"]) == "in the Gambia, the Gambia"
+}
+
+test "a rule leaves each of its wordings alone, wherever that is in the order" {
+  prefer = each("Covid-19|long Covid|covid", "covid|long Covid|Covid-19")
+  checked = Checker(list_of(["Covid>{prefer}"])).check("Covid, Covid-19, long Covid, covid, Covid")
+  expect checked.findings.map(finding => finding.offset) == [36]
+  expect Checker(list_of(["Dr.>Doctor|Dr"])).check("Ask the Dr. She knows.").findings.is_empty()
 }
 
 test "a match that the writer keeps stays as it was written" {

@@ -1,4 +1,6 @@
 import ./checker { list_of }
+import ./report { Choice }
+import ./word_list { max_wordings }
 
 fn trips(rules: [Str], exceptions: [Str] = []) -> List<Text> {
   find(list_of(rules, exceptions)).trips.map(found => {
@@ -55,6 +57,19 @@ test "a recommended wording keeps its ellipsis, and trips no rule that would onl
     == ["RSVP trips etc.: reply, and so on..."]
 }
 
+test "each wording that trips is listed, even if its match waits, and its rule is counted once" {
+  found = find(list_of([
+    "previous>former|prior|obviously older|“biweekly”",
+    "prior>earlier",
+    "obviously>",
+    "biweekly>twice a week|every two weeks",
+  ]))
+
+  expect found.trips.map(it => "{it.wording} trips {it.tripped[0].id}")
+    == ["prior trips prior", "obviously older trips obviously", "“biweekly” trips biweekly"]
+  expect found.trips.map(it => it.waits) == [false, true, true] and found.count() == 1
+}
+
 test "a rule is blocked by an exception inside its wording, and not by one around it" {
   found = find(list_of(["in order to>to", "order>calm"], ["in order"])).blocked
   expect found.map(it => (it.rule.id, it.exceptions.join(", "))) == [("in order to", "in order")]
@@ -77,10 +92,11 @@ table Piece   | text: Str {
   stopped     | "Dr."
   opener      | "He"
   sign        | "&"
+  quoted      | "“Web,”"  // With its comma, no other wording becomes this one by being quoted.
 }
 
 type Wording = (Piece, Piece?)
-data Sample { rules: List<(Wording, Wording)>, exception: Wording? }
+data Sample { rules: List<(Wording, List<Wording>)>, exception: Wording? }
 
 fn spelled(wording: Wording) -> Text {
   if wording.1 is some(second) { "{wording.0.text} {second.text}" } else { wording.0.text }
@@ -90,26 +106,27 @@ fn spelled(wording: Wording) -> Text {
 fn Sample.list(self) -> WordList {
   var lines = Map<Text, Text>()
   for (avoid, prefer) in @rules {
-    if avoid != prefer {
-      lines[spelled(avoid).lower_ascii()] = "{spelled(avoid)}>{spelled(prefer)}"
-    }
+    wordings = Set.of(prefer.filter(it => it != avoid).map(spelled)).keys()
+    recommended = wordings[..min(wordings.size, max_wordings)].join("|")
+    lines[spelled(avoid).lower_ascii()] = "{spelled(avoid)}>{recommended}"
   }
 
   (rules, exceptions) = (lines.values(), [@exception].filter_map(it => it.map(spelled)))
   list_of(rules.map(it => it[..]), exceptions.map(it => it[..]))
 }
 
-fn tripped_ids(found: Conflicts, rule: Rule) -> List<Text> {
-  found.trips.filter(it => it.rule == rule).flat_map(it => it.tripped.map(other => other.id))
+fn tripped_ids(found: Conflicts, rule: Rule, wording: Str) -> List<Text> {
+  listed = found.trips.filter(it => it.rule == rule and it.wording == wording)
+  listed.flat_map(it => it.tripped.map(other => other.id))
 }
 
 fn expect_every_flag_is_known(list: WordList) {
   (writers, found) = (Checker(list), find(list))
-  for rule in list.rules {
-    known = tripped_ids(found, rule)
+  for (rule, wording) in list.rules.flat_map(rule => rule.advice.prefer.map(it => (rule, it))) {
+    known = tripped_ids(found, rule, wording)
     for before in ["", "Ask ", "Go! ", "list\n", "say “"] {
       for after in ["", " now", " Lee", " Then go", "” We go", "\nnext"] {
-        checked = writers.check("{before}{rule.advice.prefer}{after}")
+        checked = writers.check("{before}{wording}{after}")
         for finding in checked.findings { expect known.has(finding.rule.id) }
       }
     }
@@ -125,7 +142,8 @@ test "wherever a writer puts a recommended wording, editors know of each rule th
 // A generated list seldom has a rule that only changes capitals, so this tries all the pairs.
 test "wherever she puts it, that holds for any two rules of one word" {
   pairs = Piece.all.flat_map(avoid => Piece.all.map(prefer => (avoid, prefer)))
-  rules: List<(Wording, Wording)> = pairs.map(((avoid, prefer)) => ((avoid, none), (prefer, none)))
+  rules: List<(Wording, List<Wording>)> =
+    pairs.map(((avoid, prefer)) => ((avoid, none), [(prefer, none)]))
   for i, first in rules {
     for second in rules[..i] {
       expect_every_flag_is_known(Sample { rules: [first, second], exception: none }.list())
@@ -142,8 +160,11 @@ test "a writer who follows a rule that has no conflict isn't flagged again" (sam
     }
 
     for before in ["", "Ask ", "Go! "] {
-      corrected = writers.check("{before}{rule.advice.avoid} now").corrected()
-      expect writers.check(corrected).findings.is_empty()
+      checked = writers.check("{before}{rule.advice.avoid} now")
+      for pick in 0..rule.advice.prefer.size {
+        corrected = checked.corrected(Map.of_pairs([(before.size, Choice.picked(pick))]))
+        expect writers.check(corrected).findings.is_empty()
+      }
     }
   }
 }

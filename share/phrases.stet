@@ -49,7 +49,9 @@ pub fn Phrases.new(texts: [Text]) -> Phrases {
 
 // Returns the positions of the phrases that begin with this key.
 pub fn Phrases.starting_with(self, key: Str) -> [Size] {
-  claim every i, phrase in @all { if phrase.first() == key { result.has(i) } }
+  claim every i, phrase in @all {
+    if phrase.first() == key { result.has(i) }
+  }
 
   @by_first_key.get(key) else []
 }

@@ -189,7 +189,10 @@ fn wrapped_size(rest: [Token], phrase: [Text], has_footnote: Bool) -> Size? {
     if sought == " " and size > 0 and rest[size - 1].is_wrapped_hyphen() { continue }
     key = (try rest.get(size)).key
     is_numbered = has_footnote and i == phrase.size - 1
-    if not (if is_numbered { with_any_number(key) == sought } else { key == sought }) { return none }
+    if not (if is_numbered { with_any_number(key) == sought } else { key == sought }) {
+      return none
+    }
+
     size += 1
   }
 

@@ -3,37 +3,33 @@ import unicode
 import ./ellipses
 import ./phrases { Match }
 import ./tokens { Token }
-import ./word_list { Advice }
 
 // What's being checked: a writer's prose, or a phrase on its own, such as a recommended wording.
 pub type Source = prose | phrase
+
+// A rule's wording to avoid, and one of those that it recommends.
+pub data Swap { avoid: Str, prefer: Str }
 
 // Returns what to write in the match's place, or none if that's what is there already. That happens
 // with a rule that only changes capitals, since matching ignores those, and with one that only
 // drops a full stop, where the sentence or an ellipsis needs it.
 // `touching` has the offers for the match that ends where this one starts, if there is one.
-pub fn fitted(
-  advice: Advice,
-  draft: [Token],
-  place: Match,
-  source: Source,
-  touching: [Text],
-) -> Text? {
+pub fn fitted(swap: Swap, draft: [Token], place: Match, source: Source, touching: [Text]) -> Text? {
   require place.end <= draft.size
 
   // Whatever is put in is this rule's recommended wording.
-  claim if result is some(replacement) { is_fitting_of(replacement, advice.prefer) }
+  claim if result is some(replacement) { is_fitting_of(replacement, swap.prefer) }
 
   // A match is only passed over if it already reads that way. In a phrase, no stop is allowed for.
-  claim if is_as_advised(advice, draft, place) { result is none }
+  claim if is_as_advised(swap, draft, place) { result is none }
   claim if result is none {
-    is_as_advised(advice, draft, place)
-      or (source == :prose and reads_as_advised(advice, draft, place, "."))
+    is_as_advised(swap, draft, place)
+      or (source == :prose and reads_as_advised(swap, draft, place, "."))
   }
 
   (before, after) = (draft[..place.start], draft[place.end..])
   written = tokens.join(draft[place.start..place.end])
-  var wording = with_capitals(advice, written, before)
+  var wording = with_capitals(swap, written, before)
   if tokens.are_spelled_alike(wording, written) { return none }
 
   drops_stop = draft[place.end - 1].key == "." and not wording.ends_with(".")
@@ -76,17 +72,17 @@ spec fn is_spaced(text: [u8], core: [u8]) -> Bool {
 }
 
 // The match is the recommended wording already, apart from any first dot of an ellipsis.
-pub spec fn is_as_advised(advice: Advice, draft: [Token], place: Match) -> Bool {
-  reads_as_advised(advice, draft, place, "")
-    or (ellipses.starts_at(draft, place.end - 1) and reads_as_advised(advice, draft, place, "."))
+pub spec fn is_as_advised(swap: Swap, draft: [Token], place: Match) -> Bool {
+  reads_as_advised(swap, draft, place, "")
+    or (ellipses.starts_at(draft, place.end - 1) and reads_as_advised(swap, draft, place, "."))
 }
 
 // The match is spelled as the recommended wording would be in its place, followed by `ending`.
 // Only claims use this. It isn't a spec function, since it builds text.
-pub fn reads_as_advised(advice: Advice, draft: [Token], place: Match, ending: Str) -> Bool {
+pub fn reads_as_advised(swap: Swap, draft: [Token], place: Match, ending: Str) -> Bool {
   if place.end > draft.size { return false }
   written = tokens.join(draft[place.start..place.end])
-  tokens.are_spelled_alike(with_capitals(advice, written, draft[..place.start]) + ending, written)
+  tokens.are_spelled_alike(with_capitals(swap, written, draft[..place.start]) + ending, written)
 }
 
 fn gap(touches_word: Bool, edge: Char?) -> Literal {
@@ -120,16 +116,16 @@ fn opens_sentence(token: Token) -> Bool {
 
 // Capitals that the writer added are carried over. Those that are in the rule's own wording, as in
 // "ASAP", are carried over only to start a sentence.
-fn with_capitals(advice: Advice, written: Str, before: [Token]) -> Text {
-  claim is_casing_of(result, advice.prefer)
+fn with_capitals(swap: Swap, written: Str, before: [Token]) -> Text {
+  claim is_casing_of(result, swap.prefer)
 
-  if is_all_capitals(written) and not is_all_capitals(advice.avoid) {
-    return unicode.upper(advice.prefer)
+  if is_all_capitals(written) and not is_all_capitals(swap.avoid) {
+    return unicode.upper(swap.prefer)
   }
 
   needs_capital =
-    is_capitalized(written) and (not is_capitalized(advice.avoid) or ends_sentence(before))
-  if needs_capital { capitalized(advice.prefer) } else { advice.prefer }
+    is_capitalized(written) and (not is_capitalized(swap.avoid) or ends_sentence(before))
+  if needs_capital { capitalized(swap.prefer) } else { swap.prefer }
 }
 
 pub fn is_capitalized(text: Str) -> Bool {

@@ -194,7 +194,7 @@ test "a word that replaces a sign is still a word in the copy, with no space dou
       for kept in 0..=before.size + middle.size + 1 {
         corrected = checked.corrected(keeping([kept]))
         advised =
-          checked.findings.filter(it => it.offset != kept).map(it => Text(it.rule.advice.prefer))
+          checked.findings.filter(it => it.offset != kept).map(it => Text(it.rule.advice.prefer[0]))
         expect tokens.keys(corrected).filter(key => advised.has(key)) == advised
         expect not corrected.contains("  ")
       }

@@ -4,8 +4,8 @@ import ./phrases { Match }
 import ./tokens { Token }
 import ./word_list { Rule }
 
-// A match that the writer is shown. `offset` is where it starts in the draft, in bytes. `offers` has
-// each of the rule's recommended wordings, fitted to that place.
+// A match that the writer is shown. `offset` is where it starts in the draft, in bytes. `offers`
+// has each of the rule's recommended wordings, fitted to that place.
 pub data Finding {
   offset: Size,
   place: Match,
@@ -119,7 +119,9 @@ pub fn Report.corrected_tokens(self, choices: Choices) -> List<Text> {
   }
 
   claim every finding in @findings {
-    if finding.replacement(choices) is some(wording) { is_replaced(@draft, finding.place, wording, result) }
+    if finding.replacement(choices) is some(wording) {
+      is_replaced(@draft, finding.place, wording, result)
+    }
   }
 
   var texts = @draft.map(token => token.text)
@@ -182,12 +184,20 @@ pub spec fn Report.leaves_alone(self, text: Str, choices: Choices, start: Int, e
     }
 }
 
-// Any stretch of the text that's clear of the matches, or has only those that are kept or still wait, is copied as it is.
-pub proof fn only_matches_change(checked: Report, text: Str, choices: Choices, start: Int, end: Int) {
+// Any stretch of the text that's clear of the matches, or has only those that are kept or still
+// wait, is copied as it is.
+pub proof fn only_matches_change(
+  checked: Report,
+  text: Str,
+  choices: Choices,
+  start: Int,
+  end: Int,
+) {
   require tokens.text_of(checked.draft) == text
 
   spec is_clear = every finding in checked.findings {
-    finding.replacement(choices) is none or max(start, finding.place.start) >= min(end, finding.place.end)
+    finding.replacement(choices) is none
+      or max(start, finding.place.start) >= min(end, finding.place.end)
   }
 
   claim if 0 <= start <= end <= checked.draft.size and is_clear {

@@ -4,6 +4,7 @@ import fields
 import ./tokens
 
 pub const max_phrase_length = 120
+pub const max_wordings = 5
 
 pub type Phrase = Text
   where it.char_count() <= max_phrase_length and not tokens.phrase_key(it).is_blank(),
@@ -15,11 +16,31 @@ pub type Reason = Text
 // A writer's note on a proposal, or an editor's reply. Either may be empty.
 pub type Remark = Text where it.char_count() <= 300, "Keep this to 300 characters."
 
-// What an editor records: a wording to avoid, what to write in its place, and why.
-pub data Advice { avoid: Phrase, prefer: Phrase, reason: Reason }
+pub type Wordings = List<Phrase> where it.size <= max_wordings, "Recommend up to five wordings."
+
+// What an editor records: a wording to avoid, what may be written in its place, and why. If it
+// recommends nothing, it only advises.
+pub data Advice { avoid: Phrase, prefer: Wordings, reason: Reason }
 
 pub fn Advice.tidied(self) -> Advice {
-  Advice { avoid: tokens.tidy(@avoid), prefer: tokens.tidy(@prefer), reason: @reason.trim() }
+  Advice {
+    avoid: tokens.tidy(@avoid),
+    prefer: @prefer.map(wording => Phrase(tokens.tidy(wording))),
+    reason: @reason.trim(),
+  }
+}
+
+// Returns the position of a recommended wording that's spelled like the one to avoid, or like an
+// earlier one.
+pub fn Advice.first_repeat(self) -> Size? {
+  for i, wording in @prefer {
+    if tokens.are_spelled_alike(wording, @avoid)
+        or @prefer[..i].any(earlier => tokens.are_spelled_alike(wording, earlier)) {
+      return i
+    }
+  }
+
+  none
 }
 
 pub data Rule { key id: Text, advice: Advice }

@@ -14,7 +14,9 @@ pub data Counts { proposals: Int, conflicts: Int }
 
 export query counts(editor: Staff, db: State) -> Counts {
   spec found = conflicts.find(access.current_list(db))
-  claim if succeeds { result.conflicts == found.trips.size + found.blocked.size }
+  claim if succeeds {
+    result.conflicts == Set.of(found.trips.map(it => it.rule.id)).size + found.blocked.size
+  }
 
   Counts {
     proposals: access.waiting_proposals(db, editor).size,

@@ -72,8 +72,14 @@ export mutation remove(_: Staff, edit db: State, seen: Seen<Rule>) {
 // Returns the advice as it should be saved in the rule with this id, or says what's wrong with it.
 fn checked(db: State, id: Str, typed: Advice) -> Advice {
   advice = typed.tidied()
-  if tokens.are_spelled_alike(advice.prefer, advice.avoid) {
-    fail calls.invalid("That's the same as the wording to avoid.", field: "prefer")
+  if advice.first_repeat() is some(i) {
+    message = if tokens.are_spelled_alike(advice.prefer[i], advice.avoid) {
+      "That's the same as the wording to avoid."
+    } else {
+      "That wording is already recommended."
+    }
+
+    fail calls.invalid(message, field: "prefer[{i}]")
   }
 
   if rule_for(db, advice.avoid) is some((other_id, other)) and other_id != id {

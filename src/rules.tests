@@ -1,14 +1,17 @@
 import tasks
 import test_tabs { css }
 import server/scenarios { TestClient, anonymous, becomes_true, kill, start }
+import ../share/checker { wordings_in }
+import ../share/word_list { Wordings }
 import ./account { joined, signed_in }
 import ./main { play }
 import ./people { invited }
 
 with scenarios
 
+// Several recommended wordings are written as "before|until", and none as "".
 pub fn advice(avoid: Str, prefer: Str) -> Advice {
-  Advice { avoid, prefer, reason: "Say {prefer}." }
+  Advice { avoid, prefer: wordings_in(prefer), reason: "Say {prefer}." }
 }
 
 pub fn add_rule(editor: TestClient, avoid: Str, prefer: Str) -> Rule {
@@ -57,6 +60,25 @@ test "a rule has to change something, if only a capital" {
     expect editor.send(Server.rules.add(advice("web", " web "))) fails e
       and e.message == "That's the same as the wording to avoid."
     _ = editor.send(Server.rules.add(advice("Web", "web")))
+  })
+}
+
+test "a rule has up to five wordings, in the editor's order, and none of them twice" {
+  play(() => {
+    editor = signed_in("admin")
+    for (prefer, message) in [
+      ("former|earlier|former", "That wording is already recommended."),
+      ("it's past| it’s  past", "That wording is already recommended."),
+      ("former|previous", "That's the same as the wording to avoid."),
+    ] {
+      expect editor.send(Server.rules.add(advice("previous", prefer))) fails e
+        and e.message == message
+    }
+
+    _ = (add_rule(editor, "previous", "e|d| c|b|B"), add_rule(editor, "very", ""))
+    expect editor.send(Server.rules.list()).map(rule => rule.advice.prefer.join("|"))
+      == ["e|d|c|b|B", ""]
+    expect Wordings.of(["a", "b", "c", "d", "e", "f"]) is none
   })
 }
 

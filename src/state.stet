@@ -5,7 +5,7 @@ import server/private_rows { Private }
 import server/saved_state
 import server/store
 import ../share/tokens
-import ../share/word_list { Advice, Phrase, Remark }
+import ../share/word_list { Advice, Phrase, Reason, Remark }
 import ./roles { Role }
 
 // A form shows the message that follows each `where`.
@@ -14,6 +14,25 @@ pub type UserName = Text
 
 // `editor_id` and `edited_at` are those of the latest change.
 pub data SavedRule { advice: Advice, editor_id: Text, edited_at: Moment }
+
+pub SavedRule is store.Row {
+  version = 2
+
+  fn upgrade(take old: SavedRuleV1) -> SavedRule {
+    AdviceV1 { avoid, prefer, reason } = old.advice
+    SavedRule {
+      advice: Advice { avoid, prefer: [prefer], reason },
+      editor_id: old.editor_id,
+      edited_at: old.edited_at,
+    }
+  }
+}
+
+// A rule as it was saved when each had just one recommended wording.
+data SavedRuleV1 { advice: AdviceV1, editor_id: Text, edited_at: Moment }
+data AdviceV1 { avoid: Phrase, prefer: Phrase, reason: Reason }
+
+pub SavedRuleV1 is store.Row
 
 pub data RuleIndexes { wording: store.Index<Text> }
 

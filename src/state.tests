@@ -98,3 +98,10 @@ test "an approved proposal becomes an exception" {
     if is_added { add_exception(edit db, "Manpower Ltd") }
   })
 }
+
+test "a rule that was saved with one wording keeps it" {
+  (editor_id, edited_at) = ("edie", Moment.epoch())
+  earlier = AdviceV1 { avoid: "manpower", prefer: "staff", reason: "Say staff." }
+  expect SavedRule.upgrade(SavedRuleV1 { advice: earlier, editor_id, edited_at })
+    == saved_rule("manpower")
+}

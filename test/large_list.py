@@ -39,7 +39,7 @@ try:
 
     # Each rule recommends the next one's wording, so all but the last are in conflict.
     reason = "The everyday word is quicker to read, and means the same."
-    rows = [{"avoid": f"word{i}", "prefer": f"word{i + 1}", "reason": reason} for i in range(RULE_COUNT)]
+    rows = [{"avoid": f"word{i}", "prefer": [f"word{i + 1}"], "reason": reason} for i in range(RULE_COUNT)]
     assert call("rules/add_many", rows=rows) == RULE_COUNT
     assert len(call("checking/current_list")["rules"]) == RULE_COUNT
     assert call("review/counts")["conflicts"] == RULE_COUNT - 1

@@ -146,7 +146,7 @@ def set_up():
         return json.loads(client.open(request, timeout=60).read() or "null")
 
     call("account/sign_in", email=ADMIN["ADMIN_EMAIL"], password=ADMIN["ADMIN_PASSWORD"])
-    return cookies, call("rules/add", typed={"avoid": "manpower", "prefer": "staff", "reason": "It's plainer."})
+    return cookies, call("rules/add", typed={"avoid": "manpower", "prefer": ["staff"], "reason": "It's plainer."})
 
 
 def check_and_propose(tab):

@@ -8,7 +8,7 @@ import ../../share/word_list { Phrase, Rule, WordList }
 import ../../src/exceptions
 import ../../src/review
 import ../../src/rules
-import ./layout { Empty, Heading, Shell }
+import ./layout { Empty, Heading, Recommended, Shell }
 import ./rule_forms { EditRuleDialog }
 
 view ConflictsScreen() at "/conflicts" in Shell {
@@ -25,7 +25,7 @@ view ConflictsScreen() at "/conflicts" in Shell {
       </Empty>
     }
     <div class="stack" tabindex="-1">
-      for trip in @found.trips key trip.rule.id {
+      for trip in @found.trips key "{trip.rule.id} {trip.wording}" {
         <TripCard trip={trip} checker={@checker} on.change={@editing_id = value}/>
       }
       for blocked in @found.blocked key blocked.rule.id {
@@ -39,11 +39,9 @@ view ConflictsScreen() at "/conflicts" in Shell {
 }
 
 view TripCard(trip: Trip, checker: Checker, on.change: Text) {
-  live recommended = trip.rule.advice.prefer
-
   // If the whole wording is another rule's, then an exception for it would switch that rule off.
   live may_allow = trip.tripped.all(
-    other => tokens.phrase_key(other.advice.avoid) != tokens.phrase_key(@recommended)
+    other => tokens.phrase_key(other.advice.avoid) != tokens.phrase_key(trip.wording)
   )
 
   fn allow(phrase: Phrase) {
@@ -65,7 +63,7 @@ view TripCard(trip: Trip, checker: Checker, on.change: Text) {
 
   <article class="card stack">
     <hgroup>
-      <h2>"“{@recommended}” is recommended, and then flagged"</h2>
+      <h2>"“{trip.wording}” is recommended, and then flagged"</h2>
       if trip.waits {
         <p>"A writer who takes the advice is next asked to decide about it."</p>
       } else {
@@ -82,8 +80,8 @@ view TripCard(trip: Trip, checker: Checker, on.change: Text) {
       <div>
         <button
           class="small"
-          on.click={await allow(@recommended)}
-          aria-label="Allow it as an exception: {@recommended}"
+          on.click={await allow(trip.wording)}
+          aria-label="Allow it as an exception: {trip.wording}"
         >
           <Icon name={icons.shield_check}/>"Allow it as an exception"
         </button>
@@ -112,7 +110,7 @@ view RuleLine(label: Str, rule: Rule, on.change: Text) {
     <span class="advice">
       <span class="wording avoid">{rule.advice.avoid}</span>
       <span class="muted">" → "</span>
-      <span class="wording prefer">{rule.advice.prefer}</span>
+      <Recommended advice={rule.advice}/>
     </span>
     <button class="ghost small" aria-label="Edit {rule.advice.avoid}" on.click={on.change(rule.id)}>
       <Icon name={icons.pencil}/><span class="wide-only">"Edit"</span>

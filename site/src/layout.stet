@@ -5,6 +5,7 @@ import router
 import widgets/dialog
 import widgets/menus
 import widgets/toasts
+import ../../share/word_list { Advice }
 import ../../src/account
 import ../../src/review
 import ./sign_in { SignInAgain }
@@ -103,6 +104,15 @@ pub view Empty(icon: icons.Drawing, title: Str, children: view()) {
     <h2>{title}</h2>
     children()
   </div>
+}
+
+// A rule's recommended wordings, in the editor's order.
+pub view Recommended(advice: Advice) {
+  if advice.prefer.is_empty() { <span class="muted">"Advice only"</span> }
+  for i, wording in advice.prefer key i {
+    if i > 0 { <span class="muted">" or "</span> }
+    <span class="wording prefer">{wording}</span>
+  }
 }
 
 // An input and its label. If what's typed is refused, Stet puts the reason after the label, inside

@@ -76,7 +76,7 @@ view Note(finding: Finding, index: Size, is_selected: Bool, is_proposed: Bool, o
     <button class="plain change" on.click={on.pick()}>
       <span class="wording avoid">{finding.written}</span>
       <span class="muted">" → "</span>
-      <span class="wording prefer">{finding.offers[0]}</span>
+      <span class="wording prefer">{finding.offers.join(" or ")}</span>
     </button>
     <p class="reason">{finding.rule.advice.reason}</p>
     <div class="row choices">

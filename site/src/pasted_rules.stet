@@ -30,7 +30,7 @@ fn read_row(cells: [Text]) -> Advice {
   if tokens.are_spelled_alike(avoid, prefer) { fail Problem { text: "has the same wording twice" } }
   Advice {
     avoid: read_phrase(avoid),
-    prefer: read_phrase(prefer),
+    prefer: [read_phrase(prefer)],
     reason: Reason.of(reason) else fail Problem { text: "needs a reason of up to 600 characters" },
   }
 }
@@ -43,4 +43,6 @@ pub fn write(rules: [Rule]) -> Text {
   clipboard_text.write(rules.map(rule => cells_of(rule.advice)))
 }
 
-fn cells_of(advice: Advice) -> List<Text> { [advice.avoid, advice.prefer, advice.reason] }
+fn cells_of(advice: Advice) -> List<Text> {
+  [advice.avoid, advice.prefer.first() else "", advice.reason]
+}

@@ -1,7 +1,9 @@
 import ../../share/conflicts
 import ../../share/word_list { WordList }
 
-fn row(avoid: Str, prefer: Str, reason: Str) -> Advice { Advice { avoid, prefer, reason } }
+fn row(avoid: Str, prefer: Str, reason: Str) -> Advice {
+  Advice { avoid, prefer: [prefer], reason }
+}
 
 test "each row that can't be read is named" {
   pasted = read("a\tb\tWhy.\n\na\tb\nc\tc\tWhy.\n\td\tWhy.\ne\tf\t \n")

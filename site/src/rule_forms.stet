@@ -10,7 +10,7 @@ import ../../src/rules
 import ./layout { Field }
 
 pub view NewRuleDialog(on.close) {
-  var draft = Draft<Advice>.blank()
+  var draft = Draft<Advice>.blank().preset((edit new) => { _ = new.prefer.add() })
 
   <dialog.AlertDialog aria-label="New rule" class="roomy" on.close={on.close()}>
     <form
@@ -66,7 +66,14 @@ view AdviceFields(rule_id: Str, edit advice: Draft<Advice>) {
       autocapitalize="none"
       autofocus
     />
-    <Field label="Write in its place" value={edit @advice.prefer} required autocapitalize="none"/>
+    for i, _ in @advice.prefer key i {
+      <Field
+        label="Write in its place"
+        value={edit @advice.prefer[i]}
+        required
+        autocapitalize="none"
+      />
+    }
   </div>
   <small class="muted">
     "Type both as they'd appear in the middle of a sentence. A correction gets a capital where it needs one."
@@ -91,15 +98,14 @@ view Warnings(list: WordList, typed: Rule) {
   if not @trips.is_empty() {
     <div class="alert warning" role="status">
       <div>
-        for trip in @trips key trip.rule.id {
-          advice = trip.rule.advice
+        for i, trip in @trips key i {
           if trip.rule.id == typed.id {
             for other in trip.tripped {
-              <p>"“{advice.prefer}” would trip the rule for “{other.advice.avoid}”."</p>
+              <p>"“{trip.wording}” would trip the rule for “{other.advice.avoid}”."</p>
             }
           } else {
             <p>
-              "The rule for “{advice.avoid}” recommends “{advice.prefer}”, which would trip this one."
+              "The rule for “{trip.rule.advice.avoid}” recommends “{trip.wording}”, which would trip this one."
             </p>
           }
         }

@@ -1,5 +1,6 @@
 // The list of rules, which everyone can search and editors can change.
 import calls
+import fields
 import icons { Icon }
 import extra/data_table
 import widgets/dialog
@@ -7,7 +8,7 @@ import widgets/toasts
 import ../../share/word_list { Rule }
 import ../../src/account
 import ../../src/rules
-import ./layout { Empty, Heading, Shell }
+import ./layout { Empty, Heading, Recommended, Shell }
 import ./paste_dialog { PasteDialog }
 import ./pasted_rules
 import ./rule_forms { EditRuleDialog, NewRuleDialog }
@@ -46,13 +47,23 @@ view RulesScreen() at "/rules" in Shell {
   </main>
 }
 
+// The table searches and sorts by a field, so all of a rule's wordings are joined in one.
+data Row { rule: Rule, wordings: Text }
+
+Row is fields.Fields
+
 view RuleTable(all_rules: List<Rule>, may_edit: Bool) {
-  live table =
-    data_table.table(all_rules, rule => rule.id, columns(may_edit), default_sort: "advice.avoid")
+  live rows = all_rules.map(rule => Row { rule, wordings: rule.advice.prefer.join("\n") })
+  live table = data_table.table(
+    @rows,
+    row => row.rule.id,
+    columns(may_edit),
+    default_sort: "rule.advice.avoid",
+  )
   var editing_id: Text? = none
 
   fn copy_rules() {
-    matching = @table.matching_rows()
+    matching = @table.matching_rows().map(row => row.rule)
     if await Clipboard.write(pasted_rules.write(matching)) {
       toasts.show("Copied {matching.size.with_noun("rule", "rules")}.", kind: :success)
     } else {
@@ -67,11 +78,12 @@ view RuleTable(all_rules: List<Rule>, may_edit: Bool) {
     </button>
   </div>
   <data_table.Table table={@table} label="Rules">
-    view cell(rule, field) {
+    view cell(row, field) {
+      rule = row.rule
       match field {
-        "advice.avoid" => <span class="wording avoid">{rule.advice.avoid}</span>
-        "advice.prefer" => <span class="wording prefer">{rule.advice.prefer}</span>
-        "advice.reason" => <span class="reason">{rule.advice.reason}</span>
+        "rule.advice.avoid" => <span class="wording avoid">{rule.advice.avoid}</span>
+        "wordings" => <span><Recommended advice={rule.advice}/></span>
+        "rule.advice.reason" => <span class="reason">{rule.advice.reason}</span>
         else => <RuleButtons rule={rule} on.change={@editing_id = rule.id}/>
       }
     }
@@ -84,9 +96,9 @@ view RuleTable(all_rules: List<Rule>, may_edit: Bool) {
 
 fn columns(may_edit: Bool) -> List<data_table.Column> {
   var shown: List<data_table.Column> = [
-    data_table.column("advice.avoid", "Avoid", width: 230),
-    data_table.column("advice.prefer", "Write", width: 230),
-    data_table.column("advice.reason", "Why", sortable: false),
+    data_table.column("rule.advice.avoid", "Avoid", width: 230),
+    data_table.column("wordings", "Write", width: 230),
+    data_table.column("rule.advice.reason", "Why", sortable: false),
   ]
 
   if may_edit { shown.push(data_table.actions_column("Changes", width: 96)) }
