@@ -7,7 +7,7 @@ import ./exceptions { approved_phrases }
 import ./main { play }
 import ./people { invited }
 import ./proposals { proposed }
-import ./rules { add_rule }
+import ./rules { add_rule, type_rule }
 
 with scenarios, test_tabs
 
@@ -211,6 +211,37 @@ test "the form warns of a conflict in either direction before the rule is saved"
       "The rule for “initiate” recommends “commence”, which would trip this one.",
       "“kick off” would trip the rule for “kick off”.",
     ]
+  })
+}
+
+test "editors are told which of a rule's wordings trip, and the rule is counted once" {
+  play(() => {
+    editor = signed_in("admin")
+    _ = (add_rule(editor, "prior", "earlier"), add_rule(editor, "obviously", ""))
+    tab = editor.open_tab("/rules")
+    type_rule(tab, "previous", ["former", "prior", "obviously older"])
+    expect tab.texts(css("dialog .alert p")) == [
+      "“prior” would trip the rule for “prior”.",
+      "“obviously older” would trip the rule for “obviously”.",
+    ]
+
+    tab.click("Save rule")
+    tab.click("Edit obviously")
+    expect tab.texts(css("dialog .alert p"))
+      == ["The rule for “previous” recommends “obviously older”, which would trip this one."]
+
+    tab.click("Cancel")
+    tab.visit("/conflicts")
+    expect tab.texts(css("article h2")) == [
+      "“prior” is recommended, and then flagged",
+      "“obviously older” is recommended, and then flagged",
+    ]
+
+    own = "previous → former or prior or obviously older"
+    expect tab.texts(css(".advice")) == [own, "prior → earlier", own, "obviously → Advice only"]
+    expect tab.texts(css("nav [href='/conflicts'] .badge")) == ["1"]
+    tab.click("Allow it as an exception: obviously older")
+    expect tab.texts(css("article h2")) == ["“prior” is recommended, and then flagged"]
   })
 }
 

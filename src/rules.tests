@@ -1,5 +1,5 @@
 import tasks
-import test_tabs { css }
+import test_tabs { BrowserTab, css }
 import server/scenarios { TestClient, anonymous, becomes_true, kill, start }
 import ../share/checker { wordings_in }
 import ../share/word_list { Wordings }
@@ -123,6 +123,69 @@ test "an editor adds, edits and removes a rule" with test_tabs {
     tab.click("Remove whilst")
     tab.click("Remove rule")
     expect tab.texts(css("td .wording")) == ["utilize", "use"] and tab.is_visible("It's shorter.")
+  })
+}
+
+// Fills in the form for a new rule, and leaves it unsaved.
+pub fn type_rule(tab: BrowserTab, avoid: Str, prefer: [Str]) {
+  tab.click("Add a rule")
+  tab.type("Wording to avoid", avoid)
+  for i, wording in prefer {
+    if i > 0 { tab.click("Add a wording") }
+    tab.type(if i == 0 { "Write in its place" } else { "Or write (wording {i + 1})" }, wording)
+  }
+
+  tab.type("Reason", "Say which.")
+}
+
+test "an editor gives a rule several wordings, and reorders and removes them" with test_tabs {
+  play(() => {
+    tab = signed_in("admin").open_tab("/rules")
+    type_rule(tab, "impact", ["affect", "", "effect", "hit", "sway"])
+    expect not tab.is_visible("Add a wording")
+    tab.click("Save rule")
+    expect tab.texts(css("td .prefer")) == ["affect", "effect", "hit", "sway"]
+
+    tab.click("Edit impact")
+    tab.click("Move up wording 4")
+    tab.click("Remove wording 1")
+    tab.click("Save rule")
+    expect tab.texts(css("td .prefer")) == ["effect", "sway", "hit"]
+
+    tab.click("Edit impact")
+    for _ in 0..2 { tab.click("Remove wording 2") }
+    tab.type("Write in its place", " ")
+    tab.click("Save rule")
+    expect tab.count(css("td .prefer")) == 0 and tab.is_visible("Advice only")
+  })
+}
+
+test "a new rule only advises if its wording is left empty, and is refused if it has one twice"
+    with test_tabs {
+  play(() => {
+    editor = signed_in("admin")
+    tab = editor.open_tab("/rules")
+    type_rule(tab, "very", [])
+    tab.click("Save rule")
+    type_rule(tab, "previous", ["former", "former"])
+    tab.click("Save rule")
+    expect tab.texts(css(".wording-row .field-error")) == ["That wording is already recommended."]
+    expect editor.send(Server.rules.list()).map(it => it.advice)
+      == [Advice { avoid: "very", prefer: [], reason: "Say which." }]
+  })
+}
+
+test "an editor's form doesn't undo a wording that another has added meanwhile" with test_tabs {
+  play(() => {
+    (editor, (edie, _)) = (signed_in("admin"), invited("edie", :editor))
+    rule = add_rule(editor, "impact", "affect|effect")
+    tab = editor.open_tab("/rules")
+    tab.click("Edit impact")
+    tab.type("Reason", "Say which.")
+    longer = Advice { ..rule.advice, prefer: ["affect", "effect", "sway"] }
+    _ = edie.send(Server.rules.update(rule.id, Edit.of(rule.advice, longer)))
+    for _ in 0..2 { tab.click("Save rule") }
+    expect editor.send(Server.rules.list())[0].advice == Advice { ..longer, reason: "Say which." }
   })
 }
 

@@ -1,1 +1,5 @@
-.pair { display: grid; grid-template-columns: repeat(auto-fit, minmax(12rem, 1fr)); gap: 1rem }
+.pair { display: grid; grid-template-columns: repeat(auto-fit, minmax(12rem, 1fr)); align-items: start; gap: 1rem }
+.wordings { display: grid; gap: 0.5rem }
+.wordings > button { justify-self: start }
+.wording-row { display: flex; align-items: end; gap: 0.25rem }
+.wording-row > :global(div) { flex: 1; min-width: 0 }

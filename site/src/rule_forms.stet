@@ -1,10 +1,11 @@
 // The dialogs in which an editor adds a rule or edits one.
 import editing { Draft }
+import icons { Icon }
 import widgets/dialog
 import widgets/relative_time { RelativeTime }
 import widgets/toasts
 import ../../share/conflicts
-import ../../share/word_list { Advice, Rule, WordList }
+import ../../share/word_list { Advice, Rule, WordList, Wordings, max_wordings }
 import ../../src/checking
 import ../../src/rules
 import ./layout { Field }
@@ -17,6 +18,7 @@ pub view NewRuleDialog(on.close) {
       edits={edit @draft}
       key={1}
       on.submit={
+        skip_empty(edit @draft.prefer)
         _ = await Server.rules.add(form)
         toasts.show("The rule has been added.", kind: :success)
         on.close()
@@ -39,6 +41,7 @@ pub view EditRuleDialog(rule: Rule, on.close) {
       edits={edit @draft}
       key={rule.id}
       on.submit={
+        skip_empty(edit @draft.prefer)
         await Server.rules.update(rule.id, form)
         await on.close()
       }
@@ -66,30 +69,62 @@ view AdviceFields(rule_id: Str, edit advice: Draft<Advice>) {
       autocapitalize="none"
       autofocus
     />
-    for i, _ in @advice.prefer key i {
-      <Field
-        label="Write in its place"
-        value={edit @advice.prefer[i]}
-        required
-        autocapitalize="none"
-      />
-    }
+    <WordingFields wordings={edit @advice.prefer}/>
   </div>
   <small class="muted">
-    "Type both as they'd appear in the middle of a sentence. A correction gets a capital where it needs one."
+    "Type each as it would appear in the middle of a sentence. A correction gets a capital where it needs one. With several wordings the writer picks one, and with none the rule only advises."
   </small>
   <div>
     <label>"Reason" <textarea rows="3" value={edit @advice.reason} required></textarea></label>
   </div>
   if @list is some(list)
       and @advice.avoid.value() is some(avoid)
-      and @advice.prefer.value() is some(prefer) {
+      and Wordings.of(@advice.prefer.filter_map(it => it.value())) is some(prefer) {
     <Warnings
       list={list}
       typed={Rule { id: rule_id, advice: Advice { avoid, prefer, reason: "Not given yet." } }}
     />
   }
 }
+
+view WordingFields(edit wordings: Draft<Wordings>) {
+  <div class="wordings">
+    for i, _ in @wordings key i {
+      <div class="wording-row">
+        <Field
+          label={if i == 0 { "Write in its place" } else { "Or write (wording {i + 1})" }}
+          value={edit @wordings[i]}
+          autocapitalize="none"
+        />
+        if i > 0 {
+          <button
+            type="button"
+            class="ghost icon"
+            aria-label="Move up wording {i + 1}"
+            on.click={@wordings.swap(i - 1, i)}
+          >
+            <Icon name={icons.arrow_up}/>
+          </button>
+        }
+        <button
+          type="button"
+          class="ghost icon"
+          aria-label="Remove wording {i + 1}"
+          on.click={_ = @wordings.remove(i)}
+        >
+          <Icon name={icons.x}/>
+        </button>
+      </div>
+    }
+    if @wordings.size < max_wordings {
+      <button type="button" class="ghost small" on.click={_ = @wordings.add()}>
+        <Icon name={icons.plus}/>"Add a wording"
+      </button>
+    }
+  </div>
+}
+
+fn skip_empty(edit wordings: Draft<Wordings>) { wordings.retain(it => not it.text().is_blank()) }
 
 // A conflict doesn't stop a save, since the editor may mean to change the other rule next.
 view Warnings(list: WordList, typed: Rule) {
