@@ -217,6 +217,29 @@ test "an editor pastes rules from a spreadsheet, and copies the list back out" w
   })
 }
 
+test "a pasted row may have several wordings or none, and the list is searched by each"
+    with test_tabs {
+  play(() => {
+    editor = signed_in("admin")
+    tab = editor.open_tab("/rules")
+    rows = "impact\taffect\tSay which.\teffect\t\nvery\t\tCut it if you can.\t\t"
+    tab.click("Add several")
+    tab.type("Rows", "{rows}\nbig\ta\tWhy.\tb\tc\td\te\tf")
+    expect tab.is_visible("Row 3 has more than five recommended wordings.")
+    expect tab.is_disabled("Add 2 rules")
+    tab.type("Rows", rows)
+    tab.click("Add 2 rules")
+    expect editor.send(Server.rules.list()).map(it => it.advice.prefer.join("|"))
+      == ["affect|effect", ""]
+
+    tab.click("Copy for a spreadsheet")
+    expect tab.copied()?.trim()
+      == "impact\taffect\tSay which.\teffect\r\nvery\t\tCut it if you can."
+    tab.type("Search the rules", "effect")
+    expect becomes_true(2s, () => tab.texts(css("td .wording")) == ["impact", "affect", "effect"])
+  })
+}
+
 test "a new list can start from the common rules" with test_tabs {
   play(() => {
     tab = signed_in("admin").open_tab("/rules")

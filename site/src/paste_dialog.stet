@@ -21,7 +21,7 @@ pub view PasteDialog(first_text: Str, on.close) {
       <hgroup>
         <h2>"Add several rules"</h2>
         <p>
-          "Paste three columns from a spreadsheet, with no headings: the wording to avoid, what to write in its place, and the reason."
+          "Paste rows from a spreadsheet, with no headings: the wording to avoid, what to write in its place, the reason, and then any further wordings, one to a column. A row with no wording to write only advises."
         </p>
       </hgroup>
       <textarea aria-label="Rows" value={edit @text} spellcheck="false" autofocus></textarea>
