@@ -45,6 +45,9 @@ pub fn Advice.first_repeat(self) -> Size? {
 
 pub data Rule { key id: Text, advice: Advice }
 
+// Tells each recommended wording from any other, of this rule or another.
+pub fn Rule.wording_ids(self) -> List<Text> { @advice.prefer.map(wording => "{@id} {wording}") }
+
 // A phrase that an editor has approved, and that no rule may alter.
 pub data Exception { key id: Text, phrase: Phrase, editor: Text, approved_at: Moment }
 

@@ -13,6 +13,8 @@
   --avoid-wash: light-dark(#fde3d9, #55261f);
   --prefer: light-dark(#17623a, #86dba6);
   --prefer-wash: light-dark(#dff3e3, #173a26);
+  --waiting: light-dark(#7a4e00, #f2c261);
+  --waiting-wash: light-dark(#fdf0c8, #453510);
   --protected-wash: light-dark(#e4edfb, #1e2f4b);
 }
 

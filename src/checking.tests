@@ -1,3 +1,4 @@
+import calls { Edit }
 import test_tabs { BrowserTab, css }
 import server/scenarios { TestClient, becomes_true, wait }
 import ./account { joined, sign_in_by_form, signed_in }
@@ -332,5 +333,170 @@ test "no screen breaks under random use" {
     tab = open_draft(editor)
     tab.click(css("nav [href='{each("/", "/rules", "/exceptions", "/review", "/conflicts")}']"))
     tab.run_random_steps(30)
+  })
+}
+
+// ## Matches that wait
+
+// Returns the admin, whose rules have one wording, several or none.
+fn editor_with_choices() -> TestClient {
+  editor = signed_in("admin")
+  _ = editor.send(Server.rules.add_many([
+    advice("manpower", "staff"),
+    advice("prior", "earlier"),
+    advice("prior to", "before|until"),
+    advice("biweekly", "twice a week|every two weeks"),
+    advice("etc.", "and so on|and more"),
+    advice("Internet", "internet|web"),
+    advice("obviously", ""),
+    advice("manpower shortage", ""),
+  ]))
+
+  editor.send(Server.exceptions.add("Manpower Group"))
+  editor
+}
+
+fn heading(tab: BrowserTab) -> Text { tab.texts(css("aside h2")).join("") }
+
+test "a match with several wordings or none waits for her, and she may change her mind" {
+  play(() => {
+    _ = editor_with_choices()
+    tab = open_draft(joined("wren"), "Biweekly, the desk obviously needs manpower.")
+    expect heading(tab) == "3 matches, 2 waiting"
+    expect corrected_copy(tab) == "Biweekly, the desk obviously needs staff."
+    expect tab.is_visible("The corrected copy is on your clipboard. 2 matches still wait for you.")
+    expect tab.texts(css("#note-0 .offers button")) == ["Twice a week", "Every two weeks"]
+    expect tab.count(css(".offers button")) == 2 and tab.count(css(".quoted")) == 0
+    expect tab.texts(css(".note .reason"))
+      == ["Say twice a week|every two weeks.", "Say .", "Say staff."]
+
+    tab.click("Every two weeks, match 1")
+    tab.click("Keep as written, match 2")
+    expect heading(tab) == "3 matches, 1 kept as written"
+    expect tab.texts(css(".note .change"))
+      == ["Biweekly → Every two weeks", "obviously", "manpower → staff"]
+    expect corrected_copy(tab) == "Every two weeks, the desk obviously needs staff."
+    expect tab.is_visible("The corrected copy is on your clipboard.")
+
+    tab.click("Keep as written, match 1")
+    expect corrected_copy(tab) == "Biweekly, the desk obviously needs staff."
+    tab.click("Twice a week, match 1")
+    expect corrected_copy(tab) == "Twice a week, the desk obviously needs staff."
+    expect not tab.is_checked("Keep as written, match 1")
+    tab.click("Twice a week, match 1")
+    expect heading(tab) == "3 matches, 1 waiting, 1 kept as written"
+    expect corrected_copy(tab) == "Biweekly, the desk obviously needs staff."
+    expect tab.is_visible("The corrected copy is on your clipboard. 1 match still waits for you.")
+  })
+}
+
+test "both tabs mark the matches that still wait, and any match can be reported" {
+  play(() => {
+    editor = editor_with_choices()
+    tab = open_draft(joined("wren"), "Biweekly, Obviously Ltd, biweekly, manpower, “prior”")
+    tab.click("every two weeks, match 3")
+    tab.click("Keep as written, match 1")
+    expect tab.texts(css("mark.waiting")) == ["Obviously", "prior"]
+    expect tab.texts(css("mark.kept")) == ["Biweekly"]
+    tab.click("Corrected copy")
+    expect tab.texts(css(".corrected .waiting")) == ["Obviously", "prior"]
+    expect tab.texts(css(".corrected ins")) == ["every two weeks", "staff"]
+    expect tab.texts(css(".corrected"))
+      == ["Biweekly, Obviously Ltd, every two weeks, staff, “prior”"]
+
+    tab.click("False alarm, match 2")
+    tab.click("Send to the editors")
+    review = editor.open_tab("/review")
+    expect review.has_text(css(".effect"), "Today it waits for the writer.")
+    review.click("Approve Obviously Ltd")
+    expect becomes_true(15s, () => heading(tab) == "4 matches, 1 waiting, 1 kept as written")
+  })
+}
+
+test "a waiting match wins by its length, and a picked wording is fitted to its place" {
+  play(() => {
+    _ = editor_with_choices()
+    draft = "Prior to the manpower shortage, prior plans used the internet, etc. Then we stopped."
+    tab = open_draft(joined("wren"), draft)
+    expect tab.texts(css("mark")) == ["Prior to", "manpower shortage", "prior", "etc."]
+    expect corrected_copy(tab)
+      == "Prior to the manpower shortage, earlier plans used the internet, etc. Then we stopped."
+    tab.click("Before, match 1")
+    tab.click("and more., match 4")
+    expect corrected_copy(tab)
+      == "Before the manpower shortage, earlier plans used the internet, and more. Then we stopped."
+  })
+}
+
+test "a speaker's words wait for her, and an exception still silences them" {
+  play(() => {
+    _ = editor_with_choices()
+    middle = "she told Manpower Group. \"Ask Manpower Group for prior\nplans.\""
+    tab = open_draft(joined("wren"), "“We need manpower,” {middle} Our manpower grew.")
+    expect heading(tab) == "3 matches, 2 waiting"
+    expect tab.texts(css(".note.waiting .quoted"))
+      == List.filled(2, Text("This is in a quotation."))
+    expect corrected_copy(tab) == "“We need manpower,” {middle} Our staff grew."
+    tab.click("staff, match 1")
+    expect corrected_copy(tab) == "“We need staff,” {middle} Our staff grew."
+  })
+}
+
+test "an inch mark and single marks make no quotation, and a blank line ends one" {
+  play(() => {
+    _ = editor_with_choices()
+    middle = "He said, “More manpower.\n\n“Prior plans failed,” and"
+    tab = open_draft(joined("wren"), "A 12\" pipe needs manpower. {middle} ‘manpower’ fell.")
+    expect tab.texts(css(".note.waiting .note-number")) == ["2", "3"]
+    expect corrected_copy(tab) == "A 12\" pipe needs staff. {middle} ‘staff’ fell."
+  })
+}
+
+fn recommend(editor: TestClient, avoid: Str, prefer: Str) {
+  rule = editor.send(Server.rules.list()).first_where(it => it.advice.avoid == avoid) else never
+  _ = editor.send(Server.rules.update(rule.id, Edit.of(rule.advice, advice(avoid, prefer))))
+  wait(15s)  // Each open page has heard of it by then.
+}
+
+test "a pick follows her edits and its wording, and is hers alone" {
+  play(() => {
+    (editor, draft) = (editor_with_choices(), "We meet biweekly and pay biweekly.")
+    (tab, other) = (open_draft(joined("wren"), draft), open_draft(joined("will"), draft))
+    tab.click("twice a week, match 1")
+    tab.click("every two weeks, match 2")
+    tab.press_in("Draft", "home")
+    tab.paste("Draft", "Note: ")
+    expect corrected_copy(tab) == "Note: We meet twice a week and pay every two weeks."
+    expect heading(other) == "2 matches, 2 waiting"
+
+    recommend(editor, "biweekly", "every two weeks|twice a week")
+    expect tab.texts(css("#note-0 .offers button")) == ["every two weeks", "twice a week"]
+    expect corrected_copy(tab) == "Note: We meet twice a week and pay every two weeks."
+    expect heading(other) == "2 matches, 2 waiting"
+
+    recommend(editor, "biweekly", "every two weeks|twice weekly")
+    expect corrected_copy(tab) == "Note: We meet biweekly and pay every two weeks."
+    expect heading(tab) == "2 matches, 1 waiting"
+    expect heading(other) == "2 matches, 2 waiting" and corrected_copy(other) == draft
+  })
+}
+
+test "a pick lasts while she looks at the rules, and goes when its match changes" {
+  play(() => {
+    _ = editor_with_choices()
+    tab = joined("wren").open_tab("/")
+    tab.set_network(:offline)
+    tab.type("Draft", "We pay biweekly")
+    tab.click("twice a week, match 1")
+    tab.hide()
+    expect not is_on_device(tab, "twice") and not is_on_device(tab, "biweekly")
+    tab.show()
+    tab.set_network(:ok)
+    for link in ["Word list", "Check"] { tab.click(link) }
+    expect corrected_copy(tab) == "We pay twice a week"
+    tab.press_in("Draft", "end")
+    tab.press("backspace")
+    tab.paste("Draft", "y")
+    expect corrected_copy(tab) == "We pay biweekly" and heading(tab) == "1 match, 1 waiting"
   })
 }

@@ -86,8 +86,10 @@ view CheckScreen() at "/" in Shell {
 
 view Tools(checked: Report) {
   fn copy_corrected() {
-    if await Clipboard.write(checked.corrected(draft.choices(checked))) {
-      toasts.show("The corrected copy is on your clipboard.", kind: :success)
+    choices = draft.choices(checked)
+    waiting_count = checked.waiting_count(choices)
+    if await Clipboard.write(checked.corrected(choices)) {
+      toasts.show(copied_message(waiting_count), kind: :success)
     } else {
       toasts.show("This browser wouldn't copy it. Select the corrected copy instead.", kind: :error)
     }
@@ -105,4 +107,10 @@ view Tools(checked: Report) {
       <Icon name={icons.clipboard_copy}/><span class="wide-only">"Copy corrected text"</span>
     </button>
   </div>
+}
+
+fn copied_message(waiting_count: Int) -> Text {
+  opening = "The corrected copy is on your clipboard."
+  if waiting_count == 0 { return opening }
+  "{opening} {waiting_count.with_noun("match still waits", "matches still wait")} for you."
 }

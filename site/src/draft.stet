@@ -1,13 +1,16 @@
-// The writer's draft. It's only ever here, in the page's memory, so it lasts while she looks at
-// other screens, and goes when she reloads the page or signs out.
+// The writer's draft, and what she has decided about its matches. They're only ever here, in the
+// page's memory, so they last while she looks at other screens, and go when she reloads the page or
+// signs out.
 import browser
 import ../../share/report { Choice, Choices, Finding, Report }
 import ./offsets { Span }
 
 pub var text = ""
 
-// The matches that she has chosen to leave as she wrote them.
-var kept: List<Span> = []
+// A pick names its wording, and not its position, which an editor may change.
+type Decision = kept | picked(wording_id: Text)
+
+var decisions: Map<Span, Decision> = Map()
 
 // router.ask_before_leaving would also ask at each link, though moving between screens loses
 // nothing.
@@ -23,19 +26,33 @@ task ask_before_losing {
 }
 
 pub fn rewrite(new_text: Str, caret: Int) {
-  @kept = offsets.after_edit(@kept, @text, new_text, caret)
+  @decisions = offsets.after_edit(@decisions, @text, new_text, caret)
   @text = new_text
 }
 
-pub fn toggle_kept(finding: Finding) {
-  span = span_of(finding)
-  if @kept.has(span) { @kept.retain(other => other != span) } else { @kept.push(span) }
+// Makes this her choice for the match, or takes it back if it already is.
+pub fn toggle(finding: Finding, choice: Choice) {
+  if choice_for(finding) == choice {
+    @decisions.swap_remove(span_of(finding))
+    return
+  }
+
+  @decisions[span_of(finding)] = match choice {
+    :kept => :kept
+    :picked(index) => :picked(finding.rule.wording_ids()[index])
+  }
 }
 
-pub fn is_kept(finding: Finding) -> Bool { @kept.has(span_of(finding)) }
+// A pick counts for nothing once its wording has left the rule.
+pub fn choice_for(finding: Finding) -> Choice? {
+  match try @decisions.get(span_of(finding)) {
+    :kept => :kept
+    :picked(wording_id) => :picked(try finding.rule.wording_ids().find(wording_id))
+  }
+}
 
 pub fn choices(checked: Report) -> Choices {
-  Map.of(checked.findings.filter(it => is_kept(it)), it => (it.offset, Choice.kept))
+  Map.of_pairs(checked.findings.filter_map(it => choice_for(it).map(choice => (it.offset, choice))))
 }
 
 fn span_of(finding: Finding) -> Span {

@@ -33,8 +33,9 @@ ol { margin: 0; padding: 0; list-style: none }
 
 .note > :not(.note-number) { grid-column: 2 }
 .note.selected { border-color: var(--primary-text); box-shadow: inset 0 0 0 1px var(--primary-text) }
+.note.waiting { --avoid: var(--waiting); --avoid-wash: var(--waiting-wash); border-style: dashed; border-color: var(--waiting) }
 .note.kept { --avoid: var(--foreground); --avoid-wash: var(--muted); --prefer: var(--muted-foreground); background: none }
-.note.kept .prefer { text-decoration: line-through; font-weight: normal }
+.note.kept .change .prefer { text-decoration: line-through; font-weight: normal }
 
 .note-number {
   min-width: 1.4rem;
@@ -49,6 +50,10 @@ ol { margin: 0; padding: 0; list-style: none }
 
 .change { display: block; text-align: start }
 .reason { font-size: 0.875rem; color: var(--muted-foreground) }
+.offers { --gap: 0.35rem }
+.offers button { height: auto; font: 1rem var(--font-prose); white-space: normal; overflow-wrap: anywhere; text-align: start }
+.offers button[aria-pressed=true] { color: var(--prefer); background: var(--prefer-wash); border-color: var(--prefer) }
+.quoted { font-size: 0.82rem }
 .choices { justify-content: space-between; margin-top: 0.25rem }
 .choices > * { font-size: 0.82rem; font-weight: normal }
 .left-alone { display: grid; grid-template-columns: auto 1fr; gap: 0.5rem; font-size: 0.875rem }

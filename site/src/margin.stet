@@ -1,7 +1,7 @@
 // The notes beside a draft, one for each match.
 import icons { Icon }
 import ../../share/protection { Exceptions }
-import ../../share/report { Finding, Report }
+import ../../share/report { Choice, Finding, Report }
 import ../../src/proposals
 import ./draft
 import ./layout { Empty }
@@ -10,7 +10,9 @@ import ./surroundings
 
 // `on.pick` gives the offset of a match that the writer wants to see in her text.
 pub view Margin(checked: Report, rule_count: Int, selected: Size?, on.pick: Int) {
-  live kept_count = draft.choices(checked).size
+  live choices = draft.choices(checked)
+  live waiting_count = checked.waiting_count(@choices)
+  live kept_count = @choices.count((_, choice) => choice == :kept)
   live all_rules = rule_count.with_noun("rule", "rules")
 
   <aside aria-label="Matches">
@@ -32,6 +34,9 @@ pub view Margin(checked: Report, rule_count: Int, selected: Size?, on.pick: Int)
     } else {
       <h2 aria-live="polite">
         {checked.findings.size.with_noun("match", "matches")}
+        if @waiting_count > 0 {
+          <small class="muted">", {@waiting_count.with_commas()} waiting"</small>
+        }
         if @kept_count > 0 {
           <small class="muted">", {@kept_count} kept as written"</small>
         }
@@ -45,8 +50,9 @@ pub view Margin(checked: Report, rule_count: Int, selected: Size?, on.pick: Int)
 view Notes(checked: Report, selected: Size?, on.pick: Int) {
   // Her waiting proposals only label the notes. They have no part in the check.
   live mine = Server.proposals.mine()
-  live waiting = Exceptions((@mine else []).filter(it => it.decision is none).map(it => it.phrase))
-  live proposed = @waiting.places_in(checked.draft)
+  live undecided =
+    Exceptions((@mine else []).filter(it => it.decision is none).map(it => it.phrase))
+  live proposed = @undecided.places_in(checked.draft)
   var alarm: FalseAlarm? = none
 
   <ol>
@@ -68,24 +74,41 @@ view Notes(checked: Report, selected: Size?, on.pick: Int) {
 }
 
 view Note(finding: Finding, index: Size, is_selected: Bool, is_proposed: Bool, on.pick, on.report) {
-  live is_kept = draft.is_kept(finding)
+  live choice = draft.choice_for(finding)
+  live is_kept = @choice == :kept
+  live is_waiting = finding.waits() and @choice is none
   live number = index + 1
 
-  <li id="note-{index}" class="note" class.selected={is_selected} class.kept={@is_kept}>
+  <li
+    id="note-{index}"
+    class="note"
+    class.selected={is_selected}
+    class.kept={@is_kept}
+    class.waiting={@is_waiting}
+  >
     <span class="note-number">"{@number}"</span>
     <button class="plain change" on.click={on.pick()}>
       <span class="wording avoid">{finding.written}</span>
-      <span class="muted">" → "</span>
-      <span class="wording prefer">{finding.offers.join(" or ")}</span>
+      if @choice is some(:picked(position)) {
+        <Becomes wording={finding.offers[position]}/>
+      } else if not finding.waits() {
+        <Becomes wording={finding.offers[0]}/>
+      } else if @is_waiting {
+        " " <span class="badge warning">"Waiting for you"</span>
+      }
     </button>
     <p class="reason">{finding.rule.advice.reason}</p>
+    if finding.is_quoted { <p class="quoted">"This is in a quotation."</p> }
+    if finding.waits() and not finding.offers.is_empty() {
+      <Offers finding={finding} number={@number} choice={@choice}/>
+    }
     <div class="row choices">
       <label>
         <input
           type="checkbox"
           aria-label="Keep as written, match {@number}"
           checked={@is_kept}
-          on.change={draft.toggle_kept(finding)}
+          on.change={draft.toggle(finding, :kept)}
         />
         "Keep as written"
       </label>
@@ -102,6 +125,28 @@ view Note(finding: Finding, index: Size, is_selected: Bool, is_proposed: Bool, o
       }
     </div>
   </li>
+}
+
+view Becomes(wording: Str) {
+  <span class="muted">" → "</span>
+  <span class="wording prefer">{wording}</span>
+}
+
+view Offers(finding: Finding, number: Int, choice: Choice?) {
+  <div class="row offers">
+    for i, offer in finding.offers key i {
+      is_picked = choice == :picked(i)
+      <button
+        class="small"
+        aria-label="{offer.trim()}, match {number}"
+        aria-pressed={is_picked}
+        on.click={draft.toggle(finding, :picked(i))}
+      >
+        if is_picked { <Icon name={icons.check}/> }
+        {offer}
+      </button>
+    }
+  </div>
 }
 
 view LeftAlone(phrases: [Text]) {

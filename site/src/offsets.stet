@@ -3,20 +3,26 @@
 // The bytes from `start` up to `end`.
 pub data Span { start: Int, end: Int }
 
-// Returns where these spans are once `before` has become `after`. Those that the edit reached into
-// are dropped. `caret` is where the edit ended, which the texts can't settle if a letter repeats.
-pub fn after_edit(spans: [Span], before: Str, after: Str, caret: Int) -> List<Span> {
+// Moves each entry to where its span is once `before` has become `after`. Those that the edit
+// reached into are dropped. `caret` is where the edit ended, which the texts can't settle if a
+// letter repeats.
+pub fn after_edit<T: Copy>(
+  marked: Map<Span, T>,
+  before: Str,
+  after: Str,
+  caret: Int,
+) -> Map<Span, T> {
   shorter = min(before.size, after.size)
   past_caret = common_end(before, after, min(shorter, after.size - caret))
   same_start = common_start(before, after, shorter - past_caret)
   same_end = common_end(before, after, shorter - same_start)
   growth = after.size - before.size
 
-  spans.filter_map(span => {
-    if span.end <= same_start { return some(span) }
+  Map.of_pairs(marked.filter_map((span, mark) => {
+    if span.end <= same_start { return some((span, mark)) }
     if span.start < before.size - same_end { return none }
-    Span { start: span.start + growth, end: span.end + growth }
-  })
+    (Span { start: span.start + growth, end: span.end + growth }, mark)
+  }))
 }
 
 fn common_start(first: Str, second: Str, limit: Int) -> Int {

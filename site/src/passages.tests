@@ -1,7 +1,7 @@
 import ../../share/checker { Checker, keeping, list_of }
 
 // These make matches that touch each other, or an exception.
-const pieces: [Str] = ["é", " ", "&", "%", ".", " USA", " etc.", " R&D"]
+const pieces: [Str] = ["é", " ", "&", "%", ".", " USA", " etc.", " R&D", "“", "”"]
 
 test "each match is marked once, and nothing else is" (picks: List<u8>, kept_before: u8) {
   checker = Checker(list_of(["&>and", "%>per cent", "USA>U.S.", "etc.>and so on"], ["R&D"]))
@@ -9,13 +9,14 @@ test "each match is marked once, and nothing else is" (picks: List<u8>, kept_bef
   kept = checked.findings.map(it => it.offset).filter(offset => offset < kept_before)
   stretches = of(checked, keeping(kept))
 
-  marked = stretches.filter(it => it.mark is :finding(_))
+  marked = stretches.filter(it => it.mark is :finding(_, _))
   expect marked.size == checked.findings.size
   for i, finding in checked.findings {
-    expect marked[i].mark == :finding(i) and marked[i].written == finding.written
+    is_waiting = finding.is_quoted and not kept.has(finding.offset)
+    expect marked[i].mark == :finding(i, is_waiting) and marked[i].written == finding.written
   }
 
-  for other in stretches.filter(it => it.mark is not :finding(_)) {
+  for other in stretches.filter(it => it.mark is not :finding(_, _)) {
     expect other.corrected == other.written
     expect (other.mark == :protected) == (other.written == "R&D")
   }

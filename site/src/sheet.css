@@ -47,6 +47,10 @@ mark::before {
   color: var(--avoid);
 }
 
+mark.waiting { --avoid: var(--waiting); --avoid-wash: var(--waiting-wash); border-bottom: 3px dashed var(--waiting) }
+mark.waiting::before { content: attr(data-number) "?" }
+.corrected mark { color: inherit }
+
 mark.kept { --avoid: var(--muted-foreground); border-bottom-style: dotted; background: none }
 .selected { outline: 2px solid var(--primary-text); border-radius: 2px }
 [id^=mark-] { scroll-margin-block: 7rem }

@@ -11,11 +11,12 @@ pub view DraftEditor(stretches: [Passage], selected: Size?, on.caret: Int) {
         match passage.mark {
           :plain => "{passage.written}"
           :protected => <span class="protected">{passage.written}</span>
-          :finding(index) => <mark
+          :finding(index, is_waiting) => <mark
             id="mark-{index}"
             data-number="{index + 1}"
             class.selected={index == selected}
-            class.kept={passage.corrected == passage.written}
+            class.waiting={is_waiting}
+            class.kept={not is_waiting and passage.corrected == passage.written}
           >
             {passage.written}
           </mark>
@@ -55,8 +56,10 @@ pub view CorrectedCopy(stretches: [Passage], selected: Size?) {
       match passage.mark {
         :plain => "{passage.corrected}"
         :protected => <span class="protected">{passage.corrected}</span>
-        :finding(index) => <span id="mark-{index}" class.selected={index == selected}>
-          if passage.corrected == passage.written {
+        :finding(index, is_waiting) => <span id="mark-{index}" class.selected={index == selected}>
+          if is_waiting {
+            <mark class="waiting" data-number="{index + 1}">{passage.written}</mark>
+          } else if passage.corrected == passage.written {
             {passage.written}
           } else {
             <ins>{passage.corrected}</ins>
