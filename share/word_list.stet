@@ -43,10 +43,18 @@ pub fn Advice.first_repeat(self) -> Size? {
   none
 }
 
-pub data Rule { key id: Text, advice: Advice }
+// A recommended wording that an edit brought into its rule. It gets a new id each time, so a pick
+// doesn't come back with its wording, even on a page that never saw that go.
+pub data Addition { wording: Text, id: Text }
+
+pub data Rule { key id: Text, advice: Advice, additions: List<Addition> = [] }
 
 // Tells each recommended wording from any other, of this rule or another.
-pub fn Rule.wording_ids(self) -> List<Text> { @advice.prefer.map(wording => "{@id} {wording}") }
+pub fn Rule.wording_ids(self) -> List<Text> {
+  @advice.prefer.map(wording => {
+    @additions.first_where(it => it.wording == wording)?.id else "{@id} {wording}"
+  })
+}
 
 // A phrase that an editor has approved, and that no rule may alter.
 pub data Exception { key id: Text, phrase: Phrase, editor: Text, approved_at: Moment }
@@ -55,5 +63,6 @@ pub data Exception { key id: Text, phrase: Phrase, editor: Text, approved_at: Mo
 pub data WordList { rules: List<Rule>, exceptions: List<Exception> }
 
 pub Advice is fields.Fields
+pub Addition is fields.Fields
 pub Rule is fields.Fields
 pub Exception is fields.Fields

@@ -40,7 +40,11 @@ spec fn are_saved_exceptions(db: State, listed: [Exception]) -> Bool {
 pub fn rules(db: State) -> List<Rule> {
   claim are_saved_rules(db, result)
 
-  db.rules.all().to_list().map(((id, saved)) => Rule { id, advice: saved.advice })
+  db.rules.all().to_list().map(((id, saved)) => shown_rule(id, saved))
+}
+
+pub fn shown_rule(id: Str, saved: SavedRule) -> Rule {
+  Rule { id, advice: saved.advice, additions: saved.additions }
 }
 
 pub fn rule(db: State, id: Str) -> SavedRule {

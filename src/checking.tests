@@ -481,6 +481,27 @@ test "a pick follows her edits and its wording, and is hers alone" {
   })
 }
 
+test "a pick doesn't come back with its wording, whether or not her page saw that go" {
+  play(() => {
+    (editor, has_been_edited) = (editor_with_choices(), each(false, true))
+    wordings = if has_been_edited {
+      "twice weekly|fortnightly"
+    } else {
+      "twice a week|every two weeks"
+    }
+
+    (first, some(second)) = wordings.cut('|') else never
+    recommend(editor, "biweekly", wordings)
+    tab = open_draft(joined("wren"), "biweekly, biweekly")
+    tab.click("{first}, match 1")
+    tab.click("{second}, match 2")
+    tab.click(each("Check", "Word list"))
+    for prefer in ["{second}|often|seldom", wordings] { recommend(editor, "biweekly", prefer) }
+    tab.click("Check")
+    expect corrected_copy(tab) == "biweekly, {second}" and heading(tab) == "2 matches, 1 waiting"
+  })
+}
+
 test "a pick lasts while she looks at the rules, and goes when its match changes" {
   play(() => {
     _ = editor_with_choices()

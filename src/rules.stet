@@ -2,7 +2,7 @@
 import calls { Edit, Seen }
 import server/backend { Staff, Tx, User }
 import ../share/tokens
-import ../share/word_list { Advice, Rule }
+import ../share/word_list { Addition, Advice, Rule }
 import ./access
 import ./account
 import ./state { SavedRule, State }
@@ -55,7 +55,15 @@ export mutation update(
   saved = access.rule(db, id)
   advice = checked(db, id, change.over(saved.advice))
   if advice != saved.advice {
-    db.rules.put(id, SavedRule { advice, editor_id: editor.id, edited_at: tx.now })
+    var additions =
+      saved.additions.filter(it => advice.prefer.any(wording => wording == it.wording))
+    for wording in advice.prefer {
+      if not saved.advice.prefer.has(wording) {
+        additions.push(Addition { wording, id: tx.new_id() })
+      }
+    }
+
+    db.rules.put(id, SavedRule { advice, editor_id: editor.id, edited_at: tx.now, additions })
   }
 
   advice
@@ -65,7 +73,7 @@ export mutation remove(_: Staff, edit db: State, seen: Seen<Rule>) {
   claim db.differs_only_in_rules(old db) and db.rules.differs_only_at(old db.rules, seen.value.id)
 
   id = seen.value.id
-  seen.check_unchanged(Rule { id, advice: access.rule(db, id).advice })
+  seen.check_unchanged(access.shown_rule(id, access.rule(db, id)))
   db.rules.remove(id)
 }
 

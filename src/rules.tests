@@ -123,6 +123,9 @@ test "an editor adds, edits and removes a rule" with test_tabs {
     tab.click("Remove whilst")
     tab.click("Remove rule")
     expect tab.texts(css("td .wording")) == ["utilize", "use"] and tab.is_visible("It's shorter.")
+    tab.click("Remove utilize")
+    tab.click("Remove rule")
+    expect tab.is_visible("There are no rules yet")
   })
 }
 

@@ -5,7 +5,7 @@ import server/private_rows { Private }
 import server/saved_state
 import server/store
 import ../share/tokens
-import ../share/word_list { Advice, Phrase, Reason, Remark }
+import ../share/word_list { Addition, Advice, Phrase, Reason, Remark }
 import ./roles { Role }
 
 // A form shows the message that follows each `where`.
@@ -13,7 +13,12 @@ pub type UserName = Text
   where not it.is_blank() and it.char_count() <= 100, "Enter a name of up to 100 characters."
 
 // `editor_id` and `edited_at` are those of the latest change.
-pub data SavedRule { advice: Advice, editor_id: Text, edited_at: Moment }
+pub data SavedRule {
+  advice: Advice,
+  editor_id: Text,
+  edited_at: Moment,
+  additions: List<Addition> = [],
+}
 
 pub SavedRule is store.Row {
   version = 2
