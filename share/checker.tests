@@ -255,8 +255,8 @@ fn word(letters: Letters) -> Text {
   "{letters.0.name}{letters.1?.name else ""}{letters.2?.name else ""}"
 }
 
-// Each rule recommends its own number.
-fn model(text: Str, wordings: [Text], exceptions: [Text]) -> Text {
+// `write` is given a winner's rule and its position, and returns none if it stays as it is.
+fn model(text: Str, wordings: [Text], exceptions: [Text], write: fn(Int, Int) -> Text?) -> Text {
   var words = text.bytes.map(letter => "{Char(letter)}"), is_taken = List.filled(text.size, false)
   for phrase in exceptions {
     for at in 0..text.size {
@@ -270,8 +270,9 @@ fn model(text: Str, wordings: [Text], exceptions: [Text]) -> Text {
         wordings.find_where(it => it.size == size and text[at..].starts_with(it)) else continue
       if is_taken[at..at + size].has(true) { continue }
       is_taken[at..at + size].fill(true)
+      replacement = write(number, at) else continue
       words[at..at + size].fill("")
-      words[at] = "{number}"
+      words[at] = replacement
     }
   }
 
@@ -290,7 +291,49 @@ test "the corrected copy is the model's" (
   rules = List.filled_by(wordings.size, i => "{spaced(wordings[i])}>{i}")
   phrases = exceptions.map(it => spaced(it))
   expect correct(spaced(text), rules.map(it => it[..]), phrases.map(it => it[..]))
-    == model(text, wordings, exceptions)
+    == model(text, wordings, exceptions, (number, _) => some("{number}"))
+}
+
+type Move = leave | keep | pick(u8)
+
+// A rule has as many wordings as its number leaves over from six, and `moves` go round the draft.
+test "so it is with any number of wordings, in a quotation or not, and whatever she picks" (
+  draft: List<Letters>,
+  avoided: List<Letters>,
+  excepted: Letters?,
+  is_quoted: Bool,
+  moves: (Move, Move, Move),
+) {
+  text = draft.map(word).join("")
+  wordings = Set.of(avoided.map(word)).keys()
+  exceptions = [excepted].filter_map(it => it.map(word))
+  rules = List.filled_by(wordings.size, i => {
+    "{spaced(wordings[i])}>{List.filled_by(i % 6, offer => "{i}x{offer}").join("|")}"
+  })
+
+  phrases = exceptions.map(it => spaced(it))
+  opening = if is_quoted { "“" } else { "" }
+  checked = Checker(list_of(rules.map(it => it[..]), phrases.map(it => it[..])))
+    .check(opening + spaced(text))
+
+  cycle = [moves.0, moves.1, moves.2]
+  var choices: Choices = Map()
+  for finding in checked.findings {
+    match cycle[(finding.offset - opening.size) / 2 % 3] {
+      :keep => choices[finding.offset] = :kept
+      :pick(offer) if not finding.offers.is_empty() =>
+        choices[finding.offset] = :picked(Int(offer) % finding.offers.size)
+      else => {}
+    }
+  }
+
+  expected = model(text, wordings, exceptions, (number, at) => match cycle[at % 3] {
+    :pick(offer) if number % 6 > 0 => some("{number}x{Int(offer) % (number % 6)}")
+    :leave if number % 6 == 1 and not is_quoted => some("{number}x0")
+    else => none
+  })
+
+  expect checked.corrected(choices) == opening + expected
 }
 
 // ## Footnotes

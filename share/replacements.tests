@@ -1,4 +1,5 @@
 import ./checker { Checker, accept_all, accepted, correct, in_house_style, keeping, list_of }
+import ./report { Choice }
 
 const abbreviations: [Str] = ["etc.>and so on", "e.g.>for example", "Dr.>Dr", "USA>U.S.", "pm>p.m."]
 
@@ -181,7 +182,27 @@ test "each sentence keeps its one full stop or its three dots, whichever matches
   expect checked.findings.all(finding => not finding.offers.has(finding.written))
 }
 
+test "a picked wording is fitted just as it would be if it were its rule's only one" (
+  sentences: List<Sentence>,
+) {
+  rules = Term.all.map(term => "{term.avoided}>misc.|{term.preferred}|other")
+  (draft, kept) = typed(sentences, knows_rules: false)
+  checked = Checker(list_of(rules.map(it => it[..]))).check(draft)
+  picked = checked.findings.filter(it => not kept.has(it.offset))
+  expect checked.corrected(Map.of(picked, it => (it.offset, Choice.picked(1))))
+    == typed(sentences, knows_rules: true).0
+  expect checked.corrected() == draft
+}
+
 // ## Spaces
+
+test "two picked words never run together, whichever offers they are" {
+  checked = Checker(list_of(["%>pc.|per cent", "+>plus|or more"])).check("5%+")
+  (first, second): (Size, Size) = (each(0, 1), each(0, 1))
+  choices = Map.of_pairs([(Size(1), Choice.picked(first)), (2, :picked(second))])
+  expect checked.corrected(choices)
+    == "5 {["pc.", "per cent"][first]} {["plus", "or more"][second]}"
+}
 
 test "a word that replaces a sign is still a word in the copy, with no space doubled" {
   checker = Checker(list_of(["&>and", "%>percent", "+>plus", "w/>with", "R>research"]))

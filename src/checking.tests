@@ -521,3 +521,15 @@ test "a pick lasts while she looks at the rules, and goes when its match changes
     expect corrected_copy(tab) == "We pay biweekly" and heading(tab) == "1 match, 1 waiting"
   })
 }
+
+test "deciding doesn't break under random use" {
+  set_time_limit(2m)
+  play(() => {
+    tab = open_draft(editor_with_choices(), "Biweekly, “manpower” obviously, etc.")
+    if each(false, true) {
+      for button in ["Word list", "Edit biweekly"] { tab.click(button) }
+    }
+
+    tab.run_random_steps(30)
+  })
+}

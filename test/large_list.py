@@ -1,10 +1,11 @@
 #!/usr/bin/env python3
-"""Gives the built server a list of 5,000 rules, and reads it back with its conflicts."""
+"""Gives the built server a list of 5,000 rules with five wordings each, and reads it back with its conflicts."""
 import http.cookiejar
 import json
 import os
 import subprocess
 import time
+import urllib.error
 import urllib.request
 import uuid
 
@@ -37,12 +38,23 @@ try:
     wait_for_server()
     call("account/sign_in", email=settings["ADMIN_EMAIL"], password=settings["ADMIN_PASSWORD"])
 
-    # Each rule recommends the next one's wording, so all but the last are in conflict.
+    # Each rule recommends the next five's wordings, so all but the last are in conflict.
     reason = "The everyday word is quicker to read, and means the same."
-    rows = [{"avoid": f"word{i}", "prefer": [f"word{i + 1}"], "reason": reason} for i in range(RULE_COUNT)]
+    rows = [
+        {"avoid": f"word{i}", "prefer": [f"word{i + step}" for step in range(1, 6)], "reason": reason}
+        for i in range(RULE_COUNT)
+    ]
     assert call("rules/add_many", rows=rows) == RULE_COUNT
     assert len(call("checking/current_list")["rules"]) == RULE_COUNT
     assert call("review/counts")["conflicts"] == RULE_COUNT - 1
+    assert len(call("review/rule_conflicts")["trips"]) == 5 * RULE_COUNT - 15
+
+    # Neither the page nor a scene can send a sixth wording.
+    try:
+        call("rules/add", typed={"avoid": "big", "prefer": list("abcdef"), "reason": reason})
+        raise SystemExit("A rule with six wordings was saved.")
+    except urllib.error.HTTPError as refusal:
+        assert b"Recommend up to five wordings." in refusal.read()
 finally:
     server.terminate()
     server.wait()

@@ -1,5 +1,5 @@
 #!/usr/bin/env python3
-"""Checks a draft in Chromium, online, and reads every byte that the browser sends the server.
+"""Checks a draft in Chromium, online, picks a wording, and reads every byte that the browser sends the server.
 
 It also stays on the page when the browser asks, which a scene's tab never does.
 """
@@ -22,7 +22,7 @@ import uuid
 URL = os.environ["URL"].rstrip("/")
 ADMIN = {"ADMIN_EMAIL": "admin@example.com", "ADMIN_PASSWORD": str(uuid.uuid4())}
 SECRET = "zanzibar"
-DRAFT = f"We tell {SECRET} Manpower Group {SECRET} needs manpower."
+DRAFT = f"We tell {SECRET} Manpower Group {SECRET} needs manpower biweekly."
 
 # The page may ask for these whenever it likes, since none has an argument to carry any text.
 ROUTINE = re.compile(
@@ -136,7 +136,7 @@ def is_serving():
 
 
 def set_up():
-    """Signs in and adds a rule. Returns the session's cookies, and the rule's id."""
+    """Signs in and adds two rules. Returns the session's cookies, and the id of the one to report."""
     cookies = http.cookiejar.CookieJar()
     client = urllib.request.build_opener(urllib.request.HTTPCookieProcessor(cookies))
 
@@ -146,19 +146,21 @@ def set_up():
         return json.loads(client.open(request, timeout=60).read() or "null")
 
     call("account/sign_in", email=ADMIN["ADMIN_EMAIL"], password=ADMIN["ADMIN_PASSWORD"])
+    call("rules/add", typed={"avoid": "biweekly", "prefer": ["twice a week", "fortnightly"], "reason": "Say which."})
     return cookies, call("rules/add", typed={"avoid": "manpower", "prefer": ["staff"], "reason": "It's plainer."})
 
 
 def check_and_propose(tab):
     tab.type("[aria-label=Draft]", DRAFT)
     tab.click("[aria-label='Keep as written, match 2']")
+    tab.click("[aria-label='fortnightly, match 3']")
     tab.click("[role=tab]:last-of-type")
     tab.on(".corrected ins")
     tab.click("[aria-label='Copy corrected text']")
     tab.click("[aria-label='False alarm, match 1']")
     tab.type("dialog [name=note]", "A company.")
     tab.click("dialog button.primary")
-    tab.on(".note .badge")
+    tab.on(".choices .badge")
     tab.click("nav [href='/rules']")
     tab.on("table")
     assert tab.questions == []
@@ -166,9 +168,10 @@ def check_and_propose(tab):
     tab.on("table")
     assert tab.questions == ["beforeunload"], "The browser didn't ask before a reload."
     tab.click("nav [href='/']")
-    tab.on(".note .badge")
+    tab.on(".choices .badge")
     assert tab.evaluate("document.querySelector('[aria-label=Draft]').value") == DRAFT
-    assert tab.evaluate("[...document.querySelectorAll('.note input')].map(it => it.checked).join()") == "false,true"
+    assert tab.evaluate("[...document.querySelectorAll('.note input')].map(it => it.checked).join()") == "false,true,false"
+    tab.on("[aria-label='fortnightly, match 3'][aria-pressed=true]")
 
     # A page might also send something after a pause, or as it goes.
     time.sleep(3)
