@@ -166,7 +166,7 @@ spec fn Checker.needs_no_change(self, draft: [Token], place: Match, source: Sour
 }
 
 pub spec fn Checker.has_exception_in(self, text: Str) -> Bool {
-  any found: Match { @exceptions.holds_at(tokens.split(text), found) }
+  @exceptions.hold_anywhere_in(tokens.split(text))
 }
 
 // Returns the rules that could never apply if this phrase were an exception.
@@ -377,6 +377,50 @@ pub proof fn wrapped_exceptions_are_never_altered(
 
   if checker.check(text) returns checked {
     report.only_matches_change(checked, text, choices, place.start, place.end)
+  }
+}
+
+// If a match's rule has several wordings or none, or any of it is in a quotation, then it's copied
+// just as she wrote it, unless she has picked a wording for it.
+pub proof fn waiting_matches_are_left_alone(
+  checker: Checker,
+  text: Str,
+  choices: Choices,
+  finding: Finding,
+) {
+  claim if checker.check(text) returns checked
+      and checked.findings.has(finding)
+      and is_for_the_writer(checked.draft, finding)
+      and choices.get(finding.offset) is not some(:picked(_)) {
+    checked.leaves_alone(text, choices, finding.place.start, finding.place.end)
+  }
+
+  if checker.check(text) returns checked {
+    report.only_matches_change(checked, text, choices, finding.place.start, finding.place.end)
+  }
+}
+
+spec fn is_for_the_writer(draft: [Token], finding: Finding) -> Bool {
+  finding.rule.advice.prefer.size != 1 or quotations.has_some_of(draft, finding.place)
+}
+
+// A match becomes the wording that she picked. One that isn't hers to decide becomes its rule's
+// only wording, unless she keeps it.
+pub proof fn matches_become_their_wordings(
+  checker: Checker,
+  text: Str,
+  choices: Choices,
+  finding: Finding,
+  index: Size,
+) {
+  claim if checker.check(text) returns checked
+      and checked.corrected_tokens(choices) returns corrected
+      and checked.findings.has(finding)
+      and finding.rule.advice.prefer.get(index) is some(wording)
+      and (choices.get(finding.offset) == :picked(index)
+        or not (choices.has(finding.offset) or is_for_the_writer(checked.draft, finding))) {
+    replacements.is_fitting_of(finding.offers[index], wording)
+      and report.is_replaced(checked.draft, finding.place, finding.offers[index], corrected)
   }
 }
 

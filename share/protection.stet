@@ -58,9 +58,17 @@ pub spec fn Exceptions.holds_at(self, draft: [Token], found: Match) -> Bool {
   @is_match(draft.map(token => token.key), found) or @is_wrapped_match(draft, found)
 }
 
+pub spec fn Exceptions.hold_anywhere_in(self, draft: [Token]) -> Bool {
+  any found: Match { @holds_at(draft, found) }
+}
+
 // Returns every place where an exception holds and nothing else, in the order of the text.
 pub fn Exceptions.places_in(self, draft: [Token]) -> List<Match> {
-  claim every found: Match { result.has(found) == @holds_at(draft, found) }
+  claim result.is_empty() == not @hold_anywhere_in(draft)
+  claim every found in result { @holds_at(draft, found) }
+  claim every found: Match {
+    if @holds_at(draft, found) { result.has(found) }
+  }
 
   (@find_in(draft.map(token => token.key)) + @find_wrapped_in(draft)).sorted_by(it => it.start)
 }
@@ -161,11 +169,28 @@ pub spec fn Exceptions.is_wrapped_match(self, draft: [Token], found: Match) -> B
 }
 
 fn Exceptions.find_wrapped_in(self, draft: [Token]) -> List<Match> {
-  claim every found: Match { result.has(found) == @is_wrapped_match(draft, found) }
+  claim every found in result { @is_wrapped_match(draft, found) }
+  claim every found: Match {
+    if @is_wrapped_match(draft, found) { result.has(found) }
+  }
 
   var matches = List<Match>()
   for start, token in draft {
-    for index in @plain.starting_with(token.key) {
+    // Each match that starts before here has been found.
+    invariant every found: Match {
+      if @is_wrapped_match(draft, found) and found.start < start { matches.has(found) }
+    }
+
+    indexes = @plain.starting_with(token.key)
+    for done, index in indexes {
+      invariant every found: Match {
+        if @is_wrapped_match(draft, found)
+            and (found.start < start
+              or (found.start == start and indexes[..done].has(found.phrase))) {
+          matches.has(found)
+        }
+      }
+
       if @wrapped_at(draft, start, index) is some(found) { matches.push(found) }
     }
   }
@@ -176,6 +201,13 @@ fn Exceptions.find_wrapped_in(self, draft: [Token]) -> List<Match> {
 // Returns the match if the phrase at `index` occurs at `start`, with or without a footnote, and has
 // such a break for at least one of its spaces.
 pub fn Exceptions.wrapped_at(self, draft: [Token], start: Size, index: Size) -> Match? {
+  claim if result is some(found) {
+    found.start == start
+      and found.phrase == index
+      and found.end <= draft.size
+      and @plain.all.get(index)?.first() == draft[start].key
+  }
+
   phrase = try @plain.all.get(index)
   if phrase.first() != (try draft.get(start)).key { return none }
   size = try (wrapped_size(draft[start..], phrase, has_footnote: false)
@@ -184,6 +216,8 @@ pub fn Exceptions.wrapped_at(self, draft: [Token], start: Size, index: Size) -> 
 }
 
 fn wrapped_size(rest: [Token], phrase: [Text], has_footnote: Bool) -> Size? {
+  claim if result is some(size) { size <= rest.size }
+
   var size: Size = 0
   for i, sought in phrase {
     if sought == " " and size > 0 and rest[size - 1].is_wrapped_hyphen() { continue }

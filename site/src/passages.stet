@@ -10,7 +10,9 @@ pub data Passage { mark: Mark, written: Text, corrected: Text }
 pub fn of(checked: Report, choices: Choices) -> List<Passage> {
   // The two tabs have just her draft, and just the text that she would copy.
   claim result.flat_map(it => it.written.bytes) == tokens.text_of(checked.draft)
-  claim result.flat_map(it => it.corrected.bytes) == checked.corrected(choices)
+  claim if checked.corrected(choices) returns copied {
+    result.flat_map(it => it.corrected.bytes) == copied
+  }
 
   var marks = List.filled(checked.draft.size, Mark.plain)
   for place in checked.protected { marks[place.start..place.end].fill(:protected) }
