@@ -502,6 +502,24 @@ test "a pick doesn't come back with its wording, whether or not her page saw tha
   })
 }
 
+test "an open draft follows a rule that's left with one wording, and then with none" {
+  play(() => {
+    editor = editor_with_choices()
+    tab = open_draft(joined("wren"), "biweekly, biweekly, “biweekly”")
+    tab.click("every two weeks, match 1")
+    for number in [2, 3] { tab.click("twice a week, match {number}") }
+
+    recommend(editor, "biweekly", "every two weeks")
+    expect tab.texts(css(".note .prefer")) == ["every two weeks", "every two weeks"]
+    expect corrected_copy(tab) == "every two weeks, every two weeks, “biweekly”"
+    expect heading(tab) == "3 matches, 1 waiting"
+
+    recommend(editor, "biweekly", "")
+    expect corrected_copy(tab) == "biweekly, biweekly, “biweekly”"
+    expect tab.count(css(".note.waiting")) == 3 and tab.count(css(".offers")) == 0
+  })
+}
+
 test "a pick lasts while she looks at the rules, and goes when its match changes" {
   play(() => {
     _ = editor_with_choices()
