@@ -1,7 +1,7 @@
 # Notes
 
 ## Open questions
-- **Should the count of conflicts take a rule once if it both trips another and is never flagged?** Today it takes it once for each, since the two need different mends. Several wordings that trip count as one.
+- **Should "a" or "an" be mended where it's the last word of another match?** Today it isn't, whatever she decides about either, since a match that waits or is kept has to stay as written, and one that's corrected has to become its wording. So with "such a" → "a", `such a prior claim` becomes `a earlier claim`.
 
 ## Rules that always hold
 
@@ -14,13 +14,15 @@
 
 ### Checking a draft
 - Where rules overlap, the longest matching phrase wins. Its length is the number of characters in the rule's wording, where an accented letter is one, and an invisible character is none. Of two that are as long, the earlier in the draft wins.
-- Text inside an approved exception is never altered.
+- Text inside an approved exception is never altered, even an "a" or "an" that no longer suits the correction after it.
 - Both hold whatever the writer picks. A waiting match competes by length like any other, and an exception silences it.
 - A match waits if its rule has several recommended wordings or none, or if any of it is in a quotation. It's never changed in the copy unless she picks a wording for it, and then it becomes that wording.
 - An exception holds against every rule, and not just the one that was reported. That includes a longer one that only partly overlaps it.
 - An exception that ends in a letter also holds where just a number is joined to its end, as in "Manpower Group12,13". It doesn't protect "Manpower Groups", and a rule still matches only whole words.
 - An exception doesn't have to match capitals, so "Manpower Group" also protects "manpower group".
-- The corrected copy differs from the draft only at the matches that the writer is shown.
+- The corrected copy differs from the draft only at the matches that the writer is shown, and at their articles.
+- An article changes only together with the correction straight after it, and the writer is shown that it does.
+- If she keeps every match, she gets back exactly her draft.
 
 ### Privacy
 - A draft stays private. It's checked in the writer's browser, and is never sent to the server or stored on her device.
@@ -60,7 +62,7 @@
 - "False alarm" works on any match.
 
 ### Correcting
-- A draft is corrected once, so a correction isn't corrected again. Grammar around it, such as "a" or "an", isn't mended.
+- A draft is corrected once, so a correction isn't corrected again. Grammar around it isn't mended, apart from its article.
 - A correction keeps a first capital, or all capitals, that the writer added. A word with a capital inside it, such as "iPhone", gets no first one. A rule may change only capitals, and then allows one at the start of a sentence or a line.
 - README.md says when an abbreviation's full stop is kept. If keeping it leaves the text as she wrote it, no match is shown. A hyphen ends a word there as it does in matching, so "In-house" counts as "In".
 - Where the recommended wording ends in a full stop and the draft has one straight after the match, the draft's serves for both. If another correction removes that stop or supplies one, there's still just one. The match's note shows the whole wording.
@@ -68,6 +70,15 @@
 - A word that replaces a sign gets a space wherever it would run into a word, an address or another correction, so "R&D" becomes "R and D". Straight after another match, it gets that space if any wording of that match would need it, whatever she decides there.
 - While she has a draft, on whichever screen, the browser asks before a reload or a closed tab. Moving between screens asks nothing. Nor does signing out, which clears the draft in each of her tabs.
 - A writer can keep any match as she wrote it. That affects only her own copy, and goes with the draft when she reloads the page. It stays kept as she edits around it, until the match itself changes.
+
+### Articles
+- A match's article is the word "a" or "an", in any capitals, straight before it. It begins a line, or follows a space, an em dash, one of ( [ { <, or an opening quotation mark. Only spaces lie between it and the match, and perhaps one line break if the match begins with a small letter.
+- The opening marks are “ ‘ „ ‚ « ‹, and a straight " or ' that doesn't come straight after a word or one of . , ! ? ) ] }.
+- It's no article if it's in an exception, another match or an address, or if it ends a word that's wrapped at its hyphen, as "Class-A" may be.
+- "a" becomes "an" if the match begins with a consonant, and its correction with a, e, i or o. "an" becomes "a" if the match begins with a, e, i, o or u, and its correction with a consonant. Otherwise it stays. A consonant is a letter from b to z other than e, i, o and u, and capitals make no difference.
+- "A" becomes "An", or "AN" if neither the match nor its correction has a small letter. "An" and "AN" become "A".
+- The article's change is part of the correction, and isn't counted as a match. It follows the wording that she picks, and goes if she keeps the match. Editing the article doesn't undo her choice.
+- While it's changed, both tabs mark it with its match, and the note reads "a prior → an earlier".
 
 ### Proposals and exceptions
 - "Propose an exception" offers the words around the match, and shows the signs that stand between them.
@@ -80,9 +91,9 @@
 ### Rules
 - A wording or a phrase has up to 120 characters, a reason 600, and a note or a reply 300. Every rule has a reason.
 - A rule has up to five recommended wordings, in the editor's order. With none, it only advises. It's refused if one is spelled just like another of them, or like the one to avoid. The form skips a wording that's left empty.
-- The Word list shows and searches all of a rule's wordings.
+- The Word list shows and searches all of a rule's wordings. It breaks a word only if that's wider than its column.
 - A spreadsheet's row has the wording to avoid, the first recommended wording, the reason, and then any further wordings, one to a column. Empty wording cells are skipped. Copying the list and pasting it into an empty one gives the same rules.
-- A conflict is a warning, and doesn't stop a save. A rule that can never apply, because its wording has an exception in it, counts as one too. The count takes a rule once, however many of its wordings trip.
+- A conflict is a warning, and doesn't stop a save. A rule that can never apply, because its wording has an exception in it, counts as one too. The count takes a rule once, however many of its wordings trip, and once more if it's also never flagged.
 - It's no conflict if a recommended wording only trips a rule together with the words around it, as "previous" → "prior" does with "prior to" → "before".
 - A recommended wording, a proposal or an exception is judged as it's spelled, in the middle of a sentence, and a full stop inside one hides no match. So "Doctor" → "Dr." conflicts with "Dr." → "Dr".
 - An editor who approves a proposal, or allows a recommended wording as an exception, is first told of any rule that this would switch off.
