@@ -80,6 +80,10 @@ test "so is one whose wording is an exception with a number on it" {
   expect found.map(it => it.rule.id) == ["Covid19"]
 }
 
+test "a rule that both trips another and is never flagged counts once for each" {
+  expect find(list_of(["in order to>so as to", "so>thus"], ["in order"])).count() == 2
+}
+
 // ## Generated word lists
 // Their phrases are made of so few pieces that rules often trip each other. The pieces have the
 // capitals, stops and signs that make a check depend on the text around a match.
