@@ -54,6 +54,10 @@ fieldset[name=code] { display: contents }
 .wording.avoid { color: var(--avoid) }
 .wording.prefer { color: var(--prefer); font-weight: 600 }
 td .wording, .reason { white-space: pre-line; overflow-wrap: anywhere }
+
+/* A table's cell doesn't wrap, which would leave no place to break between two wordings. */
+.wordings { white-space: normal }
+
 dialog.roomy { width: 38rem }
 main.reading { max-width: 54rem }
 .row-buttons { display: flex; justify-content: end; gap: 0.25rem; margin-block: -0.35rem }

@@ -251,3 +251,26 @@ test "a new list can start from the common rules" with test_tabs {
     expect tab.count(css("td .avoid")) == 16
   })
 }
+
+test "the list breaks a word only if it's wider than its column" with test_tabs {
+  play(() => {
+    (editor, too_wide) = (signed_in("admin"), "long".repeat(15))
+    _ = add_rule(editor, "previous", "former|prior|obviously older")
+    _ = add_rule(editor, "facilitate", "help|ease|enable|simplify|encourage")
+    _ = add_rule(editor, "lengthy", "big|{too_wide}")
+
+    // A box can't show where a phrase breaks, so this has "obviously" alone in the same place.
+    _ = add_rule(editor, "past", "former|prior|obviously")
+    tab = editor.open_tab("/rules")
+    for width in [1280, 1000, 390] {
+      tab.resize(width, 800)
+      boxes = tab.bounding_boxes(css("td .wording"))
+      for i, wording in tab.texts(css("td .wording")) {
+        is_broken = boxes[i].height > 1.5 * boxes[0].height
+        if not wording.has(' ') { expect is_broken == (wording == too_wide) }
+      }
+
+      expect not tab.overflows_horizontally(css("td:has(.wording)"))
+    }
+  })
+}

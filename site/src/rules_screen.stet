@@ -82,7 +82,7 @@ view RuleTable(all_rules: List<Rule>, may_edit: Bool) {
       rule = row.rule
       match field {
         "rule.advice.avoid" => <span class="wording avoid">{rule.advice.avoid}</span>
-        "wordings" => <span><Recommended advice={rule.advice}/></span>
+        "wordings" => <span class="wordings"><Recommended advice={rule.advice}/></span>
         "rule.advice.reason" => <span class="reason">{rule.advice.reason}</span>
         else => <RuleButtons rule={rule} on.change={@editing_id = rule.id}/>
       }
