@@ -89,7 +89,8 @@ pub fn Checker.check(self, text: Str, source: Source = :prose) -> Report {
   protected = @exceptions.places_in(draft)
   quoted = quotations.covered(draft)
   var findings = List<Finding>()
-  winners = @winning_matches(Context(draft), keys, protected)
+  setting = Context(draft)
+  winners = @winning_matches(setting, keys, protected)
   for done, place in winners {
     invariant report.are_in_order(findings, draft.size)
     invariant every finding in findings { winners[..done].has(finding.place) }
@@ -99,12 +100,24 @@ pub fn Checker.check(self, text: Str, source: Source = :prose) -> Report {
     }
 
     is_quoted = quoted[place.start..place.end].has(true)
-    if @finding(draft, place, is_quoted, source, findings) is some(finding) {
+    article = free_article(setting, place, protected, findings)
+    if @finding(draft, place, is_quoted, article, source, findings) is some(finding) {
       findings.push(finding)
     }
   }
 
   Report(draft, findings, protected)
+}
+
+// An exception is never altered, and another match only becomes its own wording. So an article
+// that's in either isn't this match's to change.
+fn free_article(setting: Context, place: Match, protected: [Match], earlier: [Finding]) -> Token? {
+  at = place.start - 2
+  is_free = setting.has_article_at(at)
+    and (earlier.last()?.place.end else 0) <= at
+    and not protected.any(it => it.has(at))
+
+  if is_free { setting.draft[at] } else { none }
 }
 
 // Returns none if the match already reads as one of its rule's wordings would.
@@ -113,13 +126,14 @@ fn Checker.finding(
   draft: [Token],
   place: Match,
   is_quoted: Bool,
+  take article: Token?,
   source: Source,
   earlier: [Finding],
 ) -> Finding? {
   proved require is_quoted == quotations.has_some_of(draft, place)
 
   claim if result is some(found) {
-    found.place == place and @is_right(draft, found)
+    found.place == place and found.article == article and @is_right(draft, found)
   } else {
     @needs_no_change(draft, place, source)
   }
@@ -138,13 +152,13 @@ fn Checker.finding(
   }
 
   written = tokens.join(draft[place.start..place.end])
-  Finding { offset: draft[place.start].start, place, rule, written, offers, is_quoted }
+  Finding { offset: draft[place.start].start, place, rule, written, offers, is_quoted, article }
 }
 
 // The finding has its match's own rule and text, and offers each of that rule's wordings, in
 // order. None of them is there already.
 spec fn Checker.is_right(self, draft: [Token], finding: Finding) -> Bool {
-  Finding { offset, place, rule, written, offers, is_quoted } = finding
+  Finding { offset, place, rule, written, offers, is_quoted, .. } = finding
   @rules.get(place.phrase) == rule
     and place.end <= draft.size
     and offset == draft[place.start].start

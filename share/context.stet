@@ -1,6 +1,7 @@
 // Judges a rule's match by the text that it lies in, since having the same keys isn't enough.
 import unicode
 import ./addresses
+import ./articles
 import ./ellipses
 import ./phrases { Match }
 import ./replacements { is_capitalized }
@@ -18,6 +19,11 @@ pub fn Context.allows(self, place: Match, wording: Str) -> Bool {
     and not cuts_initials(@draft, place)
     and not @cuts_address(place)
     and not starts_inside_ellipsis(@draft, place)
+}
+
+// An address's path may end in "(a", which is then no word of its own.
+pub fn Context.has_article_at(self, at: Int) -> Bool {
+  articles.is_at(@draft, at) and not @continues_address[at]
 }
 
 fn Context.cuts_address(self, place: Match) -> Bool {

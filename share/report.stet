@@ -1,11 +1,13 @@
 // What a check found in a draft, and the corrected copy that follows from it.
+import ./articles
 import ./ellipses
 import ./phrases { Match }
 import ./tokens { Token }
 import ./word_list { Rule }
 
 // A match that the writer is shown. `offset` is where it starts in the draft, in bytes. `offers`
-// has each of the rule's recommended wordings, fitted to that place.
+// has each of the rule's recommended wordings, fitted to that place. `article` is an "a" or "an"
+// that's two tokens before it, and that its correction may change.
 pub data Finding {
   offset: Size,
   place: Match,
@@ -13,6 +15,7 @@ pub data Finding {
   written: Text,
   offers: List<Text>,
   is_quoted: Bool,
+  article: Token?,
 }
 
 // The writer keeps a match as she wrote it, or picks the offer at this position.
@@ -35,6 +38,16 @@ pub fn Finding.replacement(self, choices: Choices) -> Text? {
   }
 }
 
+// Returns none if the match has no article, or that stays as it was written.
+pub fn Finding.new_article(self, choices: Choices) -> Text? {
+  articles.suited(try @article, @written, try @replacement(choices))
+}
+
+// The position of the match's first token, or of its article while that's changed.
+pub fn Finding.marked_start(self, choices: Choices) -> Int {
+  if @new_article(choices) is none { @place.start } else { @place.start - 2 }
+}
+
 pub type Report {
   pub readonly draft: List<Token>,
   pub readonly findings: List<Finding>,
@@ -42,11 +55,13 @@ pub type Report {
 }
   claim are_in_order(@findings, @draft.size)
 
-// The findings lie within a draft of this many tokens, one after another.
+// The findings lie within a draft of this many tokens, one after another, with their articles.
 pub spec fn are_in_order(findings: [Finding], token_count: Int) -> Bool {
   every later in 0..findings.size {
-    findings[later].place.end <= token_count
-      and every earlier in 0..later { findings[earlier].place.end <= findings[later].place.start }
+    start = findings[later].place.start - if findings[later].article is none { 0 } else { 2 }
+    0 <= start
+      and findings[later].place.end <= token_count
+      and every earlier in 0..later { findings[earlier].place.end <= start }
   }
 }
 
@@ -114,8 +129,13 @@ pub fn Report.corrected_tokens(self, choices: Choices) -> List<Text> {
   claim result.size == @draft.size
   claim every at, token in @draft {
     result[at] == token.text or any finding in @findings {
-      finding.place.start <= at < finding.place.end and finding.replacement(choices) is not none
+      (finding.place.start <= at < finding.place.end and finding.replacement(choices) is not none)
+        or (at == finding.place.start - 2 and finding.new_article(choices) is not none)
     }
+  }
+
+  claim every finding in @findings {
+    if finding.new_article(choices) is some(article) { result[finding.place.start - 2] == article }
   }
 
   claim every finding in @findings {
@@ -138,6 +158,8 @@ pub fn Report.corrected_tokens(self, choices: Choices) -> List<Text> {
     for at in finding.place.start..finding.place.end {
       texts[at] = if at == finding.place.start { replacement } else { "" }
     }
+
+    if finding.new_article(choices) is some(article) { texts[finding.place.start - 2] = article }
   }
 
   texts
@@ -184,8 +206,8 @@ pub spec fn Report.leaves_alone(self, text: Str, choices: Choices, start: Int, e
     }
 }
 
-// Any stretch of the text that's clear of the matches, or has only those that are kept or still
-// wait, is copied as it is.
+// Any stretch of the text that's clear of the matches and their changed articles, or has only
+// matches that are kept or still wait, is copied as it is.
 pub proof fn only_matches_change(
   checked: Report,
   text: Str,
@@ -197,7 +219,8 @@ pub proof fn only_matches_change(
 
   spec is_clear = every finding in checked.findings {
     finding.replacement(choices) is none
-      or max(start, finding.place.start) >= min(end, finding.place.end)
+      or (max(start, finding.place.start) >= min(end, finding.place.end)
+        and (finding.new_article(choices) is none or not (start <= finding.place.start - 2 < end)))
   }
 
   claim if 0 <= start <= end <= checked.draft.size and is_clear {

@@ -2,7 +2,8 @@
 import ../../share/report { Choices, Report }
 import ../../share/tokens
 
-// A finding's mark has its position in the report, and whether it still waits for the writer.
+// A finding's mark has its position in the report, and whether it still waits for the writer. It
+// takes in an article that's changed.
 pub type Mark = plain | protected | finding(index: Size, is_waiting: Bool)
 
 pub data Passage { mark: Mark, written: Text, corrected: Text }
@@ -17,7 +18,8 @@ pub fn of(checked: Report, choices: Choices) -> List<Passage> {
   var marks = List.filled(checked.draft.size, Mark.plain)
   for place in checked.protected { marks[place.start..place.end].fill(:protected) }
   for i, finding in checked.findings {
-    marks[finding.place.start..finding.place.end].fill(:finding(i, finding.still_waits(choices)))
+    start = finding.marked_start(choices)
+    marks[start..finding.place.end].fill(:finding(i, finding.still_waits(choices)))
   }
 
   corrected = checked.corrected_tokens(choices)
