@@ -88,11 +88,12 @@ pub fn Report.rules(self) -> List<Rule> {
   Map.of(@findings, finding => (finding.rule.id, finding.rule)).values()
 }
 
-// Returns the position of the finding that has this offset in it, or at its end.
-pub fn Report.finding_at(self, offset: Int) -> Size? {
-  @findings.find_last_where(
-    finding => finding.offset <= offset <= finding.offset + finding.written.size
-  )
+// Returns the position of the finding that has this offset in its mark, or at its end.
+pub fn Report.finding_at(self, offset: Int, choices: Choices) -> Size? {
+  @findings.find_last_where(finding => {
+    offset <= finding.offset + finding.written.size
+      and @draft[finding.marked_start(choices)].start <= offset
+  })
 }
 
 // Returns each exception that occurs, once, as the draft has it.

@@ -551,3 +551,119 @@ test "deciding doesn't break under random use" {
     tab.run_random_steps(30)
   })
 }
+
+// ## Articles
+
+fn editor_with_nouns() -> TestClient {
+  editor = signed_in("admin")
+  _ = editor.send(Server.rules.add_many([
+    advice("prior", "earlier"),
+    advice("whitelist", "allowlist"),
+    advice("additional", "further"),
+    advice("impact", "effect|result"),
+  ]))
+
+  editor
+}
+
+fn notes(tab: BrowserTab) -> List<Text> { tab.texts(css(".note .change")) }
+
+test "a changed article is in its match's note and both of its marks, until she keeps the match" {
+  play(() => {
+    _ = editor_with_nouns()
+    tab = open_draft(joined("wren"), "We had a prior engagement, so send an additional whitelist.")
+    expect heading(tab) == "3 matches"
+    expect corrected_copy(tab) == "We had an earlier engagement, so send a further allowlist."
+    expect notes(tab)
+      == ["a prior → an earlier", "an additional → a further", "whitelist → allowlist"]
+    expect tab.texts(css("mark")) == ["a prior", "an additional", "whitelist"]
+    tab.click("Corrected copy")
+    expect tab.texts(css(".corrected ins")) == ["an earlier", "a further", "allowlist"]
+
+    tab.click("Keep as written, match 1")
+    expect corrected_copy(tab) == "We had a prior engagement, so send a further allowlist."
+    expect notes(tab)[0] == "prior → earlier"
+    expect tab.texts(css(".corrected ins")) == ["a further", "allowlist"]
+    tab.click("Your draft")
+    expect tab.texts(css("mark")) == ["prior", "an additional", "whitelist"]
+  })
+}
+
+test "an article follows the wording that she picks, through her edits and an editor's" {
+  play(() => {
+    editor = editor_with_nouns()
+    tab = open_draft(joined("wren"), "It had an impact.")
+    tab.click("result, match 1")
+    expect corrected_copy(tab) == "It had a result." and notes(tab) == ["an impact → a result"]
+    tab.press_in("Draft", "home")
+    tab.paste("Draft", "Note: ")
+    expect corrected_copy(tab) == "Note: It had a result."
+    tab.click("effect, match 1")
+    expect corrected_copy(tab) == "Note: It had an effect." and notes(tab) == ["impact → effect"]
+    expect tab.texts(css("mark")) == ["impact"]
+
+    tab.click("result, match 1")
+    recommend(editor, "impact", "effect|dent")
+    expect corrected_copy(tab) == "Note: It had an impact." and heading(tab) == "1 match, 1 waiting"
+  })
+}
+
+test "her pick lasts when she mends the article herself" {
+  play(() => {
+    _ = editor_with_nouns()
+    tab = open_draft(joined("wren"), "An impact")
+    tab.click("result, match 1")
+    tab.press_in("Draft", "home")
+    for key in ["right", "delete"] { tab.press(key) }
+    expect corrected_copy(tab) == "A result" and notes(tab) == ["impact → result"]
+  })
+}
+
+test "a speaker's article waits with its match" {
+  play(() => {
+    _ = editor_with_nouns()
+    draft = "“It was a prior claim,” he said."
+    tab = open_draft(joined("wren"), draft)
+    expect corrected_copy(tab) == draft and tab.texts(css("mark")) == ["prior"]
+    tab.click("earlier, match 1")
+    expect corrected_copy(tab) == "“It was an earlier claim,” he said."
+    expect notes(tab) == ["a prior → an earlier"]
+  })
+}
+
+test "an article goes back once an editor makes it part of an exception" {
+  play(() => {
+    (editor, writer) = (editor_with_nouns(), joined("wren"))
+    tab = open_draft(writer, "See the Plan A whitelist.")
+    tab.click("False alarm, match 1")
+    tab.type("Phrase", "Plan A whitelist")
+    tab.click("Send to the editors")
+    expect corrected_copy(tab) == "See the Plan An allowlist."
+    editor.send(Server.exceptions.add("Plan A"))
+    expect becomes_true(15s, () => notes(tab) == ["whitelist → allowlist"])
+    expect corrected_copy(tab) == "See the Plan A allowlist."
+    expect tab.texts(css(".protected")) == ["Plan A"]
+  })
+}
+
+test "a draft of 9,000 words has 2,000 of its articles mended" {
+  set_time_limit(2m)
+  play(() => {
+    tab = editor_with_nouns().open_tab("/")
+    tab.paste("Draft", "We had a prior engagement, so send an additional\n".repeat(1_000))
+    expect heading(tab) == "2,000 matches"
+    expect corrected_copy(tab) == "We had an earlier engagement, so send a further\n".repeat(1_000)
+  })
+}
+
+test "the caret picks out a match's note from its article, just while that's changed" {
+  play(() => {
+    _ = editor_with_nouns()
+    tab = open_draft(joined("wren"), "a prior claim")
+    tab.press_in("Draft", "home")
+    expect tab.texts(css(".note.selected .change")) == ["a prior → an earlier"]
+    tab.click("Keep as written, match 1")
+    tab.press_in("Draft", "home")
+    expect tab.count(css(".note.selected")) == 0
+  })
+}

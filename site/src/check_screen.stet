@@ -20,12 +20,13 @@ view CheckScreen() at "/" in Shell {
   live list = await Server.checking.current_list()
   live checker = Checker(@list)
   live checked = @checker.check(draft.text)
-  live stretches = passages.of(@checked, draft.choices(@checked))
+  live choices = draft.choices(@checked)
+  live stretches = passages.of(@checked, @choices)
   var side = Side.draft
 
   // The place in the draft that she's attending to, and the finding that's there, if any.
   var caret: Int? = none
-  live selected = if @caret is some(offset) { @checked.finding_at(offset) } else { none }
+  live selected = if @caret is some(offset) { @checked.finding_at(offset, @choices) } else { none }
 
   // On a narrow screen the note comes to her instead (margin.css).
   fn show_note(offset: Int) {
@@ -37,7 +38,7 @@ view CheckScreen() at "/" in Shell {
 
   // Picking the selected note again lets go of it.
   fn show_mark(offset: Int) {
-    @caret = if @checked.finding_at(offset) == @selected { none } else { offset }
+    @caret = if @checked.finding_at(offset, @choices) == @selected { none } else { offset }
     if @selected is some(index) { Window.scroll_into_view("mark-{index}") }
   }
 

@@ -1,7 +1,7 @@
 // The notes beside a draft, one for each match.
 import icons { Icon }
 import ../../share/protection { Exceptions }
-import ../../share/report { Choice, Finding, Report }
+import ../../share/report { Choice, Choices, Finding, Report }
 import ../../src/proposals
 import ./draft
 import ./layout { Empty }
@@ -41,13 +41,13 @@ pub view Margin(checked: Report, rule_count: Int, selected: Size?, on.pick: Int)
           <small class="muted">", {@kept_count} kept as written"</small>
         }
       </h2>
-      <Notes checked={checked} selected={selected} on.pick={on.pick(value)}/>
+      <Notes checked={checked} choices={@choices} selected={selected} on.pick={on.pick(value)}/>
     }
     if not checked.protected.is_empty() { <LeftAlone phrases={checked.protected_phrases()}/> }
   </aside>
 }
 
-view Notes(checked: Report, selected: Size?, on.pick: Int) {
+view Notes(checked: Report, choices: Choices, selected: Size?, on.pick: Int) {
   // Her waiting proposals only label the notes. They have no part in the check.
   live mine = Server.proposals.mine()
   live undecided =
@@ -59,6 +59,7 @@ view Notes(checked: Report, selected: Size?, on.pick: Int) {
     for i, finding in checked.findings key i {
       <Note
         finding={finding}
+        new_article={finding.new_article(choices)}
         index={i}
         is_selected={i == selected}
         is_proposed={@proposed.any(place => place.overlaps(finding.place))}
@@ -73,7 +74,15 @@ view Notes(checked: Report, selected: Size?, on.pick: Int) {
   if @alarm is some(alarm) { <ProposeDialog alarm={alarm} on.close={@alarm = none}/> }
 }
 
-view Note(finding: Finding, index: Size, is_selected: Bool, is_proposed: Bool, on.pick, on.report) {
+view Note(
+  finding: Finding,
+  new_article: Text?,
+  index: Size,
+  is_selected: Bool,
+  is_proposed: Bool,
+  on.pick,
+  on.report,
+) {
   live choice = draft.choice_for(finding)
   live is_kept = @choice == :kept
   live is_waiting = finding.waits() and @choice is none
@@ -88,11 +97,14 @@ view Note(finding: Finding, index: Size, is_selected: Bool, is_proposed: Bool, o
   >
     <span class="note-number">"{@number}"</span>
     <button class="plain change" on.click={on.pick()}>
-      <span class="wording avoid">{finding.written}</span>
+      <span class="wording avoid">
+        if new_article is not none and finding.article is some(article) { "{article.text} " }
+        {finding.written}
+      </span>
       if @choice is some(:picked(position)) {
-        <Becomes wording={finding.offers[position]}/>
+        <Becomes article={new_article} wording={finding.offers[position]}/>
       } else if not finding.waits() {
-        <Becomes wording={finding.offers[0]}/>
+        <Becomes article={new_article} wording={finding.offers[0]}/>
       } else if @is_waiting {
         " " <span class="badge warning">"Waiting for you"</span>
       }
@@ -127,9 +139,12 @@ view Note(finding: Finding, index: Size, is_selected: Bool, is_proposed: Bool, o
   </li>
 }
 
-view Becomes(wording: Str) {
+view Becomes(article: Text?, wording: Str) {
   <span class="muted">" → "</span>
-  <span class="wording prefer">{wording}</span>
+  <span class="wording prefer">
+    if article is some(word) { "{word} " }
+    {wording}
+  </span>
 }
 
 view Offers(finding: Finding, number: Int, choice: Choice?) {
