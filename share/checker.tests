@@ -244,7 +244,8 @@ test "a match waits if any of it is in a quotation, and is then only changed by 
 }
 
 // ## A slow, plain model
-// Its words are single letters, of which there are so few that phrases often overlap.
+// Its words are single letters, of which there are so few that phrases often overlap. One of them
+// is an article, and the others are consonants.
 
 type Letter = a | b | c
 type Letters = (Letter, Letter?, Letter?)
@@ -264,6 +265,7 @@ fn model(text: Str, wordings: [Text], exceptions: [Text], write: fn(Int, Int) ->
     }
   }
 
+  var wants_an = List.filled(text.size, false)
   for size in [3, 2, 1] {
     for at in 0..text.size {
       number =
@@ -273,7 +275,12 @@ fn model(text: Str, wordings: [Text], exceptions: [Text], write: fn(Int, Int) ->
       replacement = write(number, at) else continue
       words[at..at + size].fill("")
       words[at] = replacement
+      wants_an[at] = text[at] != 'a' and "aeio".has(replacement[0])
     }
+  }
+
+  for at in 1..text.size {
+    if wants_an[at] and text[at - 1] == 'a' and not is_taken[at - 1] { words[at - 1] = "an" }
   }
 
   words.filter(it => it != "").join(" ")
@@ -294,6 +301,8 @@ test "the corrected copy is the model's" (
     == model(text, wordings, exceptions, (number, _) => some("{number}"))
 }
 
+fn offered(number: Int, offer: Int) -> Text { "{["o", "x", "e", "u", ""][offer]}{number}x{offer}" }
+
 type Move = leave | keep | pick(u8)
 
 // A rule has as many wordings as its number leaves over from six, and `moves` go round the draft.
@@ -308,7 +317,7 @@ test "so it is with any number of wordings, in a quotation or not, and whatever 
   wordings = Set.of(avoided.map(word)).keys()
   exceptions = [excepted].filter_map(it => it.map(word))
   rules = List.filled_by(wordings.size, i => {
-    "{spaced(wordings[i])}>{List.filled_by(i % 6, offer => "{i}x{offer}").join("|")}"
+    "{spaced(wordings[i])}>{List.filled_by(i % 6, offer => offered(i, offer)).join("|")}"
   })
 
   phrases = exceptions.map(it => spaced(it))
@@ -328,8 +337,8 @@ test "so it is with any number of wordings, in a quotation or not, and whatever 
   }
 
   expected = model(text, wordings, exceptions, (number, at) => match cycle[at % 3] {
-    :pick(offer) if number % 6 > 0 => some("{number}x{Int(offer) % (number % 6)}")
-    :leave if number % 6 == 1 and not is_quoted => some("{number}x0")
+    :pick(offer) if number % 6 > 0 => some(offered(number, Int(offer) % (number % 6)))
+    :leave if number % 6 == 1 and not is_quoted => some(offered(number, 0))
     else => none
   })
 
