@@ -1,5 +1,6 @@
 // Checks a draft against the word list. This runs in the writer's browser, so that her draft never
 // has to leave it.
+import ./articles
 import ./context { Context }
 import ./overlaps
 import ./phrases { Match, Phrases }
@@ -39,14 +40,12 @@ pub fn Checker.new(list: WordList) -> Checker {
 pub fn Checker.check(self, text: Str, source: Source = :prose) -> Report {
   claim tokens.text_of(result.draft) == text
 
-  // No finding touches an exception, with or without a footnote.
+  // No finding touches an exception, with or without a footnote, and nor does its article.
   claim every phrase in @exceptions.plain.all {
     every start: Size {
       if phrases.occurs_at(result.draft.map(token => token.key), start, phrase)
           and phrase.size > 0 {
-        every finding in result.findings {
-          finding.place.end <= start or start + phrase.size <= finding.place.start
-        }
+        every finding in result.findings { finding.is_clear_of(start, start + phrase.size) }
       }
     }
   }
@@ -54,16 +53,14 @@ pub fn Checker.check(self, text: Str, source: Source = :prose) -> Report {
   claim every phrase in @exceptions.footnoted {
     every start: Size {
       if protection.occurs_footnoted_at(result.draft.map(token => token.key), start, phrase) {
-        every finding in result.findings {
-          finding.place.end <= start or start + phrase.size <= finding.place.start
-        }
+        every finding in result.findings { finding.is_clear_of(start, start + phrase.size) }
       }
     }
   }
 
   claim every found: Match {
     if @exceptions.is_wrapped_match(result.draft, found) {
-      every finding in result.findings { not finding.place.overlaps(found) }
+      every finding in result.findings { finding.is_clear_of(found.start, found.end) }
     }
   }
 
@@ -84,17 +81,48 @@ pub fn Checker.check(self, text: Str, source: Source = :prose) -> Report {
       or @needs_no_change(result.draft, place, source)
   }
 
+  claim every finding in result.findings {
+    has_its_article(Context(result.draft), finding, result.protected, result.findings)
+  }
+
   draft = tokens.split(text)
   keys = draft.map(token => token.key)
   protected = @exceptions.places_in(draft)
+  setting = Context(draft)
+  findings = @findings_at(setting, @winning_matches(setting, keys, protected), protected, source)
+  Report(draft, findings, protected)
+}
+
+fn Checker.findings_at(
+  self,
+  setting: Context,
+  winners: [Match],
+  protected: [Match],
+  source: Source,
+) -> List<Finding> {
+  proved require every later in 0..winners.size {
+    every earlier in 0..later { winners[earlier].end <= winners[later].start }
+  }
+
+  claim report.are_in_order(result, setting.draft.size)
+  claim every finding in result {
+    winners.has(finding.place)
+      and @is_right(setting.draft, finding)
+      and has_its_article(setting, finding, protected, result)
+  }
+
+  claim every place in winners {
+    result.any(finding => finding.place == place) or @needs_no_change(setting.draft, place, source)
+  }
+
+  draft = setting.draft
   quoted = quotations.covered(draft)
   var findings = List<Finding>()
-  setting = Context(draft)
-  winners = @winning_matches(setting, keys, protected)
   for done, place in winners {
     invariant report.are_in_order(findings, draft.size)
     invariant every finding in findings { winners[..done].has(finding.place) }
     invariant every finding in findings { @is_right(draft, finding) }
+    invariant every finding in findings { has_its_article(setting, finding, protected, findings) }
     invariant every earlier in winners[..done] {
       findings.any(finding => finding.place == earlier) or @needs_no_change(draft, earlier, source)
     }
@@ -106,7 +134,7 @@ pub fn Checker.check(self, text: Str, source: Source = :prose) -> Report {
     }
   }
 
-  Report(draft, findings, protected)
+  findings
 }
 
 // An exception is never altered, and another match only becomes its own wording. So an article
@@ -169,6 +197,25 @@ spec fn Checker.is_right(self, draft: [Token], finding: Finding) -> Bool {
       replacements.is_fitting_of(offers[i], prefer)
         and not replacements.is_as_advised(Swap { avoid: rule.advice.avoid, prefer }, draft, place)
     }
+}
+
+// The finding has the article before its match, unless that's in an exception, or another match has
+// it or the spaces after it.
+spec fn has_its_article(
+  setting: Context,
+  finding: Finding,
+  protected: [Match],
+  findings: [Finding],
+) -> Bool {
+  at = finding.place.start - 2
+  is_taken = any place in protected { place.has(at) }
+    or any other in findings { other.place.has(at) or other.place.has(at + 1) }
+
+  if setting.has_article_at(at) and not is_taken {
+    finding.article == setting.draft[at]
+  } else {
+    finding.article is none
+  }
 }
 
 spec fn Checker.needs_no_change(self, draft: [Token], place: Match, source: Source) -> Bool {
@@ -435,6 +482,49 @@ pub proof fn matches_become_their_wordings(
         or not (choices.has(finding.offset) or is_for_the_writer(checked.draft, finding))) {
     replacements.is_fitting_of(finding.offers[index], wording)
       and report.is_replaced(checked.draft, finding.place, finding.offers[index], corrected)
+  }
+}
+
+// Outside the matches, only an "a" or an "an" ever changes, and only into the other one. Just
+// spaces lie between it and a match that's corrected.
+pub proof fn articles_change_only_with_their_corrections(
+  checker: Checker,
+  text: Str,
+  choices: Choices,
+  at: Size,
+) {
+  claim if checker.check(text) returns checked
+      and checked.corrected_tokens(choices) returns corrected
+      and checked.draft.get(at) is some(token)
+      and corrected[at] != token.text
+      and not checked.findings.any(finding => finding.place.has(at)) {
+    ((token.key == "a" and corrected[at] is "an" | "An" | "AN")
+        or (token.key == "an" and corrected[at] is "a" | "A"))
+      and checked.draft[at + 1].kind == :space
+      and any finding in checked.findings {
+        finding.place.start == at + 2 and finding.replacement(choices) is not none
+      }
+  }
+}
+
+// A match's article is suited to whichever wording the match becomes, unless it's in an exception
+// or another match.
+pub proof fn articles_suit_their_corrections(
+  checker: Checker,
+  text: Str,
+  choices: Choices,
+  finding: Finding,
+) {
+  spec at = finding.place.start - 2
+  claim if checker.check(text) returns checked
+      and checked.corrected_tokens(choices) returns corrected
+      and checked.findings.has(finding)
+      and finding.replacement(choices) is some(wording)
+      and Context(checked.draft).has_article_at(at)
+      and not checked.protected.any(place => place.has(at))
+      and not checked.findings.any(other => other.place.has(at) or other.place.has(at + 1))
+      and articles.suited(checked.draft[at], finding.written, wording) returns suited {
+    corrected[at] == (suited else checked.draft[at].text)
   }
 }
 

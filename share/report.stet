@@ -43,6 +43,17 @@ pub fn Finding.new_article(self, choices: Choices) -> Text? {
   articles.suited(try @article, @written, try @replacement(choices))
 }
 
+// The first token that its correction could change.
+spec fn Finding.first(self) -> Int {
+  @place.start - if @article is none { 0 } else { 2 }
+}
+
+// Neither the match nor its article is among the tokens from `start` up to `end`.
+pub spec fn Finding.is_clear_of(self, start: Int, end: Int) -> Bool {
+  (@place.end <= start or end <= @place.start)
+    and (@article is none or not (start <= @first() < end))
+}
+
 // The position of the match's first token, or of its article while that's changed.
 pub fn Finding.marked_start(self, choices: Choices) -> Int {
   if @new_article(choices) is none { @place.start } else { @place.start - 2 }
@@ -58,10 +69,9 @@ pub type Report {
 // The findings lie within a draft of this many tokens, one after another, with their articles.
 pub spec fn are_in_order(findings: [Finding], token_count: Int) -> Bool {
   every later in 0..findings.size {
-    start = findings[later].place.start - if findings[later].article is none { 0 } else { 2 }
-    0 <= start
+    0 <= findings[later].first()
       and findings[later].place.end <= token_count
-      and every earlier in 0..later { findings[earlier].place.end <= start }
+      and every earlier in 0..later { findings[earlier].place.end <= findings[later].first() }
   }
 }
 
