@@ -58,6 +58,11 @@ spec fn Trip.has_just_the_rules_of(self, checked: Report) -> Bool {
 }
 
 fn trips_of(checker: Checker, rule: Rule) -> List<Trip> {
+  claim every wording in rule.advice.prefer {
+    checker.check(in_use(wording), source: :phrase).findings.is_empty()
+      or result.any(found => found.rule == rule and found.wording == wording)
+  }
+
   rule.advice.prefer.filter_map(wording => trip(checker, rule, wording))
 }
 
