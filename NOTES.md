@@ -74,7 +74,7 @@
 ### Articles
 - A match's article is the word "a" or "an", in any capitals, straight before it. It begins a line, or follows a space, an em dash, one of ( [ { <, or an opening quotation mark. Only spaces lie between it and the match, and perhaps one line break if the match begins with a small letter.
 - The opening marks are “ ‘ „ ‚ « ‹, and a straight " or ' that doesn't come straight after a word or one of . , ! ? ) ] }.
-- It's no article if it's in an exception, another match or an address, or if it ends a word that's wrapped at its hyphen, as "Class-A" may be.
+- It's left alone if it's in an exception, another match or an address, or if it ends a word that's wrapped at its hyphen, as "Class-A" may be.
 - "a" becomes "an" if the match begins with a consonant, and its correction with a, e, i or o. "an" becomes "a" if the match begins with a, e, i, o or u, and its correction with a consonant. Otherwise it stays. A consonant is a letter from b to z other than e, i, o and u, and capitals make no difference.
 - "A" becomes "An", or "AN" if neither the match nor its correction has a small letter. "An" and "AN" become "A".
 - The article's change is part of the correction, and isn't counted as a match. It follows the wording that she picks, and goes if she keeps the match. Editing the article doesn't undo her choice.

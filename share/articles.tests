@@ -69,6 +69,19 @@ test "every pair of first letters goes by the rule, in either case" {
   }
 }
 
+test "spelling misleads it just as README.md says" {
+  for (text, rule, expected) in [
+    ("a single", "single>one-off", "an one-off"),
+    ("an interval", "interval>hour", "a hour"),
+    ("a patch", "patch>update", "a update"),
+    ("an operator", "operator>user", "an user"),
+    ("an hour", "hour>period", "an period"),
+    ("a user", "user>operator", "a operator"),
+  ] {
+    expect correct(text, [rule]) == expected
+  }
+}
+
 test "a ligature and an invisible character make no difference" {
   expect correct("a ﬁnal, a\u{200b} f\u{ad}inal", ["final>end"]) == "an end, an end"
 }
