@@ -46,3 +46,42 @@ Neither file names these:
 - Unicode's paragraph separator (U+2029) and a vertical tab count as spaces. So `It was prior`, two separators and `To begin, go.` become `It was before begin, go.`
 - Clearing the draft by mistake and pressing Ctrl+Z brings back the text, but not what she had kept.
 - A paste of rules over 2 MB, such as 5,000 with long reasons, is refused with "the request is too large". A list of that size has to be pasted back in parts.
+
+## 2027-01-08, a second look, at 0134113
+
+The code is as the first review found it, so its bugs still stand, and I don't repeat them. I used the built server and its page in Chromium, and looked at accounts, the editors' screens, and other kinds of rule and text.
+
+These went right: a draft through a promotion, a demotion, a change of password, and being disabled and enabled; signing out with two tabs, with the server down, and then pressing Back; inviting a member's address, and listing 132 people; approving, declining and withdrawing one proposal at once, 25 times, and then killing the server; copying and pasting back rules that look like formulas, such as "+" and "'=x"; searching for signs and accents; two editors reordering and removing one rule's wordings; and drafts with a NUL, right-to-left text, 50,000 dots or a 400 KB link. With 5,000 rules, the rule's form took 0.1 s a key. If nearly all of their 25,000 wordings trip, it took 0.4 s, and Conflicts took 19 s to open. I saw no panic.
+
+### Bugs, worst first
+
+1. **A rule matches the end of a contraction, and the copy gets a word that doesn't exist.**
+   - Input: with "re" → "about", `We're late, and they’re sorry. I wrote re your claim.`
+   - Right: one match, and `We're late, and they’re sorry. I wrote about your claim.` NOTES.md says that "A phrase matches whole words", and the "re" of "We're" isn't one.
+   - Got: three matches, and `We'about late, and they’about sorry. I wrote about your claim.` Likewise "s" → "seconds" and "d" → "days" give `It'seconds` and `He'days`. Editors are also shown a false conflict, in which a recommended "we're" becomes "we'about".
+2. **Resetting a password wipes the draft in another tab, without asking.**
+   - Input: a writer has a draft open, and her session ends. She has forgotten her password, so in a second tab she asks for a link, opens it, sets a password, and presses "Sign in with it".
+   - Right: she signs in and has her draft, as she does if she signs in from either tab with a password that she remembers. NOTES.md says that the browser asks before a draft is lost, except on signing out, and she didn't ask to sign out.
+   - Got: that button reloads the first tab with no question, and the draft and her choices are gone. They were still there until she pressed it.
+3. **A match runs across a table's cells, and the copy loses a column.**
+   - Input: a pasted table, `Item⇥Prior⇥To date⏎Rent⇥100⇥250`.
+   - Right: three headings over three columns. "Prior" and "To date" are two cells, and no phrase. NOTES.md lets "the width of a space" make no difference, but names no tab.
+   - Got: `Item⇥Before date⏎Rent⇥100⇥250`, so 100 is under the wrong heading, and 250 has none.
+4. **An editor is wrongly told that her text may be lost.**
+   - Input: in "Add a rule", avoid "whilst", leave the first wording empty, add "whilst" as the second, give a reason, and save. That's rightly refused. Change the wording to "while", and save again.
+   - Right: just the refusal, and then "The rule has been added." Nothing that she typed ever left the form.
+   - Got: also "This page has changed, and your text may not have been saved. You had typed: “whilst”". It stays after the rule is saved, and follows her to other screens.
+
+### For the owner to decide
+
+README.md or NOTES.md names these, or they follow from a rule there. Each puts a mistake in the copy.
+- **A full stop is put in mid-sentence.** With rules for "Mr.", "U.S." and "e.g.", `Mr. A. Smith runs the U.S. IT sector, e.g.⏎servers` becomes `Mister. A. Smith runs the US. IT sector, for example.⏎servers`.
+- **A footnote costs a sentence its stop.** With "etc." → "and so on", `Pens etc.[1] Then we` becomes `Pens and so on[1] Then we`, and so with `etc.¹`.
+- **Capitals go wrong both ways.** If an editor types "tv" → "television" in small letters, `We watch TV.` becomes `We watch TELEVISION.` And `PLEASE REPLY ASAP. TERMS & CONDITIONS` becomes `PLEASE REPLY as soon as possible. TERMS and CONDITIONS`.
+- **Spaces around signs.** `$5&$10` becomes `$5 and$10`. With "per cent" → "%", `5 per cent` becomes `5 %`.
+
+Neither file names these:
+- A rule's outer spaces are dropped without a word. So " - " → " – " is saved as a rule for every hyphen, and gives `well–known` and `2027–01–08`.
+- At a sentence's start, "False alarm" suggests only the end of a name: "&T" for `AT&T is big.`, and "& Sons" for `Smith & Sons sells pens.` Both can be sent and approved. While "&T" waits, `We use AT&T.` has no "False alarm" button, so she can't propose the whole name there.
+- Moving a sentence by cut and paste loses its "Keep as written". And a new draft that's pasted over the old one inherits that, if both begin with the same match.
+- After a deploy that makes an open page out of date, a writer who follows a link can't get back to her draft's screen without a reload, which clears it. The browser does ask first. I saw this by renaming a query in a copy of the server.
