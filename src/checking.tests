@@ -667,3 +667,41 @@ test "the caret picks out a match's note from its article, just while that's cha
     expect tab.count(css(".note.selected")) == 0
   })
 }
+
+// ## A choice through her edits
+
+fn paste_over(tab: BrowserTab, text: Str) {
+  tab.press_in("Draft", "ctrl+a")
+  tab.paste("Draft", text)
+}
+
+test "pasting a revision over the draft leaves a choice with its unchanged sentence, and no other" {
+  play(() => {
+    _ = add_rule(editor_with_nouns(), "manpower", "staff")
+    tab = open_draft(joined("wren"), "Hi. We hired Manpower. It had an impact. Bye.")
+    tab.click("Keep as written, match 1")
+    tab.click("result, match 2")
+    paste_over(tab, "Hello. We lack manpower. It had an impact. We hired Manpower. Thanks.")
+    expect corrected_copy(tab)
+      == "Hello. We lack staff. It had a result. We hired Manpower. Thanks."
+    paste_over(tab, "Note: Manpower is short. The impact grew!")
+    expect corrected_copy(tab) == "Note: Staff is short. The impact grew!"
+    expect tab.texts(css("mark.waiting")) == ["impact"]
+  })
+}
+
+test "a choice lasts through Undo and Redo of a deletion straight after its match" {
+  play(() => {
+    _ = editor_with_rules()
+    tab = open_draft(joined("wren"), "We hired Manpower for the job.")
+    tab.click("Keep as written, match 1")
+    tab.press_in("Draft", "home")
+    for _ in 0.."We hired Manpower".size { tab.press("right") }
+    for key in ["ctrl+delete", "ctrl+z"] { tab.press(key) }
+    expect corrected_copy(tab) == "We hired Manpower for the job."
+    tab.press_in("Draft", "ctrl+shift+z")
+    expect corrected_copy(tab) == "We hired Manpower the job."
+    tab.press_in("Draft", "ctrl+z")
+    expect corrected_copy(tab) == "We hired Manpower for the job."
+  })
+}
