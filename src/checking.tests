@@ -705,3 +705,50 @@ test "a choice lasts through Undo and Redo of a deletion straight after its matc
     expect corrected_copy(tab) == "We hired Manpower for the job."
   })
 }
+
+// The draft is "a a a a a", and the middle word lies between the carets 4 and 5.
+table Stroke      | caret: Int | keys: Str {
+  word_before     | 4          | "ctrl+backspace"
+  letters_before  | 4          | "backspace backspace"
+  forward_before  | 2          | "delete delete"
+  typed_before    | 4          | "a space"
+  replaced_before | 0          | "shift+right shift+right shift+right a"
+  word_after      | 5          | "ctrl+delete"
+  letters_after   | 5          | "delete delete"
+  backward_after  | 7          | "backspace backspace"
+  both_ways_after | 7          | "backspace backspace delete delete"
+  typed_after     | 5          | "space a"
+  replaced_after  | 6          | "shift+right shift+right shift+right a"
+}
+
+// The words are all alike, so neither the texts nor the caret can tell where an Undo was made.
+test "however she edits one side of a kept match, undoes that and redoes it, just that one is kept" {
+  set_time_limit(2m)
+  play(() => {
+    editor = signed_in("admin")
+    _ = add_rule(editor, "a", "x")
+    tab = editor.open_tab("/")
+    for stroke in Stroke.all {
+      for text in ["b", "a a a a a"] { paste_over(tab, text) }
+      tab.click("Keep as written, match 3")
+      tab.press_in("Draft", "home")
+      for _ in 0..stroke.caret { tab.press("right") }
+      for key in stroke.keys.split(' ') { tab.press(key) }
+
+      edited = corrected_copy(tab) else never
+      expect edited.count("a") == 1
+      expect if stroke.caret < 5 { edited.ends_with(" a x x") } else { edited.starts_with("x x a") }
+      for (key, draft, expected) in [
+        ("ctrl+z", "a a a a a", "x x a x x"),
+        ("ctrl+shift+z", tab.value("Draft")[..], edited[..]),
+      ] {
+        // It's for the browser to say how many keystrokes make a step.
+        for _ in stroke.keys.split(' ') {
+          if tab.value("Draft") != draft { tab.press_in("Draft", key) }
+        }
+
+        expect corrected_copy(tab) == expected
+      }
+    }
+  })
+}
