@@ -23,6 +23,8 @@
 - The corrected copy differs from the draft only at the matches that the writer is shown, and at their articles.
 - An article changes only together with the correction straight after it, and the writer is shown that it does.
 - If she keeps every match, she gets back exactly her draft.
+- An edit on just one side of a match never costs its choice, even if it's an Undo or a Redo. A choice is a pick, or keeping the match as written.
+- A choice never passes to a match that she didn't make it for, beyond the guess in README.md.
 
 ### Privacy
 - A draft stays private. It's checked in the writer's browser, and is never sent to the server or stored on her device.
@@ -69,7 +71,7 @@
 - A match that ends in three dots gets no full stop added. Where a match's last stop is the first of exactly three dots, all three stay, and so no match begins at the second or the third. "USA" → "U.S." turns "USA..." into "U.S...".
 - A word that replaces a sign gets a space wherever it would run into a word, an address or another correction, so "R&D" becomes "R and D". Straight after another match, it gets that space if any wording of that match would need it, whatever she decides there.
 - While she has a draft, on whichever screen, the browser asks before a reload or a closed tab. Moving between screens asks nothing. Nor does signing out, which clears the draft in each of her tabs.
-- A writer can keep any match as she wrote it. That affects only her own copy, and goes with the draft when she reloads the page. It stays kept as she edits around it, until the match itself changes.
+- A writer can keep any match as she wrote it. That affects only her own copy, and goes with the draft when she reloads the page. It goes when the match itself changes, and Undo doesn't bring it back.
 
 ### Articles
 - A match's article is the word "a" or "an", in any capitals, straight before it. It begins a line, or follows a space, an em dash, one of ( [ { <, or an opening quotation mark. Only spaces lie between it and the match, and perhaps one line break if the match begins with a small letter.

@@ -706,6 +706,27 @@ test "a choice lasts through Undo and Redo of a deletion straight after its matc
   })
 }
 
+test "a pasted draft that begins alike doesn't give her choice to a new match" {
+  play(() => {
+    _ = editor_with_rules()
+    tab = open_draft(joined("wren"), "Manpower is hiring. Bye.")
+    tab.click("Keep as written, match 1")
+    paste_over(tab, "Manpower is short. Manpower is hiring. Thanks.")
+    expect corrected_copy(tab) == "Staff is short. Manpower is hiring. Thanks."
+  })
+}
+
+test "a choice lasts when text that begins with an invisible character is pasted after its match" {
+  play(() => {
+    _ = editor_with_rules()
+    tab = open_draft(joined("wren"), "Manpower")
+    tab.click("Keep as written, match 1")
+    tab.press_in("Draft", "end")
+    tab.paste("Draft", "\u{200b} is hiring")
+    expect corrected_copy(tab) == "Manpower\u{200b} is hiring"
+  })
+}
+
 // The draft is "a a a a a", and the middle word lies between the carets 4 and 5.
 table Stroke      | caret: Int | keys: Str {
   word_before     | 4          | "ctrl+backspace"

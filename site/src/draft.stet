@@ -2,8 +2,10 @@
 // page's memory, so they last while she looks at other screens, and go when she reloads the page or
 // signs out.
 import browser
+import unicode
 import ../../share/report { Choice, Choices, Finding, Report }
-import ./offsets { Span }
+import ./history { Direction, History }
+import ./offsets { Span, Untouched }
 
 pub var text = ""
 
@@ -11,6 +13,7 @@ pub var text = ""
 type Decision = kept | picked(wording_id: Text)
 
 var decisions: Map<Span, Decision> = Map()
+var edits = History()
 
 // router.ask_before_leaving would also ask at each link, though moving between screens loses
 // nothing.
@@ -25,8 +28,19 @@ task ask_before_losing {
   await until false
 }
 
-pub fn rewrite(new_text: Str, caret: Int) {
-  @decisions = offsets.after_edit(@decisions, @text, new_text, caret)
+// `selected` is the selection before the edit, and `caret` is where the edit ended.
+pub fn rewrite(new_text: Str, selected: (Int, Int)?, caret: Int) {
+  untouched = offsets.untouched_by(@text, new_text, selected, caret)
+  @edits.record(new_text, untouched)
+  set_text(new_text, untouched)
+}
+
+pub fn retrace(new_text: Str, direction: Direction) {
+  set_text(new_text, @edits.retrace(new_text, direction))
+}
+
+fn set_text(new_text: Str, untouched: Untouched) {
+  @decisions = offsets.after_edit(@decisions, @text, new_text, untouched)
   @text = new_text
 }
 
@@ -55,6 +69,8 @@ pub fn choices(checked: Report) -> Choices {
   Map.of_pairs(checked.findings.filter_map(it => choice_for(it).map(choice => (it.offset, choice))))
 }
 
+// A match takes in any invisible characters after it, but adding one doesn't change the match.
 fn span_of(finding: Finding) -> Span {
-  Span { start: finding.offset, end: finding.offset + finding.written.size }
+  visible = unicode.split_suffix_where(finding.written, unicode.is_default_ignorable).0
+  Span { start: finding.offset, end: finding.offset + visible.size }
 }

@@ -2,20 +2,24 @@ fn words_at(starts: [Int]) -> Map<Span, Bool> {
   Map.of(starts, start => (Span { start, end: start + 3 }, true))
 }
 
+fn edited(marked: Map<Span, Bool>, before: Str, after: Str, caret: Int) -> Map<Span, Bool> {
+  after_edit(marked, before, after, untouched_by(before, after, none, caret))
+}
+
 test "a span moves with its text, and goes if that's changed" {
-  expect after_edit(words_at([0, 4, 8]), "one two six", "one seven six", 9) == words_at([0, 10])
-  expect after_edit(words_at([0, 8]), "one two six", "one six", 4) == words_at([0, 4])
-  expect after_edit(words_at([0]), "one", "", 0).is_empty()
+  expect edited(words_at([0, 4, 8]), "one two six", "one seven six", 9) == words_at([0, 10])
+  expect edited(words_at([0, 8]), "one two six", "one six", 4) == words_at([0, 4])
+  expect edited(words_at([0]), "one", "", 0).is_empty()
 }
 
 test "pasting over the whole text keeps the spans on each side of what differs" {
-  expect after_edit(words_at([0, 4, 8]), "one two six", "one three six", 13) == words_at([0, 10])
+  expect edited(words_at([0, 4, 8]), "one two six", "one three six", 13) == words_at([0, 10])
 }
 
 // ## A revision that's pasted over the whole draft
 
 fn pasted_over<T: Copy>(marked: Map<Span, T>, before: Str, after: Str) -> Map<Span, T> {
-  after_edit(marked, before, after, after.size)
+  after_edit(marked, before, after, untouched_by(before, after, (0, before.size), after.size))
 }
 
 // Some of these have another inside them, and one has stops in its match.
@@ -24,7 +28,7 @@ table Sentence | lead: Str   | matched: Str | rest: Str {
   hired_again  | "We hired " | "Acme"       | " again"
   bare         | ""          | "Acme"       | ""
   short        | ""          | "Acme"       | " is short"
-  dotted       | "Été, the " | "U.S."       | " Acme"
+  dotted       | "Été, the " | "U.S."       | " branch"
 }
 
 table Ending | text: Str {
@@ -81,4 +85,30 @@ test "even if the ends are alike, a sentence that occurs once in each draft has 
       }
     }
   }
+}
+
+// The chosen match is the "Acme" that follows a "*".
+fn pasted(before: Str, after: Str) -> Text {
+  start = before.find('*') else never
+  marked = Map.of_pairs([(Span { start, end: start + 4 }, true)])
+  span = pasted_over(marked, before.replace("*", ""), after).keys().first() else return after
+  "{after[..span.start]}*{after[span.start..]}"
+}
+
+test "where its sentence has changed, a choice stays if one side hasn't, with the likelier match" {
+  for (before, expected) in [
+    ("We hired *Acme. Bye.", "We hired *Acme again. Thanks."),
+    ("Yesterday we hired *Acme.", "Yesterday we hired All of *Acme."),
+    ("*Acme, we said", "Acme, or *Acme, we said"),
+    ("Acme is big, and *Acme is short.", "*Acme is short."),
+    ("*Acme is big, and Acme is short.", "Acme is short."),
+    ("We hired *Acme.", "We hired *Acme. We hired Acme."),
+  ] {
+    expect pasted(before, expected.replace("*", "")) == expected
+  }
+}
+
+test "a choice doesn't pass to a match that the edit left alone, though it now has that sentence" {
+  (before, marked) = ("one. So one.", words_at([0]))
+  expect after_edit(marked, before, "one.", untouched_by(before, "one.", (0, 8), 0)).is_empty()
 }

@@ -5,6 +5,9 @@ import ./passages { Passage }
 
 // A textarea can't mark its own text. So it lies over an invisible copy, which has the marks.
 pub view DraftEditor(stretches: [Passage], selected: Size?, on.caret: Int) {
+  // This is read on a paste too, since a scene's paste sends no beforeinput.
+  var selection_before: (Int, Int)? = none
+
   <div class="editor">
     <div class="prose marks" aria-hidden="true">
       for i, passage in stretches key i {
@@ -34,7 +37,15 @@ pub view DraftEditor(stretches: [Passage], selected: Size?, on.caret: Int) {
       autocomplete="off"
       data-never-store=""
       value={draft.text}
-      on.input={draft.rewrite(value, caret: event.selection?.1 else value.size)}
+      on.beforeinput={@selection_before = event.selection}
+      on.paste={@selection_before = event.selection}
+      on.input={
+        match event.input_type {
+          "historyUndo" => draft.retrace(value, :undo)
+          "historyRedo" => draft.retrace(value, :redo)
+          else => draft.rewrite(value, @selection_before, caret: event.selection?.1 else value.size)
+        }
+      }
       on.keyup={if event.selection is some((start, _)) { on.caret(start) }}
       on.pointerup={if clicked_offset(event) is some(offset) { on.caret(offset) }}
     ></textarea>
