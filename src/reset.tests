@@ -1,9 +1,13 @@
-import test_tabs { open_tab }
-import server/scenarios { anonymous, checkpoint }
-import ./account { joined, mailed_code, sign_in_by_form }
+import test_tabs { BrowserTab, open_tab }
+import server/scenarios { TestClient, anonymous, checkpoint, wait }
+import ./account { joined, mailed_code, sign_in_by_form, signed_in }
+import ./checking { corrected_copy, open_draft }
 import ./main { play }
+import ./rules { add_rule }
 
-test "a mailed link replaces a forgotten password, and works once" with scenarios, test_tabs {
+with scenarios, test_tabs
+
+test "a mailed link replaces a forgotten password, and works once" {
   play(() => {
     (old_session, tab, since) = (joined("ann"), open_tab("/"), checkpoint())
     tab.click("Forgot your password?")
@@ -19,5 +23,45 @@ test "a mailed link replaces a forgotten password, and works once" with scenario
     expect tab.is_visible("Account menu")
     expect old_session.send(Server.account.me()) fails e and e.kind is :signed_out
     expect anonymous().send(Server.reset.set_password(code, "a-third-password")) fails _
+  })
+}
+
+// ## A draft in another tab
+
+// Returns a tab with a draft whose match is kept.
+fn with_draft(writer: TestClient) -> BrowserTab {
+  _ = add_rule(signed_in("admin"), "manpower", "staff")
+  tab = open_draft(writer, "We hired Manpower.")
+  tab.click("Keep as written, match 1")
+  tab
+}
+
+// Returns a new tab in that client's browser, in which `name` has just set a password.
+fn reset_in_tab(desk: TestClient, name: Str) -> BrowserTab {
+  (tab, since) = (desk.open_tab("/forgot-password"), checkpoint())
+  tab.type("Email", "{name}@example.com")
+  tab.click("Send a link")
+  tab.visit("/reset#{mailed_code(name, since)}")
+  tab.type("Password", "another-password")
+  tab.click("Set password")
+  tab
+}
+
+fn end_session(name: Str) {
+  signed_in(name).send(Server.account.change_password("a-password", "a-forgotten-password"))
+  wait(1m)
+}
+
+test "a writer whose session has ended resets her password, and still has her draft" {
+  play(() => {
+    wren = joined("wren")
+    first = with_draft(wren)
+    end_session("wren")
+    second = reset_in_tab(wren, "wren")
+    second.click("Sign in with it")
+    sign_in_by_form(second, "wren", "another-password")
+    wait(1m)
+    expect first.value("Draft") == "We hired Manpower."
+    expect corrected_copy(first) == "We hired Manpower."
   })
 }
