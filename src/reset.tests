@@ -1,4 +1,4 @@
-import test_tabs { BrowserTab, open_tab }
+import test_tabs { BrowserTab, css, open_tab }
 import server/scenarios { TestClient, anonymous, checkpoint, wait }
 import ./account { joined, mailed_code, sign_in_by_form, signed_in }
 import ./checking { corrected_copy, open_draft }
@@ -63,5 +63,40 @@ test "a writer whose session has ended resets her password, and still has her dr
     wait(1m)
     expect first.value("Draft") == "We hired Manpower."
     expect corrected_copy(first) == "We hired Manpower."
+  })
+}
+
+// The draft is wren's, and either she or will resets a password in her browser.
+test "whoever resets and signs in, a draft only goes for another writer or after a warning" {
+  set_time_limit(3m)
+  play(() => {
+    (wren, _) = (joined("wren"), joined("will"))
+    first = with_draft(wren)
+    (has_ended, resetter, signer) = (each(true, false), each("wren", "will"), each("wren", "will"))
+    if has_ended { end_session("wren") }
+    second = reset_in_tab(wren, resetter)
+    wait(each(0s, 1m))
+
+    signs_out = not has_ended and resetter == "will"
+    expect second.has_text(css("main"), "wren is signed in") == signs_out
+    second.click("Sign in with it")
+    wait(1m)
+    expect not first.is_visible("Draft")
+
+    wrens_password = if has_ended { "a-forgotten-password" } else { "a-password" }
+    old_password = if signer == "wren" { wrens_password } else { "a-password" }
+    sign_in_by_form(
+      second,
+      signer,
+      if signer == resetter { "another-password" } else { old_password },
+    )
+    wait(1m)
+    expect second.value("Draft") == "" and first.browser_messages() == []
+    if signer == "wren" and not signs_out {
+      for link in ["Word list", "Check"] { first.click(link) }
+      expect corrected_copy(first) == "We hired Manpower."
+    } else {
+      expect first.value("Draft") == "" and not first.has_text(css("body"), "hired")
+    }
   })
 }
