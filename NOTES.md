@@ -27,8 +27,8 @@
 - A choice never passes to a match that she didn't make it for, beyond the guess in README.md.
 
 ### Privacy
-- A draft stays private. It's checked in the writer's browser, and is never sent to the server or stored on her device.
-- Her picks are as private as her draft, and change nobody else's results.
+- A draft stays private. It's checked in the writer's browser, and is never sent to the server, stored on her device, or shown to anyone else.
+- Her choices are as private as her draft, and change nobody else's results.
 - A proposal carries only the rule, the phrase and the note that she confirmed. No other writer can see it. Approval makes just the phrase public.
 
 ### The word list
@@ -103,4 +103,6 @@
 - Pasting several rules skips any wording that already has one.
 
 ### Accounts
+- When her session ends, her draft and her choices are hidden until she signs in again, in any tab, even after resetting her password there. They're cleared if anyone else signs in.
+- After a reset or an invitation, "Sign in with it" only signs someone out if they're still signed in on that browser. The page then names them first, and says that their drafts will go.
 - Names needn't be unique, and calls have no limit beyond Stet's own, since an editor can disable a writer.

@@ -49,7 +49,7 @@ fn reset_in_tab(desk: TestClient, name: Str) -> BrowserTab {
 
 fn end_session(name: Str) {
   signed_in(name).send(Server.account.change_password("a-password", "a-forgotten-password"))
-  wait(1m)
+  wait(15s)
 }
 
 test "a writer whose session has ended resets her password, and still has her draft" {
@@ -60,7 +60,7 @@ test "a writer whose session has ended resets her password, and still has her dr
     second = reset_in_tab(wren, "wren")
     second.click("Sign in with it")
     sign_in_by_form(second, "wren", "another-password")
-    wait(1m)
+    wait(15s)
     expect first.value("Draft") == "We hired Manpower."
     expect corrected_copy(first) == "We hired Manpower."
   })
@@ -75,12 +75,12 @@ test "whoever resets and signs in, a draft only goes for another writer or after
     (has_ended, resetter, signer) = (each(true, false), each("wren", "will"), each("wren", "will"))
     if has_ended { end_session("wren") }
     second = reset_in_tab(wren, resetter)
-    wait(each(0s, 1m))
+    wait(each(0s, 15s))
 
     signs_out = not has_ended and resetter == "will"
     expect second.has_text(css("main"), "wren is signed in") == signs_out
     second.click("Sign in with it")
-    wait(1m)
+    wait(15s)
     expect not first.is_visible("Draft")
 
     wrens_password = if has_ended { "a-forgotten-password" } else { "a-password" }
@@ -90,9 +90,11 @@ test "whoever resets and signs in, a draft only goes for another writer or after
       signer,
       if signer == resetter { "another-password" } else { old_password },
     )
-    wait(1m)
+    wait(15s)
     expect second.value("Draft") == "" and first.browser_messages() == []
-    if signer == "wren" and not signs_out {
+    if signs_out {
+      expect first.is_visible("Create an account") and not first.has_text(css("body"), "hired")
+    } else if signer == "wren" {
       for link in ["Word list", "Check"] { first.click(link) }
       expect corrected_copy(first) == "We hired Manpower."
     } else {

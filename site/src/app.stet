@@ -19,6 +19,9 @@ import ./welcome { Welcome }
 claim never uses Storage
 claim never uses network except [Server]
 
+// Signing out clears the draft in every tab without asking, so it's only for views that say so.
+claim never uses Server.sign_out except [layout.AccountMenu, reset_screens.SignOutFirst]
+
 // The page's settings, which an ordinary app leaves as they are.
 const config = site.Config {}
 

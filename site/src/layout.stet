@@ -10,7 +10,7 @@ import ../../src/account
 import ../../src/review
 import ./sign_in { SignInAgain }
 
-// Goes around every screen, including the sign-in form.
+// Goes around the sign-in form, and every screen that's hidden when a session ends.
 pub view Layout(children: view()) {
   <title>"The House Word List"</title>
   if Server.session_ended { <SignInAgain/> }
@@ -83,9 +83,10 @@ view AccountMenu(me: account.Me) {
   </div>
 }
 
-// Goes around the small forms that a visitor can reach.
-pub view VisitorLayout(children: view()) in Layout {
-  <main class="flow narrow">children()</main>
+// Goes around the small forms that a visitor can reach. It's outside Layout, which would hide them
+// as soon as a new password ended the session.
+pub view VisitorLayout(children: view()) {
+  <main id="screen" class="flow narrow">children()</main>
 }
 
 // A screen's title and what it's for. The children are its buttons.

@@ -1,5 +1,6 @@
 // A form that asks for a link by email, and the form that a reset link or an invitation opens.
 import router
+import ../../src/account
 import ../../src/reset
 import ./layout { Field, VisitorLayout }
 
@@ -35,8 +36,7 @@ view ChoosePassword() at "/reset" in VisitorLayout {
   <h1>"Choose a password"</h1>
   if @is_set and router.fragment().is_empty() {
     <p role="status">"Your password has been set."</p>
-    // Someone else may be signed in on this browser.
-    <button class="primary" autofocus on.click={Server.sign_out("/")}>"Sign in with it"</button>
+    <SignInButton/>
   } else {
     <form
       class="card"
@@ -51,4 +51,22 @@ view ChoosePassword() at "/reset" in VisitorLayout {
       <a href="/forgot-password">"Get a new link"</a>
     </form>
   }
+}
+
+// Setting a password ends its owner's sessions, so anyone who is still signed in is someone else.
+view SignInButton() {
+  live answer = Server.account.own_name()
+
+  match @answer {
+    some(some(name)) => <SignOutFirst name={name}/>
+    some(none) => <button class="primary" autofocus on.click={router.push("/")}>"Sign in with it"</button>
+    none => {}
+  }
+}
+
+pub view SignOutFirst(name: Str) {
+  <p class="alert warning" role="alert">
+    "{name} is signed in on this browser. Going on will sign them out, and clear any draft that they have open."
+  </p>
+  <button class="primary" on.click={Server.sign_out("/")}>"Sign in with it"</button>
 }
