@@ -46,6 +46,21 @@ test "a line that ends at a word's hyphen is no heading" {
   expect correct("pre -\nAnd", ["pre - and>x"]) == "pre -\nAnd"
 }
 
+// ## Cells and paragraphs
+
+test "a pasted table keeps its columns" {
+  draft = "Item\tPrior\tTo date\nA\tPrior approval\tInternet\nB\tManpower\tGroup"
+  expect in_house_style(draft) == draft.replace("Prior", "Earlier")
+}
+
+test "paragraphs aren't run together, but an indented line still goes on" {
+  gap = each("\u{2029}", "\u{c}")
+  expect in_house_style("It was prior{gap}To begin, we had a{gap}prior claim.")
+    == "It was earlier{gap}To begin, we had a{gap}earlier claim."
+  expect in_house_style("We had a\n\tprior claim prior\n\tto lunch.")
+    == "We had an\n\tearlier claim before lunch."
+}
+
 // ## Initials
 
 test "initials aren't cut up" {
