@@ -61,6 +61,53 @@ test "paragraphs aren't run together, but an indented line still goes on" {
     == "We had an\n\tearlier claim before lunch."
 }
 
+table Blank | text: Str {
+  space     | " "
+  no_break  | "\u{a0}"
+  invisible | "\u{200b}"
+  line      | "\n"
+  tab       | "\t"
+  form_feed | "\u{c}"
+  paragraph | "\u{2029}"
+}
+
+type Blanks = (Blank, Blank?, Blank?, Blank?)
+
+// Returns the text, and whether it parts two cells or paragraphs.
+fn white_space(drawn: Blanks) -> (Text, Bool) {
+  var text = "", parts = false, is_indent = false
+  for blank in [some(drawn.0), drawn.1, drawn.2, drawn.3].filter_map(it => it) {
+    text.add(blank.text)
+    if blank == :line { is_indent = true }
+    if blank is :form_feed | :paragraph or (blank == :tab and not is_indent) { parts = true }
+  }
+
+  (text, parts)
+}
+
+test "each cell or paragraph is corrected as if it were alone, and an exception holds across them" (
+  drawn: Blanks,
+) {
+  (gap, parts) = white_space(drawn)
+  is_one_space = gap.count("\n") <= 1 and gap.chars.any(char => char.is_space())
+  if not is_one_space { return }
+
+  rules: [Str] = ["prior to>before", "prior>earlier", "to>till", "e-mail>email", "mail>post"]
+  for (left, right, joined) in [("prior", "to", "before"), ("a", "prior", "an{gap}earlier")] {
+    apart = correct(left, rules) + gap + correct(right, rules)
+    text = "{left}{gap}{right}"
+    expect correct(text, rules) == if parts { apart } else { joined }
+    expect correct(text, rules, ["{left} {right}"]) == text
+  }
+
+  // A line that's wrapped at a hyphen has its white space in the hyphen's token.
+  if gap.has('\n') {
+    expect correct("e-{gap}mail", rules) == if parts { "e-{gap}post" } else { "email" }
+    expect correct("e-{gap}mail", rules, ["e-mail"]) == "e-{gap}mail"
+    if parts { expect correct("e-{gap}mail", ["->–"]).contains(gap) }
+  }
+}
+
 // ## Initials
 
 test "initials aren't cut up" {
