@@ -1,7 +1,7 @@
 # Notes
 
 ## Open questions
-- **Should "a" or "an" be mended where it's the last word of another match?** Today it isn't, whatever she decides about either, since a match that waits or is kept has to stay as written, and one that's corrected has to become its wording. So with "such a" → "a", `such a prior claim` becomes `a earlier claim`.
+None.
 
 ## Rules that always hold
 
@@ -42,7 +42,8 @@
 ## Other rules that a user would notice
 
 ### Matching
-- A phrase matches whole words. Capitals, the width of a space, single line breaks, curly quotes and invisible characters make no difference, except as the next line says. Accents, hyphens and a missing space do, so "J.P. Morgan" isn't "J. P. Morgan".
+- A phrase matches whole words. Capitals, the width of a space, single line breaks, curly quotes and invisible characters make no difference, except as the next two lines say. Accents, hyphens and a missing space do, so "J.P. Morgan" isn't "J. P. Morgan".
+- No rule's match, and no article, reaches across a tab, a form feed or a paragraph separator (U+2029), except a tab that indents a line. A shorter rule can then match on either side. An exception holds across them.
 - A rule doesn't match across a line break if the next line begins with a capital that its wording doesn't have there, unless the line is wrapped at a word's hyphen. A shorter rule can then match on either line. An exception holds across any single break.
 - A line break after a word's hyphen counts as no space, unless the next word is "and", "or" or "to" on its own. But an exception holds wherever a line is wrapped at one of its spaces, so "Vice- Chairman" protects those words wrapped after "Vice-".
 - No phrase, whether a rule's or an exception's, matches across a blank line.
@@ -76,7 +77,7 @@
 ### Articles
 - A match's article is the word "a" or "an", in any capitals, straight before it. It begins a line, or follows a space, an em dash, one of ( [ { <, or an opening quotation mark. Only spaces lie between it and the match, and perhaps one line break if the match begins with a small letter.
 - The opening marks are “ ‘ „ ‚ « ‹, and a straight " or ' that doesn't come straight after a word or one of . , ! ? ) ] }.
-- It's left alone if it's in an exception, another match or an address, or if it ends a word that's wrapped at its hyphen, as "Class-A" may be.
+- It's left alone if it's in an exception, another match or an address, or if it ends a word that's wrapped at its hyphen, as "Class-A" may be. So with "such a" → "a", `such a prior claim` becomes `a earlier claim`.
 - "a" becomes "an" if the match begins with a consonant, and its correction with a, e, i or o. "an" becomes "a" if the match begins with a, e, i, o or u, and its correction with a consonant. Otherwise it stays. A consonant is a letter from b to z other than e, i, o and u, and capitals make no difference.
 - "A" becomes "An", or "AN" if neither the match nor its correction has a small letter. "An" and "AN" become "A".
 - The article's change is part of the correction, and isn't counted as a match. It follows the wording that she picks, and goes if she keeps the match. Editing the article doesn't undo her choice.

@@ -1,6 +1,7 @@
 // Makes "a" or "an" suit the correction after it. This goes by spelling, and README.md gives the
 // limits.
 import unicode
+import ./dividers { is_divider }
 import ./replacements { is_capitalized }
 import ./tokens { Token }
 
@@ -13,6 +14,7 @@ pub fn is_at(draft: [Token], at: Int) -> Bool {
   0 <= at < draft.size - 2
     and draft[at].key is "a" | "an"
     and draft[at + 1].kind == :space
+    and not is_divider(draft[at + 1])
     and (not draft[at + 1].text.has('\n') or unicode.is_lower(first_char(draft[at + 2].text)))
     and leads_in(draft[..at])
 }

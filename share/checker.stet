@@ -2,6 +2,7 @@
 // has to leave it.
 import ./articles
 import ./context { Context }
+import ./dividers { is_divider }
 import ./overlaps
 import ./phrases { Match, Phrases }
 import ./protection { Exceptions }
@@ -525,6 +526,16 @@ pub proof fn articles_suit_their_corrections(
       and not checked.findings.any(other => other.place.has(at) or other.place.has(at + 1))
       and articles.suited(checked.draft[at], finding.written, wording) returns suited {
     corrected[at] == (suited else checked.draft[at].text)
+  }
+}
+
+// Nothing that parts two cells or paragraphs is in a match, or between a match and its article.
+pub proof fn matches_stay_in_their_cells(checker: Checker, text: Str, finding: Finding, at: Size) {
+  claim if checker.check(text) returns checked
+      and checked.findings.has(finding)
+      and (finding.place.has(at)
+        or (finding.article is not none and at == finding.place.start - 1)) {
+    not is_divider(checked.draft[at])
   }
 }
 

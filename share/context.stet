@@ -2,6 +2,7 @@
 import unicode
 import ./addresses
 import ./articles
+import ./dividers { is_divider }
 import ./ellipses
 import ./phrases { Match }
 import ./replacements { is_capitalized }
@@ -15,7 +16,8 @@ pub fn Context.new(draft: [Token]) -> Context {
 
 // `wording` is the rule's, which occurs at this place.
 pub fn Context.allows(self, place: Match, wording: Str) -> Bool {
-  not crosses_heading(@draft, place, wording)
+  not @draft[place.start..place.end].any(is_divider)
+    and not crosses_heading(@draft, place, wording)
     and not cuts_initials(@draft, place)
     and not @cuts_address(place)
     and not starts_inside_ellipsis(@draft, place)

@@ -64,7 +64,7 @@ test "paragraphs aren't run together, but an indented line still goes on" {
 table Blank | text: Str {
   space     | " "
   no_break  | "\u{a0}"
-  invisible | "\u{200b}"
+  invisible | " \u{200b}"
   line      | "\n"
   tab       | "\t"
   form_feed | "\u{c}"
@@ -89,8 +89,7 @@ test "each cell or paragraph is corrected as if it were alone, and an exception 
   drawn: Blanks,
 ) {
   (gap, parts) = white_space(drawn)
-  is_one_space = gap.count("\n") <= 1 and gap.chars.any(char => char.is_space())
-  if not is_one_space { return }
+  if gap.count("\n") > 1 { return }  // Not even an exception holds across a blank line.
 
   rules: [Str] = ["prior to>before", "prior>earlier", "to>till", "e-mail>email", "mail>post"]
   for (left, right, joined) in [("prior", "to", "before"), ("a", "prior", "an{gap}earlier")] {
