@@ -32,6 +32,10 @@ test "it's no conflict if a recommended wording only trips a rule with the words
   expect trips(["previous>prior", "prior to>before"]) == []
 }
 
+test "a recommended contraction doesn't trip a rule for its ending" {
+  expect trips(["re>about", "we are>we're"]) == []
+}
+
 test "a rule doesn't trip itself" {
   expect trips(["Covid>Covid-19", "Github>GitHub", "NATO>Nato"]) == []
 }

@@ -107,6 +107,14 @@ test "each cell or paragraph is corrected as if it were alone, and an exception 
   }
 }
 
+// ## Contractions
+
+test "a rule doesn't match the end of a contraction, unless it has the apostrophe" {
+  draft = "We're late, and THEY’RE sorry. We've written re the chairman's claim."
+  expect correct(draft, ["re>about", "'ve>have", "chairman>chair"])
+    == "We're late, and THEY’RE sorry. We have written about the chair's claim."
+}
+
 // ## Initials
 
 test "initials aren't cut up" {
