@@ -115,6 +115,28 @@ test "a rule doesn't match the end of a contraction, unless it has the apostroph
     == "We're late, and THEY’RE sorry. We have written about the chair's claim."
 }
 
+const stems: [Str] = [
+  "we", "Été", "1990", "he'd", "co-op", "hr@a.example", "U.S.", "Yahoo!", "C++", "“Jaws”",
+  "(Acme Inc.)",
+]
+
+test "whatever word an ending is joined to, no match begins with it, and an exception still holds" {
+  (ending, mark) = (each("s", "d", "ll", "re", "ve", "m", "t"), each("'", "’", "‘", "’\u{ad}"))
+  rules: [Str] = ["{ending}>x", "{ending} so>y", "so>thus"]
+  for stem in stems.filter(it => ending != "d" or it != "he'd") {
+    for word in ["{stem}{mark}{ending}", "{stem}{mark}{ending.upper_ascii()}"] {
+      expect correct("{word} so {ending}", rules) == "{word} thus x"
+      expect correct("{word} so", rules, ["{word} so"]) == "{word} so"
+      expect accept_all("{word} so", ["{word}>new"]).lower_ascii() == "new so"
+    }
+  }
+}
+
+test "a word is still matched after a single mark that opens a quotation" {
+  (before, mark) = (each("", "so ", "so\n", "so (", "so—", "so:", "so,", "so \""), each("'", "‘"))
+  expect accept_all("{before}{mark}re it’", ["re>about"]) == "{before}{mark}about it’"
+}
+
 // ## Initials
 
 test "initials aren't cut up" {
