@@ -49,6 +49,7 @@ None.
 - No phrase, whether a rule's or an exception's, matches across a blank line.
 - Writing a rule in capitals doesn't make it match only capitals, so "US" → "U.S." also corrects "let us go".
 - A rule finds "chairman" in "chairman's" and "vice-chairman", but not "chairmen". Each other form needs its own rule.
+- No match begins straight after an apostrophe that joins an ending to its word, so "re" isn't found in "we're". A rule whose wording has that apostrophe, such as "'ve", still applies.
 - Where single letters are joined by stops, with no spaces, a rule matches all of those letters or none, so "U.S." → "US" leaves "U.S.S.R." alone.
 - Words are told apart by spaces and punctuation, so languages that are written without spaces aren't supported.
 - No rule matches part of an address, though one for a whole address applies. A web address begins with http://, https:// or www. An email address ends with its domain. A web address runs to the next space, double quotation mark, angle bracket or em dash, less the sentence's punctuation. A comma or a semicolon ends it straight after its domain or its port, but not in its path.

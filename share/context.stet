@@ -18,6 +18,7 @@ pub fn Context.new(draft: [Token]) -> Context {
 pub fn Context.allows(self, place: Match, wording: Str) -> Bool {
   not @draft[place.start..place.end].any(is_divider)
     and not crosses_heading(@draft, place, wording)
+    and not is_joined_ending(@draft, place.start)
     and not cuts_initials(@draft, place)
     and not @cuts_address(place)
     and not starts_inside_ellipsis(@draft, place)
@@ -49,6 +50,19 @@ fn crosses_heading(draft: [Token], place: Match, wording: Str) -> Bool {
 fn ends_line(run: [Token]) -> Bool {
   if run is [.., word, hyphen, _] and word.kind == :word and hyphen.key == "-" { return false }
   run.last() is some(gap) and gap.kind == :space and gap.text.has('\n')
+}
+
+// The token at `at` is an ending, such as the "re" of "we're". The word before its apostrophe may
+// end in signs, as "U.S." does.
+fn is_joined_ending(draft: [Token], at: Int) -> Bool {
+  draft.get(at - 1)?.key == "'"
+    and unicode.split_prefix_where(draft[at].key, unicode.is_word_char).0 is "s" | "d" | "ll" | "re"
+      | "ve" | "m" | "t"
+    and draft[..at - 1].last_where(token => not may_end_name(token))?.is_word() == true
+}
+
+fn may_end_name(token: Token) -> Bool {
+  token.key is "." | "!" | "?" | ")" | "]" | "}" | "\"" | "%" | "+" | "#" or token.text is "®" | "™"
 }
 
 // The match has some of the single letters that are joined by stops, and not the rest.
