@@ -251,3 +251,35 @@ test "a correction begins a sentence just as its writer would have" {
       == "{opening_prefer} go, so {prefer} go! {opening_prefer} go"
   }
 }
+
+const capital_rules: [Str] = [
+  "ASAP>as soon as possible",
+  "Internet>internet",
+  "1st>first",
+  "manpower>staff",
+]
+
+fn cased(text: Str) -> Text { accept_all(text, capital_rules) }
+
+test "an abbreviation's stop or a wrapped line gives no capital, but the writer's own stays" {
+  expect cased(
+    "Call Acme Inc. ASAP, or by 5 p.m. ASAP. The U.S. Internet market needs it\nASAP. ASAP is best."
+  )
+    == "Call Acme Inc. as soon as possible, or by 5 p.m. as soon as possible. The U.S. internet market needs it\nas soon as possible. As soon as possible is best."
+  expect cased("Ask Acme Inc. Manpower is short.") == "Ask Acme Inc. Staff is short."
+}
+
+test "a list's item begins with a capital, and so does a sentence that began with a digit" {
+  opening = "Network outage\nInternet access is down.\n1) Internet use fell.\n"
+  expect cased("{opening}(b) ASAP, we said (see 2) ASAP.")
+    == "{opening}(b) As soon as possible, we said (see 2) as soon as possible."
+  expect cased("We won. 1st prize went to the\n1st team\n\n1st place")
+    == "We won. First prize went to the\nfirst team\n\nFirst place"
+}
+
+test "a table's cell keeps its capital" {
+  draft = "Item\tPrior\tTo date\nA\tPrior approval\tInternet\nB\tManpower\tGroup"
+  rules = capital_rules + ["prior to>before", "prior>earlier"]
+  checked = Checker(list_of(rules, ["Manpower Group"])).check(draft)
+  expect checked.corrected() == draft.replace("Prior", "Earlier") and checked.findings.size == 2
+}
