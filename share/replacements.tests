@@ -283,3 +283,82 @@ test "a table's cell keeps its capital" {
   checked = Checker(list_of(rules, ["Manpower Group"])).check(draft)
   expect checked.corrected() == draft.replace("Prior", "Earlier") and checked.findings.size == 2
 }
+
+// What a correction begins, if it comes straight after one of the leads below.
+type Opening = sentence | line | nothing
+
+table Lead         | text: Str            | opens: Opening {
+  word             | " so "               | :nothing
+  comma            | " so, "              | :nothing
+  stop             | " so. "              | :sentence
+  question         | " so?” "             | :sentence
+  one_letter       | " plan B. "          | :sentence
+  initials         | " 5 p.m. "           | :nothing
+  long_initials    | " the É.U.A. "       | :nothing
+  closed_initials  | " (the U.S.) "       | :nothing
+  stopped_initials | " (the U.S.). "      | :sentence
+  asked_initials   | " the U.S.? "        | :sentence
+  inc              | " Acme Inc. "        | :nothing
+  ltd              | " Acme Ltd. "        | :nothing
+  corp             | " Acme Co\u{ad}rp. " | :nothing
+  co               | " Lee & Co. "        | :nothing
+  approx           | " approx. "          | :nothing
+  versus           | " us vs. "           | :nothing
+  shouted          | " ACME INC. "        | :sentence
+  respelled        | " Approx. "          | :sentence
+  longer           | " Costco. "          | :sentence
+  wrapped          | " so\n"              | :line
+  wrapped_inc      | " Acme Inc.\r\n"     | :line
+  bullet           | " so\n• "            | :line
+  stopped_line     | " so.\n"             | :sentence
+  blank_line       | " Acme Inc.\n \n"    | :sentence
+  cell             | " Acme Inc.\t"       | :sentence
+  indent           | " so\n\t"            | :sentence
+  form_feed        | " so\u{c}"           | :sentence
+  paragraph        | " so\u{2029}"        | :sentence
+  number           | " so\n12) "          | :sentence
+  section          | " so\n  [1.2] "      | :sentence
+  letter           | " so\n(é) "          | :sentence
+  paragraph_number | " so\u{2029}3) "     | :sentence
+  inner_number     | " (see 2) "          | :nothing
+  inner_letter     | " so (a) "           | :nothing
+  bracketed_word   | " so\n(iv) "         | :nothing
+  ordinal          | " so\n2nd) "         | :nothing
+  bare_number      | " so\n12 "           | :nothing
+}
+
+// Each as she wrote it, and as it's corrected after each kind of lead.
+table Wording | written: Str | at_sentence: Str | at_line: Str | inside: Str {
+  proper      | "Web site"   | "Website"        | "Website"    | "website"
+  shouted     | "ASAP"       | "Soon"           | "soon"       | "soon"
+  ordinal     | "1st"        | "First"          | "first"      | "first"
+  mixed       | "3D print"   | "Model"          | "model"      | "model"
+  decade      | "’90s"       | "Nineties"       | "nineties"   | "nineties"
+  small       | "utilize"    | "use"            | "use"        | "use"
+  hers        | "Utilize"    | "Use"            | "Use"        | "Use"
+  all_hers    | "1ST"        | "FIRST"          | "FIRST"      | "FIRST"
+}
+
+test "each correction has a capital just where its writer would have put one" (
+  first: Wording,
+  rest: List<(Lead, Wording)>,
+) {
+  rules: [Str] = [
+    "Web site>website", "ASAP>soon", "1st>first", "3D print>model", "'90s>nineties", "utilize>use",
+  ]
+  for start in ["", "\u{feff}(a) ", "\n“"] {
+    var draft = start + first.written, expected = start + first.at_sentence
+    for (lead, wording) in rest {
+      draft.add(lead.text + wording.written)
+      expected.add(
+        lead.text + match lead.opens {
+          :sentence => wording.at_sentence
+          :line => wording.at_line
+          :nothing => wording.inside
+        }
+      )
+    }
+
+    expect accept_all(draft, rules) == expected
+  }
+}
