@@ -67,7 +67,7 @@ None.
 
 ### Correcting
 - A draft is corrected once, so a correction isn't corrected again. Grammar around it isn't mended, apart from its article.
-- A correction keeps a first capital, or all capitals, that the writer added. A word with a capital inside it, such as "iPhone", gets no first one. A rule may change only capitals, and then allows one at the start of a sentence or a line.
+- A correction keeps a first capital, or all capitals, that the writer added. A word with a capital inside it, such as "iPhone", gets no first one. A capital that's in the rule's own wording is kept only at a sentence's start, where a match that begins with a digit gets one too. A rule may change only capitals, and then allows one at a sentence's start. README.md says where that's taken to be.
 - README.md says when an abbreviation's full stop is kept. If keeping it leaves the text as she wrote it, no match is shown. A hyphen ends a word there as it does in matching, so "In-house" counts as "In".
 - Where the recommended wording ends in a full stop and the draft has one straight after the match, the draft's serves for both. If another correction removes that stop or supplies one, there's still just one. The match's note shows the whole wording.
 - A match that ends in three dots gets no full stop added. Where a match's last stop is the first of exactly three dots, all three stay, and so no match begins at the second or the third. "USA" → "U.S." turns "USA..." into "U.S...".

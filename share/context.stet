@@ -72,14 +72,14 @@ fn cuts_initials(draft: [Token], place: Match) -> Bool {
   })
 }
 
-fn joins_initials(draft: [Token], at: Int) -> Bool {
+pub fn joins_initials(draft: [Token], at: Int) -> Bool {
   0 < at < draft.size - 1
     and draft[at].key == "."
     and is_letter(draft[at - 1])
     and is_letter(draft[at + 1])
 }
 
-fn is_letter(token: Token) -> Bool {
+pub fn is_letter(token: Token) -> Bool {
   token.text.chars.any(unicode.is_letter) and tokens.length(token.text) == 1
 }
 

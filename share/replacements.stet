@@ -2,6 +2,7 @@
 import unicode
 import ./ellipses
 import ./phrases { Match }
+import ./sentences
 import ./tokens { Token }
 
 // What's being checked: a writer's prose, or a phrase on its own, such as a recommended wording.
@@ -115,7 +116,7 @@ fn opens_sentence(token: Token) -> Bool {
 }
 
 // Capitals that the writer added are carried over. Those that are in the rule's own wording, as in
-// "ASAP", are carried over only to start a sentence.
+// "ASAP", are carried over only to start a sentence. A digit can't show one, so there it's added.
 fn with_capitals(swap: Swap, written: Str, before: [Token]) -> Text {
   claim is_casing_of(result, swap.prefer)
 
@@ -123,14 +124,19 @@ fn with_capitals(swap: Swap, written: Str, before: [Token]) -> Text {
     return unicode.upper(swap.prefer)
   }
 
-  needs_capital =
-    is_capitalized(written) and (not is_capitalized(swap.avoid) or ends_sentence(before))
+  needs_capital = if is_capitalized(written) {
+    not is_capitalized(swap.avoid)
+      or sentences.one_starts_after(before, counts_line: written.chars.any(unicode.is_lower))
+  } else {
+    unicode.is_digit(initial(written)) and sentences.one_starts_after(before, counts_line: false)
+  }
+
   if needs_capital { capitalized(swap.prefer) } else { swap.prefer }
 }
 
-pub fn is_capitalized(text: Str) -> Bool {
-  unicode.is_upper(split_opening(text).1.char_list().first() else ' ')
-}
+pub fn is_capitalized(text: Str) -> Bool { unicode.is_upper(initial(text)) }
+
+fn initial(text: Str) -> Char { split_opening(text).1.char_list().first() else ' ' }
 
 // A first capital comes after any apostrophe, quotation mark or bracket, as in "’Til".
 fn split_opening(text: Str) -> (Str, Str) {
@@ -151,14 +157,4 @@ fn capitalized(text: Str) -> Text {
   first = word.char_list().first() else return text
   if word.chars.any(unicode.is_upper) { return text }
   "{opening}{unicode.title_char(first)}{rest[first.utf8_size()..]}"
-}
-
-// A line's end counts too, since it may be that of a heading or of an item in a list.
-pub fn ends_sentence(run: [Token]) -> Bool {
-  for token in reverse run {
-    if token.is_word() { return false }
-    if token.key is "." | "!" | "?" or token.text.has('\n') { return true }
-  }
-
-  true
 }

@@ -1,6 +1,6 @@
 // The words around a match, from which a writer picks the phrase to propose.
 import ../../share/phrases { Match }
-import ../../share/replacements { ends_sentence, is_capitalized }
+import ../../share/replacements { is_capitalized }
 import ../../share/tokens { Token }
 
 const words_each_side = 6
@@ -46,6 +46,16 @@ pub fn around(draft: [Token], place: Match) -> Surroundings {
     words: words[first..min(words.size, center + words_each_side + 1)],
     center: center - first,
   }
+}
+
+// A line's end counts too, since it may be that of a heading or of an item in a list.
+fn ends_sentence(run: [Token]) -> Bool {
+  for token in reverse run {
+    if token.is_word() { return false }
+    if token.key is "." | "!" | "?" or token.text.has('\n') { return true }
+  }
+
+  true
 }
 
 // Returns the signs between the word at `index` and the one before, unless its label has them.
