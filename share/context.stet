@@ -52,12 +52,13 @@ fn ends_line(run: [Token]) -> Bool {
   run.last() is some(gap) and gap.kind == :space and gap.text.has('\n')
 }
 
+const endings: [Str] = ["s", "d", "ll", "re", "ve", "m", "t"]
+
 // The token at `at` is an ending, such as the "re" of "we're". The word before its apostrophe may
 // end in signs, as "U.S." does.
 fn is_joined_ending(draft: [Token], at: Int) -> Bool {
   draft.get(at - 1)?.key == "'"
-    and unicode.split_prefix_where(draft[at].key, unicode.is_word_char).0 is "s" | "d" | "ll" | "re"
-      | "ve" | "m" | "t"
+    and endings.has(unicode.split_prefix_where(draft[at].key, unicode.is_word_char).0)
     and draft[..at - 1].last_where(token => not may_end_name(token))?.is_word() == true
 }
 

@@ -21,9 +21,7 @@ export query me(user: User, db: State) -> Me {
 }
 
 // Unlike `me`, this answers a visitor too.
-export query own_name(user: User?, db: State) -> Text? by anyone {
-  name_of(db, (try user).id)
-}
+export query own_name(user: User?, db: State) -> Text? by anyone { name_of(db, (try user).id) }
 
 // The page calls this twice: the first call mails a code, and the second brings it. Without that, a
 // stranger could take someone's address, and be given their records by editors who go by it. The

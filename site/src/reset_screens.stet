@@ -59,7 +59,9 @@ view SignInButton() {
 
   match @answer {
     some(some(name)) => <SignOutFirst name={name}/>
-    some(none) => <button class="primary" autofocus on.click={router.push("/")}>"Sign in with it"</button>
+    some(none) => <button class="primary" autofocus on.click={router.push("/")}>
+      "Sign in with it"
+    </button>
     none => {}
   }
 }

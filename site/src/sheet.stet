@@ -39,13 +39,11 @@ pub view DraftEditor(stretches: [Passage], selected: Size?, on.caret: Int) {
       value={draft.text}
       on.beforeinput={@selection_before = event.selection}
       on.paste={@selection_before = event.selection}
-      on.input={
-        match event.input_type {
-          "historyUndo" => draft.retrace(value, :undo)
-          "historyRedo" => draft.retrace(value, :redo)
-          else => draft.rewrite(value, @selection_before, caret: event.selection?.1 else value.size)
-        }
-      }
+      on.input={match event.input_type {
+        "historyUndo" => draft.retrace(value, :undo)
+        "historyRedo" => draft.retrace(value, :redo)
+        else => draft.rewrite(value, @selection_before, caret: event.selection?.1 else value.size)
+      }}
       on.keyup={if event.selection is some((start, _)) { on.caret(start) }}
       on.pointerup={if clicked_offset(event) is some(offset) { on.caret(offset) }}
     ></textarea>
