@@ -1,5 +1,7 @@
 # Reviews
 
+Of the bugs below, two are still open: the first review's 5, where marks slip off their words, and the second's 4, where an editor is wrongly told that her text may be lost. The others are fixed, and so is the gap about U+2029.
+
 ## 2027-01-08, at 3d70710
 
 I ran the built server, and used its page in Chromium with real keys and clicks. Unless a case gives its own rule, the list is the common rules. ⏎ is a line break, and ⇥ is a tab.

@@ -284,6 +284,12 @@ test "a table's cell keeps its capital" {
   expect checked.corrected() == draft.replace("Prior", "Earlier") and checked.findings.size == 2
 }
 
+test "the guess goes wrong just as README.md says" {
+  expect cased("at 5 p.m. Internet use fell") == "at 5 p.m. internet use fell"
+  expect cased("on Jan. 1st, says J. ASAP (see\n2) ASAP")
+    == "on Jan. First, says J. As soon as possible (see\n2) As soon as possible"
+}
+
 // What a correction begins, if it comes straight after one of the leads below.
 type Opening = sentence | line | nothing
 
