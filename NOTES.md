@@ -1,9 +1,5 @@
 # Notes
 
-## Open questions
-- **Which match gets the choice, if a pasted revision reads two ways?** She keeps the match in `Manpower is hiring.`, and pastes `Manpower is short. Manpower is hiring. Thanks.` over it all. Nothing has changed before the first match, but the second has her sentence. Today the sentence wins, so that the choice doesn't pass to a match that she has never seen.
-- **Should a tab that indents a line start a sentence?** Today every tab does, though a match may cross such a one. So `needs it⏎⇥ASAP`, in wrapped text with a hanging indent, gets "As soon as possible".
-
 ## Rules that always hold
 
 ### Who may see and do what
