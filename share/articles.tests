@@ -52,6 +52,14 @@ test "an article follows a line's start, a space, an em dash, or a mark that ope
   for before in signs + closers { expect mended("{before}a prior") == "{before}a earlier" }
 }
 
+test "more marks lead in to an article than open a quotation" {
+  checked =
+    Checker(list_of(rules)).check(`He said—"a prior claim", «a prior claim» and ("a prior claim").`)
+  expect checked.findings.map(it => it.waits()) == [false, false, true]
+  expect checked.corrected()
+    == `He said—"an earlier claim", «an earlier claim» and ("a prior claim").`
+}
+
 test "every pair of first letters goes by the rule, in either case" {
   (consonants, letters) = ("bcdfghjklmnpqrstvwxyz", "abcdefghijklmnopqrstuvwxyz".char_list())
   initials = letters.map(it => "{it}") + ["é", "e\u{301}", "ç", "ж", "8", "“", "$"]

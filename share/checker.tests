@@ -243,6 +243,13 @@ test "a match waits if any of it is in a quotation, and is then only changed by 
   expect accepted(checked) == "leave reply “thus, leave, thus” then leave"
 }
 
+test "a quotation goes on past U+2029, as far as a blank line" {
+  opening = "“We lack manpower\u{2029}Our manpower grew.\n\n"
+  checked = Checker(list_of(house_rules)).check("{opening}His manpower fell.")
+  expect checked.findings.map(finding => finding.waits()) == [true, true, false]
+  expect checked.corrected() == "{opening}His staff fell."
+}
+
 // ## A slow, plain model
 // Its words are single letters, of which there are so few that phrases often overlap. One of them
 // is an article, and the others are consonants.

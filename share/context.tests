@@ -115,6 +115,13 @@ test "a rule doesn't match the end of a contraction, unless it has the apostroph
     == "We're late, and THEY’RE sorry. We have written about the chair's claim."
 }
 
+test "a rule finds its word before 'll or 'd, but not before 'm or 't" {
+  checker = Checker(list_of(["I>we", "can>may"]))
+  checked = checker.check("I'll go, and I'm glad that I'd asked, but I can't stay.")
+  expect checked.findings.size == 3
+  expect checked.corrected() == "We'll go, and I'm glad that we'd asked, but we can't stay."
+}
+
 const stems: [Str] = [
   "we", "Été", "1990", "he'd", "co-op", "hr@a.example", "U.S.", "Yahoo!", "C++", "“Jaws”",
   "(Acme Inc.)",

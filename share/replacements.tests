@@ -67,6 +67,12 @@ test "the stop stays before a line's end or an opening word, past any spaces and
   }
 }
 
+test "a tab or U+2029 starts a sentence for a capital, but only a line break keeps the stop" {
+  draft = "Pens, etc.\tASAP\nInk, etc.\u{2029}ASAP\nTape, etc.\nASAP"
+  expect correct(draft, ["etc.>and so on", "ASAP>soon"])
+    == "Pens, and so on\tSoon\nInk, and so on\u{2029}Soon\nTape, and so on.\nSoon"
+}
+
 test "an invisible character straight after the stop is part of the match, and doesn't hide it" {
   expect styled("ink, etc.\u{200b} Then") == "ink, and so on. Then"
 }

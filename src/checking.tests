@@ -1,6 +1,7 @@
-import calls { Edit }
+import calls { Edit, Seen }
 import test_tabs { BrowserTab, css }
 import server/scenarios { TestClient, becomes_true, wait }
+import ../share/word_list { Advice }
 import ./account { joined, sign_in_by_form, signed_in }
 import ./exceptions
 import ./main { play }
@@ -502,6 +503,27 @@ test "a pick doesn't come back with its wording, whether or not her page saw tha
   })
 }
 
+test "a pick outlasts a change to its rule's reason, but only a kept match outlasts the rule" {
+  play(() => {
+    (editor, draft) = (signed_in("admin"), "It had an impact, and an impact.")
+    rule = add_rule(editor, "impact", "effect|result")
+    tab = open_draft(joined("wren"), draft)
+    tab.click("result, match 1")
+    tab.click("Keep as written, match 2")
+
+    reasoned = Advice { ..rule.advice, reason: "It's vague." }
+    _ = editor.send(Server.rules.update(rule.id, Edit.of(rule.advice, reasoned)))
+    expect becomes_true(15s, () => tab.has_text(css("#note-0"), "It's vague."))
+    expect corrected_copy(tab) == "It had a result, and an impact."
+
+    editor.send(Server.rules.remove(Seen.of(editor.send(Server.rules.list())[0])))
+    _ = add_rule(editor, "impact", "effect|result")
+    wait(15s)
+    expect corrected_copy(tab) == draft
+    expect heading(tab) == "2 matches, 1 waiting, 1 kept as written"
+  })
+}
+
 test "an open draft follows a rule that's left with one wording, and then with none" {
   play(() => {
     editor = editor_with_choices()
@@ -687,6 +709,30 @@ test "pasting a revision over the draft leaves a choice with its unchanged sente
     paste_over(tab, "Note: Manpower is short. The impact grew!")
     expect corrected_copy(tab) == "Note: Staff is short. The impact grew!"
     expect tab.texts(css("mark.waiting")) == ["impact"]
+  })
+}
+
+test "for a choice, an abbreviation's stop ends a sentence, and a tab doesn't" {
+  play(() => {
+    _ = editor_with_rules()
+    (draft, revision, expected) = each(
+      (
+        "Hi. Ask Acme Inc. Manpower is hiring. Bye.",
+        "Hello. Ring Apex Inc. Manpower is hiring. Thanks.",
+        "Hello. Ring Apex Inc. Manpower is hiring. Thanks.",
+      ),
+      (
+        "Hi. One\tManpower is hiring. Bye.",
+        "Hello. Two\tManpower is hiring. Thanks.",
+        "Hello. Two\tStaff is hiring. Thanks.",
+      ),
+    )
+
+    tab = joined("wren").open_tab("/")
+    tab.paste("Draft", draft)
+    tab.click("Keep as written, match 1")
+    paste_over(tab, revision)
+    expect corrected_copy(tab) == expected
   })
 }
 

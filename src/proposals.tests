@@ -233,6 +233,29 @@ test "a writer reports a false alarm, and her results change only when it's appr
   })
 }
 
+test "README.md's example goes from the common rules to an approved exception" with test_tabs {
+  play(() => {
+    office = signed_in("admin").open_tab("/")
+    for button in ["Word list", "Start from some common rules", "Add 16 rules"] {
+      office.click(button)
+    }
+
+    tab = open_draft(joined("wren"), "Prior to the merger, Manpower Group was short of manpower.")
+    expect tab.texts(css("aside h2")) == ["3 matches"]
+    expect corrected_copy(tab) == "Before the merger, Staff Group was short of staff."
+    tab.click("False alarm, match 2")
+    expect tab.value("Phrase") == "Manpower Group"
+    tab.click("Send to the editors")
+    wait(15s)
+    expect corrected_copy(tab) == "Before the merger, Staff Group was short of staff."
+
+    office.click(css("nav [href='/review']"))
+    office.click("Approve Manpower Group")
+    expect becomes_true(15s, () => tab.texts(css("aside h2")) == ["2 matches"])
+    expect corrected_copy(tab) == "Before the merger, Manpower Group was short of staff."
+  })
+}
+
 test "the word picker shows the signs between the words" with test_tabs {
   play(() => {
     _ = add_rule(signed_in("admin"), "etc.", "and so on")

@@ -102,3 +102,26 @@ test "whoever resets and signs in, a draft only goes for another writer or after
     }
   })
 }
+
+test "an admin who opens an invitation in her own browser is warned before her draft goes" {
+  play(() => {
+    admin = signed_in("admin")
+    (first, second, since) = (with_draft(admin), admin.open_tab("/people"), checkpoint())
+    second.click("Invite someone")
+    second.type("Their name", "Ivy")
+    second.type("Their email", "ivy@example.com")
+    second.click("Invite")
+    second.visit("/reset#{mailed_code("Ivy", since)}")
+    second.type("Password", "a-password")
+    second.click("Set password")
+    expect second.is_visible(
+      "Admin is signed in on this browser. Going on will sign them out, and clear any draft that they have open."
+    )
+    expect first.value("Draft") == "We hired Manpower."
+
+    second.click("Sign in with it")
+    wait(15s)
+    expect first.is_visible("Create an account") and not first.is_visible("Draft")
+    expect not first.has_text(css("body"), "hired")
+  })
+}

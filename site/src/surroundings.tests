@@ -17,6 +17,13 @@ test "the guess follows capitals through linking words, and stops at punctuation
   expect guess("manpower", "manpower") == "manpower"
 }
 
+test "for a name, any stop or line break starts a sentence, and a label or a tab doesn't" {
+  expect guess("manpower", "Call Acme Inc. Global Manpower today.") == "Manpower"
+  expect guess("manpower", "We rang\nGlobal Manpower today.") == "Manpower"
+  expect guess("manpower", "1) Global Manpower is hiring.") == "Global Manpower"
+  expect guess("manpower", "We rang\tGlobal Manpower today.") == "Global Manpower"
+}
+
 test "a press takes in the words up to it, and a second press leaves that one out" {
   nearby = near("h", "a b c d e f g h i, j k l m n o p")
   expect nearby.words.map(word => word.text).join("") == "bcdefghijklmn"
