@@ -2,7 +2,8 @@
 // limits.
 import unicode
 import ./dividers { is_divider }
-import ./replacements { is_capitalized }
+import ./letters { first_char, has_small_letter, is_capitalized }
+import ./punctuation
 import ./tokens { Token }
 
 // The token at `at` is an article for the word that comes two tokens on, past its spaces.
@@ -16,24 +17,14 @@ pub fn is_at(draft: [Token], at: Int) -> Bool {
     and draft[at + 1].kind == :space
     and not is_divider(draft[at + 1])
     and (not draft[at + 1].text.has('\n') or unicode.is_lower(first_char(draft[at + 2].text)))
-    and leads_in(draft[..at])
+    and may_have_article_after(draft[..at])
 }
 
-// An empty key is that of an invisible character at the draft's start. A curly mark goes by its
-// text, since it has a straight one's key.
-fn leads_in(before: [Token]) -> Bool {
-  last = before.last() else return true
-  if last.is_gap() or last.key is "" | "—" | "(" | "[" | "\{" | "<" { return true }
-  match first_char(last.text) {
-    '“' | '‘' | '„' | '‚' | '«' | '‹' => true
-    '"' | '\'' => not ends_phrase(before[..before.size - 1])
-    else => false
-  }
-}
-
-fn ends_phrase(run: [Token]) -> Bool {
-  last = run.last() else return false
-  last.is_word() or last.key is "." | "," | "!" | "?" | ")" | "]" | "}"
+// After anything else, the letter is part of something longer, as in "n/a" or "type-a".
+fn may_have_article_after(run: [Token]) -> Bool {
+  punctuation.ends_in_space_or_bracket(run)
+    or run.last()?.key == "—"
+    or punctuation.ends_in_opening_mark(run)
 }
 
 // Returns what the article becomes when the match, as `written`, is corrected, or none if it stays.
@@ -69,7 +60,3 @@ fn initial_of(text: Str) -> Initial {
     else => :other
   }
 }
-
-fn first_char(text: Str) -> Char { text.char_list().first() else ' ' }
-
-fn has_small_letter(text: Str) -> Bool { text.chars.any(unicode.is_lower) }

@@ -4,8 +4,9 @@ import ./addresses
 import ./articles
 import ./dividers { is_divider }
 import ./ellipses
+import ./letters { is_capitalized, joins_initials }
 import ./phrases { Match }
-import ./replacements { is_capitalized }
+import ./punctuation { is_closing_bracket }
 import ./tokens { Token }
 
 pub type Context { pub readonly draft: [Token], continues_address: List<Bool> }
@@ -63,7 +64,9 @@ fn is_joined_ending(draft: [Token], at: Int) -> Bool {
 }
 
 fn may_end_name(token: Token) -> Bool {
-  token.key is "." | "!" | "?" | ")" | "]" | "}" | "\"" | "%" | "+" | "#" or token.text is "®" | "™"
+  token.key is "." | "!" | "?" | "\"" | "%" | "+" | "#"
+    or is_closing_bracket(token)
+    or token.text is "®" | "™"
 }
 
 // The match has some of the single letters that are joined by stops, and not the rest.
@@ -71,17 +74,6 @@ fn cuts_initials(draft: [Token], place: Match) -> Bool {
   [place.start - 1, place.start, place.end - 1, place.end].any(stop => {
     joins_initials(draft, stop) and place.has(stop - 1) != place.has(stop + 1)
   })
-}
-
-pub fn joins_initials(draft: [Token], at: Int) -> Bool {
-  0 < at < draft.size - 1
-    and draft[at].key == "."
-    and is_letter(draft[at - 1])
-    and is_letter(draft[at + 1])
-}
-
-pub fn is_letter(token: Token) -> Bool {
-  token.text.chars.any(unicode.is_letter) and tokens.length(token.text) == 1
 }
 
 // Such a match could take the dots that an abbreviation before it has to leave.

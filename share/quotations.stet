@@ -1,5 +1,6 @@
 // Guesses which parts of a draft are someone else's words. README.md gives the limits.
 import ./phrases { Match }
+import ./punctuation { ends_in_space_or_bracket }
 import ./tokens { Token }
 
 // Says, for each token, whether it's in a quotation.
@@ -31,17 +32,12 @@ spec fn is_quoted(draft: [Token], at: Int) -> Bool {
   }
 }
 
-// These go by a mark's text, since curly marks have a straight one's key.
+// Fewer marks open a quotation than may come before an article (punctuation.ends_in_opening_mark).
 fn opens(draft: [Token], at: Int) -> Bool {
-  draft[at].text.starts_with("“") or (draft[at].text.starts_with("\"") and leads_in(draft[..at]))
+  draft[at].text.starts_with("“")
+    or (draft[at].text.starts_with("\"") and ends_in_space_or_bracket(draft[..at]))
 }
 
 fn closes(draft: [Token], at: Int) -> Bool {
   draft[at].text.starts_with("”") or (draft[at].text.starts_with("\"") and not opens(draft, at))
-}
-
-// An empty key is that of an invisible character at the draft's start.
-fn leads_in(before: [Token]) -> Bool {
-  last = before.last() else return true
-  last.is_gap() or last.key is "" | "(" | "[" | "\{" | "<"
 }

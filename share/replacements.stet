@@ -1,7 +1,9 @@
 // Fits a rule's recommended wording into the place of a match.
 import unicode
 import ./ellipses
+import ./letters { capitalized, first_char, is_all_capitals, is_capitalized, last_char }
 import ./phrases { Match }
+import ./punctuation { is_quotation_mark }
 import ./sentences
 import ./tokens { Token }
 
@@ -49,10 +51,9 @@ pub fn fitted(swap: Swap, draft: [Token], place: Match, source: Source, touching
 
   // A word that replaces a sign needs room, as when "5%" becomes "5 per cent".
   follows_word = before.last()?.is_word() == true
-    or touching.any(offer => unicode.is_word_char(offer.char_list().last() else ' '))
-  chars = wording.char_list()
-  opening = gap(follows_word, chars.first())
-  closing = gap(after.first()?.is_word() == true, chars.last())
+    or touching.any(offer => unicode.is_word_char(last_char(offer)))
+  opening = gap(follows_word, first_char(wording))
+  closing = gap(after.first()?.is_word() == true, last_char(wording))
   "{opening}{wording}{closing}"
 }
 
@@ -86,8 +87,8 @@ pub fn reads_as_advised(swap: Swap, draft: [Token], place: Match, ending: Str) -
   tokens.are_spelled_alike(with_capitals(swap, written, draft[..place.start]) + ending, written)
 }
 
-fn gap(touches_word: Bool, edge: Char?) -> Literal {
-  if touches_word and unicode.is_word_char(edge else ' ') { " " } else { "" }
+fn gap(touches_word: Bool, edge: Char) -> Literal {
+  if touches_word and unicode.is_word_char(edge) { " " } else { "" }
 }
 
 // After an abbreviation, only these are taken to open a sentence. Another word may have its capital
@@ -102,11 +103,6 @@ fn needs_stop_before(rest: [Token], source: Source) -> Bool {
   }
 
   source == :prose
-}
-
-// A curly quote has a straight one's key.
-fn is_quotation_mark(token: Token) -> Bool {
-  token.key is "\"" | "'" | "«" | "»" | "‹" | "›" | "„" | "‚"
 }
 
 // "I'm" is one token, where the other endings are split from their words.
@@ -126,35 +122,10 @@ fn with_capitals(swap: Swap, written: Str, before: [Token]) -> Text {
 
   needs_capital = if is_capitalized(written) {
     not is_capitalized(swap.avoid)
-      or sentences.one_starts_after(before, counts_line: written.chars.any(unicode.is_lower))
+      or sentences.one_starts_after(before, counts_line: letters.has_small_letter(written))
   } else {
-    unicode.is_digit(initial(written)) and sentences.one_starts_after(before, counts_line: false)
+    letters.begins_with_digit(written) and sentences.one_starts_after(before, counts_line: false)
   }
 
   if needs_capital { capitalized(swap.prefer) } else { swap.prefer }
-}
-
-pub fn is_capitalized(text: Str) -> Bool { unicode.is_upper(initial(text)) }
-
-fn initial(text: Str) -> Char { split_opening(text).1.char_list().first() else ' ' }
-
-// A first capital comes after any apostrophe, quotation mark or bracket, as in "’Til".
-fn split_opening(text: Str) -> (Str, Str) {
-  unicode.split_prefix_where(
-    text,
-    char => char is '\'' | '‘' | '’' | '"' | '“' | '„' | '«' | '(' | '[',
-  )
-}
-
-fn is_all_capitals(text: Str) -> Bool {
-  text.char_list().count(unicode.is_upper) > 1 and not text.chars.any(unicode.is_lower)
-}
-
-// A word with a capital inside it, such as "iPhone", stays as it is.
-fn capitalized(text: Str) -> Text {
-  (opening, rest) = split_opening(text)
-  word = unicode.split_prefix_where(rest, unicode.is_word_char).0
-  first = word.char_list().first() else return text
-  if word.chars.any(unicode.is_upper) { return text }
-  "{opening}{unicode.title_char(first)}{rest[first.utf8_size()..]}"
 }

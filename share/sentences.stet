@@ -1,8 +1,9 @@
 // Guesses where a sentence starts, so that a correction gets its capital. README.md gives the
 // limits.
 import unicode
-import ./context { is_letter, joins_initials }
 import ./dividers { ends_paragraph }
+import ./letters { is_single_letter, joins_initials }
+import ./punctuation { is_blank, is_closing_bracket, is_opening_bracket }
 import ./tokens { Token }
 
 const abbreviations: [Str] = ["Inc", "Ltd", "Corp", "Co", "approx", "vs"]
@@ -18,7 +19,7 @@ pub fn one_starts_after(run: [Token], counts_line: Bool) -> Bool {
         or token.text.has('\t')
         or ends_paragraph(token)
         or (counts_line and token.text.has('\n'))
-        or (token.key is ")" | "]" | "}" and ends_in_item_label(run[..at])) {
+        or (is_closing_bracket(token) and ends_in_item_label(run[..at])) {
       return true
     }
   }
@@ -35,8 +36,8 @@ fn ends_abbreviation(run: [Token], stop: Int) -> Bool {
 // The run's last line has just a number or a single letter, perhaps after an opening bracket.
 fn ends_in_item_label(run: [Token]) -> Bool {
   label = run.last() else return false
-  if not is_number(label) and not is_letter(label) { return false }
-  has_bracket = run.get(run.size - 2)?.key is some("(" | "[" | "\{")
+  if not is_number(label) and not is_single_letter(label) { return false }
+  has_bracket = run.get(run.size - 2) is some(token) and is_opening_bracket(token)
   ends_in_line_start(run[..run.size - if has_bracket { 2 } else { 1 }])
 }
 
@@ -44,11 +45,10 @@ fn is_number(token: Token) -> Bool {
   token.kind == :word and token.key.chars.all(char => unicode.is_digit(char) or char == '.')
 }
 
-// An empty key is that of an invisible character at the draft's start.
 fn ends_in_line_start(run: [Token]) -> Bool {
   for token in reverse run {
     if token.text.has('\n') or ends_paragraph(token) { return true }
-    if not token.is_gap() and token.key != "" { return false }
+    if not is_blank(token) { return false }
   }
 
   true

@@ -1,6 +1,6 @@
 // The words around a match, from which a writer picks the phrase to propose.
+import ../../share/letters { is_capitalized }
 import ../../share/phrases { Match }
-import ../../share/replacements { is_capitalized }
 import ../../share/tokens { Token }
 
 const words_each_side = 6
