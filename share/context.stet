@@ -53,6 +53,8 @@ fn ends_line(run: [Token]) -> Bool {
   run.last() is some(gap) and gap.kind == :space and gap.text.has('\n')
 }
 
+// These are the five that tokens.stet splits from a word, and "m" and "t", which it doesn't. Those
+// two are still tokens of their own after a sign, or where the apostrophe is a ‘, as in "can‘t".
 const endings: [Str] = ["s", "d", "ll", "re", "ve", "m", "t"]
 
 // The token at `at` is an ending, such as the "re" of "we're". The word before its apostrophe may

@@ -148,7 +148,9 @@ fn continues_word(chars: [Char], at: Int) -> Bool {
 }
 
 // An ending that can follow any word is split off, so that a rule for "chairman" finds
-// "chairman's", and an exception for "Manpower Group" protects "Manpower Group'll".
+// "chairman's", and an exception for "Manpower Group" protects "Manpower Group'll". The "m" of
+// "I'm" and the "t" of "can't" only go with certain words, so they stay part of those. context.stet
+// lists all seven.
 fn starts_with_ending(rest: [Char]) -> Bool {
   size = run_size(rest, unicode.is_word_char)
   ["s", "d", "ll", "re", "ve"].any(ending => ending.size == size and starts_with(rest, ending))
