@@ -3,7 +3,6 @@ import unicode
 import ./ellipses
 import ./letters { capitalized, first_char, is_all_capitals, is_capitalized, last_char }
 import ./phrases { Match }
-import ./punctuation { is_quotation_mark }
 import ./sentences
 import ./tokens { Token }
 
@@ -41,7 +40,7 @@ pub fn fitted(swap: Swap, draft: [Token], place: Match, source: Source, touching
     if drops_stop { wording.add(".") }
   } else if drops_stop
       and not ellipses.ends_in_three_dots(draft[place.start..place.end])
-      and needs_stop_before(after, source) {
+      and sentences.ends_for_stop(after, counts_end: source == :prose) {
     if not tokens.are_spelled_alike("{wording}.", written) {
       wording.add(".")
     } else if source == :prose {
@@ -91,26 +90,6 @@ fn gap(touches_word: Bool, edge: Char) -> Literal {
   if touches_word and unicode.is_word_char(edge) { " " } else { "" }
 }
 
-// After an abbreviation, only these are taken to open a sentence. Another word may have its capital
-// as a name, as in "Dr. Lee" or "e.g. Monday".
-const opening_words = "a an and but he i if in it she that the then there these they this we you"
-
-// Says whether an abbreviation's full stop also ends its sentence, going by what comes after it.
-fn needs_stop_before(rest: [Token], source: Source) -> Bool {
-  for token in rest {
-    if token.text.has('\n') { return true }
-    if not token.is_gap() and not is_quotation_mark(token) { return opens_sentence(token) }
-  }
-
-  source == :prose
-}
-
-// "I'm" is one token, where the other endings are split from their words.
-fn opens_sentence(token: Token) -> Bool {
-  if not is_capitalized(token.text) { return false }
-  token.key == "i'm" or opening_words.split(' ').list().has(token.key)
-}
-
 // Capitals that the writer added are carried over. Those that are in the rule's own wording, as in
 // "ASAP", are carried over only to start a sentence. A digit can't show one, so there it's added.
 fn with_capitals(swap: Swap, written: Str, before: [Token]) -> Text {
@@ -122,9 +101,9 @@ fn with_capitals(swap: Swap, written: Str, before: [Token]) -> Text {
 
   needs_capital = if is_capitalized(written) {
     not is_capitalized(swap.avoid)
-      or sentences.one_starts_after(before, counts_line: letters.has_small_letter(written))
+      or sentences.starts_for_capital(before, counts_line: letters.has_small_letter(written))
   } else {
-    letters.begins_with_digit(written) and sentences.one_starts_after(before, counts_line: false)
+    letters.begins_with_digit(written) and sentences.starts_for_capital(before, counts_line: false)
   }
 
   if needs_capital { capitalized(swap.prefer) } else { swap.prefer }

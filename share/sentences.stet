@@ -1,16 +1,25 @@
-// Guesses where a sentence starts, so that a correction gets its capital. README.md gives the
-// limits.
+// The four guesses at where a sentence starts or ends. The text can't settle that, and a mistake
+// costs something different in each job, so they differ on purpose. README.md gives their limits.
+// The last three columns say whether each takes that for a sentence's end.
+//
+//   Guess               Decides                         "Inc."                 Line break  Tab
+//   starts_for_capital  a correction's first capital    no                     sometimes   yes
+//   ends_for_stop       an abbreviation's full stop     before "The" and such  yes         no
+//   starts_for_name     what "False alarm" suggests     yes                    yes         no
+//   is_edge_for_choice  a choice's place in a revision  yes                    yes         no
 import unicode
 import ./dividers { ends_paragraph }
-import ./letters { is_single_letter, joins_initials }
-import ./punctuation { is_blank, is_closing_bracket, is_opening_bracket }
+import ./letters { is_capitalized, is_single_letter, joins_initials }
+import ./punctuation { is_blank, is_closing_bracket, is_opening_bracket, is_quotation_mark }
 import ./tokens { Token }
+
+// ## For a capital
 
 const abbreviations: [Str] = ["Inc", "Ltd", "Corp", "Co", "approx", "vs"]
 
-// A line's end may be that of a heading or of an item in a list, or the line may only be wrapped.
-// `counts_line` says which to assume.
-pub fn one_starts_after(run: [Token], counts_line: Bool) -> Bool {
+// Says whether a sentence starts after the run. A line's end may be that of a heading or of an item
+// in a list, or the line may only be wrapped. `counts_line` says which to assume.
+pub fn starts_for_capital(run: [Token], counts_line: Bool) -> Bool {
   for at, token in reverse run {
     if token.is_word() { return false }
     if token.key is "!" | "?"
@@ -53,3 +62,45 @@ fn ends_in_line_start(run: [Token]) -> Bool {
 
   true
 }
+
+// ## For a full stop
+
+// After an abbreviation, only these are taken to open a sentence. Another word may have its capital
+// as a name, as in "Dr. Lee" or "e.g. Monday".
+const opening_words = "a an and but he i if in it she that the then there these they this we you"
+
+// Says whether an abbreviation's full stop also ends its sentence, going by what comes after it.
+// `counts_end` says whether the end of the text is the end of a sentence.
+pub fn ends_for_stop(rest: [Token], counts_end: Bool) -> Bool {
+  for token in rest {
+    if token.text.has('\n') { return true }
+    if not token.is_gap() and not is_quotation_mark(token) { return is_opening_word(token) }
+  }
+
+  counts_end
+}
+
+// "I'm" is one token, where the other endings are split from their words.
+fn is_opening_word(token: Token) -> Bool {
+  if not is_capitalized(token.text) { return false }
+  token.key == "i'm" or opening_words.split(' ').list().has(token.key)
+}
+
+// ## For a name
+
+// Says whether a sentence starts after the run, so that a capital there is no sign of a name. A
+// line's end counts too, since it may be that of a heading or of an item in a list.
+pub fn starts_for_name(run: [Token]) -> Bool {
+  for token in reverse run {
+    if token.is_word() { return false }
+    if token.key is "." | "!" | "?" or token.text.has('\n') { return true }
+  }
+
+  true
+}
+
+// ## For a choice
+
+// Here a sentence is only text to look for in a revised draft, so it needn't be a real one. A short
+// one is the likelier to be unchanged.
+pub fn is_edge_for_choice(char: Char) -> Bool { char is '.' | '!' | '?' | '\n' }

@@ -1,5 +1,6 @@
 // Follows places in a text as it's edited.
 import unicode
+import ../../share/sentences { is_edge_for_choice }
 
 // The bytes from `start` up to `end`.
 pub data Span { start: Int, end: Int }
@@ -66,8 +67,8 @@ fn Revision.place_of(self, span: Span) -> Span? {
 
 // This is a guess, and README.md gives its limits.
 fn Revision.place_by_sentence(self, span: Span) -> Span? {
-  lead = unicode.split_suffix_where(@before[..span.start], char => not ends_sentence(char)).1
-  rest = unicode.split_prefix_where(@before[span.end..], char => not ends_sentence(char)).0
+  lead = unicode.split_suffix_where(@before[..span.start], char => not is_edge_for_choice(char)).1
+  rest = unicode.split_prefix_where(@before[span.end..], char => not is_edge_for_choice(char)).0
   start = span.start - past_spaces(lead).size
   sentence = @before[start..span.end + up_to_spaces(rest).size]
   if only_start(@before, sentence) is none { return none }
@@ -80,8 +81,8 @@ fn only_start(text: Str, sentence: Str) -> Int? {
   while text.bytes[at..].find_bytes(sentence) is some(distance) {
     at += distance
     (lead, rest) = (up_to_spaces(text[..at]), past_spaces(text[at + sentence.size..]))
-    if (lead.is_empty() or ends_sentence(Char(lead[lead.size - 1])))
-        and (rest.is_empty() or ends_sentence(Char(rest[0]))) {
+    if (lead.is_empty() or is_edge_for_choice(Char(lead[lead.size - 1])))
+        and (rest.is_empty() or is_edge_for_choice(Char(rest[0]))) {
       if found is not none { return none }
       found = at
     }
@@ -91,8 +92,6 @@ fn only_start(text: Str, sentence: Str) -> Int? {
 
   found
 }
-
-fn ends_sentence(char: Char) -> Bool { char is '.' | '!' | '?' | '\n' }
 
 fn past_spaces(text: Str) -> Str { unicode.split_prefix_where(text, is_space).1 }
 fn up_to_spaces(text: Str) -> Str { unicode.split_suffix_where(text, is_space).0 }

@@ -1,6 +1,7 @@
 // The words around a match, from which a writer picks the phrase to propose.
 import ../../share/letters { is_capitalized }
 import ../../share/phrases { Match }
+import ../../share/sentences
 import ../../share/tokens { Token }
 
 const words_each_side = 6
@@ -32,7 +33,7 @@ pub fn around(draft: [Token], place: Match) -> Surroundings {
     if at == place.start or draft[at].is_word() {
       if at == place.start { center = words.size }
       text = tokens.join(draft[at..end])
-      words.push(Word { joint, text, starts_sentence: ends_sentence(draft[..at]) })
+      words.push(Word { joint, text, starts_sentence: sentences.starts_for_name(draft[..at]) })
       joint = ""
     } else {
       joint.add(draft[at].text)
@@ -46,16 +47,6 @@ pub fn around(draft: [Token], place: Match) -> Surroundings {
     words: words[first..min(words.size, center + words_each_side + 1)],
     center: center - first,
   }
-}
-
-// A line's end counts too, since it may be that of a heading or of an item in a list.
-fn ends_sentence(run: [Token]) -> Bool {
-  for token in reverse run {
-    if token.is_word() { return false }
-    if token.key is "." | "!" | "?" or token.text.has('\n') { return true }
-  }
-
-  true
 }
 
 // Returns the signs between the word at `index` and the one before, unless its label has them.
