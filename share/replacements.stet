@@ -31,30 +31,81 @@ pub fn fitted(swap: Swap, draft: [Token], place: Match, source: Source, touching
 
   (before, after) = (draft[..place.start], draft[place.end..])
   written = tokens.join(draft[place.start..place.end])
-  var wording = with_capitals(swap, written, before)
-  if tokens.are_spelled_alike(wording, written) { return none }
+  cased = with_capitals(swap, written, before)
+  if tokens.are_spelled_alike(cased, written) { return none }
 
-  drops_stop = draft[place.end - 1].key == "." and not wording.ends_with(".")
-  if ellipses.starts_at(draft, place.end - 1) {
-    if tokens.are_spelled_alike("{wording}.", written) { return none }
-    if drops_stop { wording.add(".") }
-  } else if drops_stop
-      and not ellipses.ends_in_three_dots(draft[place.start..place.end])
-      and sentences.ends_for_stop(after, counts_end: source == :prose) {
-    if not tokens.are_spelled_alike("{wording}.", written) {
-      wording.add(".")
-    } else if source == :prose {
-      return none  // A phrase is still reported, so that editors see every rule that it breaks.
-    }
+  stopped = if ellipses.starts_at(draft, place.end - 1) {
+    try with_first_dot(cased, written)
+  } else {
+    try with_full_stop(cased, written, draft[place.start..place.end], after, source)
   }
 
-  // A word that replaces a sign needs room, as when "5%" becomes "5 per cent".
+  with_spaces(stopped, before, after, touching)
+}
+
+// Capitals that the writer added are carried over. Those that are in the rule's own wording, as in
+// "ASAP", are carried over only to start a sentence. A digit can't show one, so there it's added.
+fn with_capitals(swap: Swap, written: Str, before: [Token]) -> Text {
+  claim is_casing_of(result, swap.prefer)
+
+  if is_all_capitals(written) and not is_all_capitals(swap.avoid) {
+    return unicode.upper(swap.prefer)
+  }
+
+  needs_capital = if is_capitalized(written) {
+    not is_capitalized(swap.avoid)
+      or sentences.starts_for_capital(before, counts_line: letters.has_small_letter(written))
+  } else {
+    letters.begins_with_digit(written) and sentences.starts_for_capital(before, counts_line: false)
+  }
+
+  if needs_capital { capitalized(swap.prefer) } else { swap.prefer }
+}
+
+// For a match that ends in the first dot of an ellipsis, which has to stay. Returns none if that
+// dot is all that the wording would change.
+fn with_first_dot(take wording: Text, written: Str) -> Text? {
+  if is_written_with_stop(wording, written) { return none }
+  if wording.ends_with(".") { wording } else { "{wording}." }
+}
+
+// Puts back an abbreviation's stop if it also ends the sentence. Returns none if that's what she
+// wrote, though a phrase is still reported, so that editors see every rule that it breaks.
+fn with_full_stop(
+  take wording: Text,
+  written: Str,
+  matched: [Token],
+  after: [Token],
+  source: Source,
+) -> Text? {
+  needs_stop = matched.last()?.key == "."
+    and not wording.ends_with(".")
+    and not ellipses.ends_in_three_dots(matched)
+    and sentences.ends_for_stop(after, counts_end: source == :prose)
+
+  if not needs_stop { return wording }
+  if not is_written_with_stop(wording, written) { return "{wording}." }
+  if source == :prose { none } else { wording }
+}
+
+fn is_written_with_stop(wording: Str, written: Str) -> Bool {
+  tokens.are_spelled_alike("{wording}.", written)
+}
+
+// A word that replaces a sign needs room, as when "5%" becomes "5 per cent".
+fn with_spaces(wording: Str, before: [Token], after: [Token], touching: [Text]) -> Text {
   follows_word = before.last()?.is_word() == true
     or touching.any(offer => unicode.is_word_char(last_char(offer)))
   opening = gap(follows_word, first_char(wording))
   closing = gap(after.first()?.is_word() == true, last_char(wording))
   "{opening}{wording}{closing}"
 }
+
+fn gap(touches_word: Bool, edge: Char) -> Literal {
+  if touches_word and unicode.is_word_char(edge) { " " } else { "" }
+}
+
+// ## What the claims say
 
 // It differs from `prefer` at most by its capitals, a full stop, and a space on each side.
 pub spec fn is_fitting_of(replacement: Str, prefer: Str) -> Bool {
@@ -84,27 +135,4 @@ pub fn reads_as_advised(swap: Swap, draft: [Token], place: Match, ending: Str) -
   if place.end > draft.size { return false }
   written = tokens.join(draft[place.start..place.end])
   tokens.are_spelled_alike(with_capitals(swap, written, draft[..place.start]) + ending, written)
-}
-
-fn gap(touches_word: Bool, edge: Char) -> Literal {
-  if touches_word and unicode.is_word_char(edge) { " " } else { "" }
-}
-
-// Capitals that the writer added are carried over. Those that are in the rule's own wording, as in
-// "ASAP", are carried over only to start a sentence. A digit can't show one, so there it's added.
-fn with_capitals(swap: Swap, written: Str, before: [Token]) -> Text {
-  claim is_casing_of(result, swap.prefer)
-
-  if is_all_capitals(written) and not is_all_capitals(swap.avoid) {
-    return unicode.upper(swap.prefer)
-  }
-
-  needs_capital = if is_capitalized(written) {
-    not is_capitalized(swap.avoid)
-      or sentences.starts_for_capital(before, counts_line: letters.has_small_letter(written))
-  } else {
-    letters.begins_with_digit(written) and sentences.starts_for_capital(before, counts_line: false)
-  }
-
-  if needs_capital { capitalized(swap.prefer) } else { swap.prefer }
 }
