@@ -29,6 +29,7 @@ pub fn Checker.new(list: WordList) -> Checker {
   claim result.rules == list.rules
   claim result.wordings.all == list.rules.map(rule => tokens.keys(rule.advice.avoid))
   claim result.exceptions.plain.all == list.exceptions.map(it => tokens.keys(it.phrase))
+  claim result.exceptions.plain.lengths == list.exceptions.map(it => tokens.length(it.phrase))
   claim result.exceptions.footnoted
     == list.exceptions.map(it => protection.footnoted_keys(it.phrase))
 
@@ -43,27 +44,10 @@ pub fn Checker.new(list: WordList) -> Checker {
 pub fn Checker.check(self, text: Str, source: Source = :prose) -> Report {
   claim tokens.text_of(result.draft) == text
 
-  // No finding touches an exception, with or without a footnote, and nor does its article.
-  claim every phrase in @exceptions.plain.all {
-    every start: Size {
-      if phrases.occurs_at(result.draft.map(token => token.key), start, phrase)
-          and phrase.size > 0 {
-        every finding in result.findings { finding.is_clear_of(start, start + phrase.size) }
-      }
-    }
-  }
-
-  claim every phrase in @exceptions.footnoted {
-    every start: Size {
-      if protection.occurs_footnoted_at(result.draft.map(token => token.key), start, phrase) {
-        every finding in result.findings { finding.is_clear_of(start, start + phrase.size) }
-      }
-    }
-  }
-
-  claim every found: Match {
-    if @exceptions.is_wrapped_match(result.draft, found) {
-      every finding in result.findings { finding.is_clear_of(found.start, found.end) }
+  // No finding touches an exception, and nor does its article.
+  claim every place: Match {
+    if @exceptions.holds_at(result.draft, place) {
+      every finding in result.findings { finding.is_clear_of(place.start, place.end) }
     }
   }
 

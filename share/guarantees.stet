@@ -28,61 +28,9 @@ spec fn Checker.is_longest(self, setting: Context, keys: [Text], found: Match) -
   }
 }
 
-// Wherever an exception's phrase occurs in a draft, the corrected copy has those tokens just as
-// they were written, whatever the rules are and whatever the writer has picked or kept.
+// Wherever an exception holds in a draft, the corrected copy has those tokens just as they were
+// written, whatever the rules are and whatever the writer has picked or kept.
 pub proof fn exceptions_are_never_altered(
-  list: WordList,
-  text: Str,
-  choices: Choices,
-  index: Size,
-  start: Size,
-) {
-  require index < list.exceptions.size
-
-  claim if tokens.keys(list.exceptions[index].phrase) returns phrase
-      and Checker(list) returns checker
-      and checker.check(text) returns checked
-      and checked.corrected_tokens(choices) returns corrected
-      and phrases.occurs_at(checked.draft.map(token => token.key), start, phrase) {
-    every at in start..start + phrase.size { corrected[at] == checked.draft[at].text }
-      and checked.leaves_alone(text, choices, start, start + phrase.size)
-  }
-
-  if tokens.keys(list.exceptions[index].phrase) returns phrase
-      and Checker(list) returns checker
-      and checker.check(text) returns checked {
-    report.only_matches_change(checked, text, choices, start, start + phrase.size)
-  }
-}
-
-// The same holds where it has a footnote's number.
-pub proof fn footnoted_exceptions_are_never_altered(
-  list: WordList,
-  text: Str,
-  choices: Choices,
-  index: Size,
-  start: Size,
-) {
-  require index < list.exceptions.size
-
-  claim if protection.footnoted_keys(list.exceptions[index].phrase) returns phrase
-      and Checker(list) returns checker
-      and checker.check(text) returns checked
-      and checked.corrected_tokens(choices) returns corrected
-      and protection.occurs_footnoted_at(checked.draft.map(token => token.key), start, phrase) {
-    every at in start..start + phrase.size { corrected[at] == checked.draft[at].text }
-      and checked.leaves_alone(text, choices, start, start + phrase.size)
-  }
-
-  if protection.footnoted_keys(list.exceptions[index].phrase) returns phrase
-      and Checker(list) returns checker
-      and checker.check(text) returns checked {
-    report.only_matches_change(checked, text, choices, start, start + phrase.size)
-  }
-}
-
-// And it holds where a line is wrapped at a space that follows one of its hyphens.
-pub proof fn wrapped_exceptions_are_never_altered(
   checker: Checker,
   text: Str,
   choices: Choices,
@@ -90,13 +38,32 @@ pub proof fn wrapped_exceptions_are_never_altered(
 ) {
   claim if checker.check(text) returns checked
       and checked.corrected_tokens(choices) returns corrected
-      and checker.exceptions.is_wrapped_match(checked.draft, place) {
+      and checker.exceptions.holds_at(checked.draft, place) {
     every at in place.start..place.end { corrected[at] == checked.draft[at].text }
       and checked.leaves_alone(text, choices, place.start, place.end)
   }
 
   if checker.check(text) returns checked {
     report.only_matches_change(checked, text, choices, place.start, place.end)
+  }
+}
+
+// Each exception in the list does hold wherever its phrase occurs, with a footnote's number or
+// without. Otherwise the proof above could be about no place at all.
+pub proof fn listed_exceptions_hold(list: WordList, draft: [Token], place: Match) {
+  require place.phrase < list.exceptions.size
+
+  spec phrase = list.exceptions[place.phrase].phrase
+  spec keys = draft.map(token => token.key)
+  spec size = place.end - place.start
+  claim if Checker(list) returns checker
+      and tokens.keys(phrase) returns plain
+      and protection.footnoted_keys(phrase) returns footnoted
+      and place.length == tokens.length(phrase) {
+    is_plain = size == plain.size and phrases.occurs_at(keys, place.start, plain)
+    is_footnoted =
+      size == footnoted.size and protection.occurs_footnoted_at(keys, place.start, footnoted)
+    if is_plain or is_footnoted { checker.exceptions.holds_at(draft, place) }
   }
 }
 

@@ -19,6 +19,7 @@ pub type Exceptions {
 
 pub fn Exceptions.new(texts: [Text]) -> Exceptions {
   claim result.plain.all == texts.map(text => tokens.keys(text))
+  claim result.plain.lengths == texts.map(text => tokens.length(text))
   claim result.footnoted == texts.map(text => footnoted_keys(text))
 
   footnoted = texts.map(text => footnoted_keys(text))
@@ -54,6 +55,7 @@ pub fn occurs_footnoted_at(keys: [Text], start: Int, phrase: [Text]) -> Bool {
     and phrases.occurs_at(keys, start, phrase[..last])
 }
 
+// There are three ways: as the phrase is, with a footnote, or wrapped after a hyphen.
 pub spec fn Exceptions.holds_at(self, draft: [Token], found: Match) -> Bool {
   @is_match(draft.map(token => token.key), found) or @is_wrapped_match(draft, found)
 }
