@@ -3,8 +3,12 @@
 import unicode
 import ./dividers { is_divider }
 import ./letters { first_char, has_small_letter, is_capitalized }
+import ./phrases { Match }
 import ./punctuation
 import ./tokens { Token }
+
+// Where this match's article is, if it has one. All the white space between them is one token.
+pub fn position_before(place: Match) -> Int { place.start - 2 }
 
 // The token at `at` is an article for the word that comes two tokens on, past its spaces.
 pub fn is_at(draft: [Token], at: Int) -> Bool {

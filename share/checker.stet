@@ -75,14 +75,14 @@ pub fn Checker.check(self, text: Str, source: Source = :prose) -> Report {
   draft = tokens.split(text)
   keys = draft.map(token => token.key)
   protected = @exceptions.places_in(draft)
-  setting = Context(draft)
-  findings = @findings_at(setting, @winning_matches(setting, keys, protected), protected, source)
+  context = Context(draft)
+  findings = @findings_at(context, @winning_matches(context, keys, protected), protected, source)
   Report(draft, findings, protected)
 }
 
 fn Checker.findings_at(
   self,
-  setting: Context,
+  context: Context,
   winners: [Match],
   protected: [Match],
   source: Source,
@@ -91,31 +91,31 @@ fn Checker.findings_at(
     every earlier in 0..later { winners[earlier].end <= winners[later].start }
   }
 
-  claim report.are_in_order(result, setting.draft.size)
+  claim report.are_in_order(result, context.draft.size)
   claim every finding in result {
     winners.has(finding.place)
-      and @is_right(setting.draft, finding)
-      and has_its_article(setting, finding, protected, result)
+      and @is_right(context.draft, finding)
+      and has_its_article(context, finding, protected, result)
   }
 
   claim every place in winners {
-    result.any(finding => finding.place == place) or @needs_no_change(setting.draft, place, source)
+    result.any(finding => finding.place == place) or @needs_no_change(context.draft, place, source)
   }
 
-  draft = setting.draft
+  draft = context.draft
   quoted = quotations.covered(draft)
   var findings = List<Finding>()
   for done, place in winners {
     invariant report.are_in_order(findings, draft.size)
     invariant every finding in findings { winners[..done].has(finding.place) }
     invariant every finding in findings { @is_right(draft, finding) }
-    invariant every finding in findings { has_its_article(setting, finding, protected, findings) }
+    invariant every finding in findings { has_its_article(context, finding, protected, findings) }
     invariant every earlier in winners[..done] {
       findings.any(finding => finding.place == earlier) or @needs_no_change(draft, earlier, source)
     }
 
     is_quoted = quoted[place.start..place.end].has(true)
-    article = free_article(setting, place, protected, findings)
+    article = free_article(context, place, protected, findings)
     if @finding(draft, place, is_quoted, article, source, findings) is some(finding) {
       findings.push(finding)
     }
@@ -126,13 +126,13 @@ fn Checker.findings_at(
 
 // An exception is never altered, and another match only becomes its own wording. So an article
 // that's in either isn't this match's to change.
-fn free_article(setting: Context, place: Match, protected: [Match], earlier: [Finding]) -> Token? {
-  at = place.start - 2
-  is_free = setting.has_article_at(at)
+fn free_article(context: Context, place: Match, protected: [Match], earlier: [Finding]) -> Token? {
+  at = articles.position_before(place)
+  is_free = context.has_article_at(at)
     and (earlier.last()?.place.end else 0) <= at
     and not protected.any(it => it.has(at))
 
-  if is_free { setting.draft[at] } else { none }
+  if is_free { context.draft[at] } else { none }
 }
 
 // Returns none if the match already reads as one of its rule's wordings would.
@@ -202,17 +202,17 @@ spec fn Checker.is_right(self, draft: [Token], finding: Finding) -> Bool {
 // The finding has the article before its match, unless that's in an exception, or another match has
 // it or the spaces after it.
 spec fn has_its_article(
-  setting: Context,
+  context: Context,
   finding: Finding,
   protected: [Match],
   findings: [Finding],
 ) -> Bool {
-  at = finding.place.start - 2
+  at = finding.article_at()
   is_taken = any place in protected { place.has(at) }
     or any other in findings { other.place.has(at) or other.place.has(at + 1) }
 
-  if setting.has_article_at(at) and not is_taken {
-    finding.article == setting.draft[at]
+  if context.has_article_at(at) and not is_taken {
+    finding.article == context.draft[at]
   } else {
     finding.article is none
   }

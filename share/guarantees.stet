@@ -20,9 +20,9 @@ pub proof fn longest_phrase_wins(checker: Checker, text: Str, longest: Match) {
   }
 }
 
-spec fn Checker.is_longest(self, setting: Context, keys: [Text], found: Match) -> Bool {
-  @takes_part(setting, keys, found) and every other: Match {
-    if @takes_part(setting, keys, other) and other.overlaps(found) {
+spec fn Checker.is_longest(self, context: Context, keys: [Text], found: Match) -> Bool {
+  @takes_part(context, keys, found) and every other: Match {
+    if @takes_part(context, keys, other) and other.overlaps(found) {
       other == found or other.length < found.length
     }
   }
@@ -111,6 +111,10 @@ pub proof fn matches_become_their_wordings(
   }
 }
 
+// One token of white space lies between an article and its match. This doesn't call the code's own
+// Finding.article_at, so that a slip there would fail the proofs below.
+spec fn article_position(finding: Finding) -> Int { finding.place.start - 2 }
+
 // Outside the matches, only an "a" or an "an" ever changes, and only into the other one. Just
 // spaces lie between it and a match that's corrected.
 pub proof fn articles_change_only_with_their_corrections(
@@ -128,7 +132,7 @@ pub proof fn articles_change_only_with_their_corrections(
         or (token.key == "an" and corrected[at] is "a" | "A"))
       and checked.draft[at + 1].kind == :space
       and any finding in checked.findings {
-        finding.place.start == at + 2 and finding.replacement(choices) is not none
+        at == article_position(finding) and finding.replacement(choices) is not none
       }
   }
 }
@@ -141,7 +145,7 @@ pub proof fn articles_suit_their_corrections(
   choices: Choices,
   finding: Finding,
 ) {
-  spec at = finding.place.start - 2
+  spec at = article_position(finding)
   claim if checker.check(text) returns checked
       and checked.corrected_tokens(choices) returns corrected
       and checked.findings.has(finding)
@@ -159,7 +163,7 @@ pub proof fn matches_stay_in_their_cells(checker: Checker, text: Str, finding: F
   claim if checker.check(text) returns checked
       and checked.findings.has(finding)
       and (finding.place.has(at)
-        or (finding.article is not none and at == finding.place.start - 1)) {
+        or (finding.article is not none and article_position(finding) < at < finding.place.start)) {
     not is_divider(checked.draft[at])
   }
 }

@@ -7,7 +7,7 @@ import ./word_list { Rule }
 
 // A match that the writer is shown. `offset` is where it starts in the draft, in bytes. `offers`
 // has each of the rule's recommended wordings, fitted to that place. `article` is an "a" or "an"
-// that's two tokens before it, and that its correction may change.
+// that comes straight before it, and that its correction may change.
 pub data Finding {
   offset: Size,
   place: Match,
@@ -38,6 +38,9 @@ pub fn Finding.replacement(self, choices: Choices) -> Text? {
   }
 }
 
+// The position of its article in the draft, if it has one.
+pub fn Finding.article_at(self) -> Int { articles.position_before(@place) }
+
 // Returns none if the match has no article, or that stays as it was written.
 pub fn Finding.new_article(self, choices: Choices) -> Text? {
   articles.suited(try @article, @written, try @replacement(choices))
@@ -45,18 +48,18 @@ pub fn Finding.new_article(self, choices: Choices) -> Text? {
 
 // The first token that its correction could change.
 spec fn Finding.first(self) -> Int {
-  @place.start - if @article is none { 0 } else { 2 }
+  if @article is none { @place.start } else { @article_at() }
 }
 
 // Neither the match nor its article is among the tokens from `start` up to `end`.
 pub spec fn Finding.is_clear_of(self, start: Int, end: Int) -> Bool {
   (@place.end <= start or end <= @place.start)
-    and (@article is none or not (start <= @first() < end))
+    and (@article is none or not (start <= @article_at() < end))
 }
 
 // The position of the match's first token, or of its article while that's changed.
 pub fn Finding.marked_start(self, choices: Choices) -> Int {
-  if @new_article(choices) is none { @place.start } else { @place.start - 2 }
+  if @new_article(choices) is none { @place.start } else { @article_at() }
 }
 
 pub type Report {
@@ -141,12 +144,12 @@ pub fn Report.corrected_tokens(self, choices: Choices) -> List<Text> {
   claim every at, token in @draft {
     result[at] == token.text or any finding in @findings {
       (finding.place.start <= at < finding.place.end and finding.replacement(choices) is not none)
-        or (at == finding.place.start - 2 and finding.new_article(choices) is not none)
+        or (at == finding.article_at() and finding.new_article(choices) is not none)
     }
   }
 
   claim every finding in @findings {
-    if finding.new_article(choices) is some(article) { result[finding.place.start - 2] == article }
+    if finding.new_article(choices) is some(article) { result[finding.article_at()] == article }
   }
 
   claim every finding in @findings {
@@ -170,7 +173,7 @@ pub fn Report.corrected_tokens(self, choices: Choices) -> List<Text> {
       texts[at] = if at == finding.place.start { replacement } else { "" }
     }
 
-    if finding.new_article(choices) is some(article) { texts[finding.place.start - 2] = article }
+    if finding.new_article(choices) is some(article) { texts[finding.article_at()] = article }
   }
 
   texts
@@ -231,7 +234,7 @@ pub proof fn only_matches_change(
   spec is_clear = every finding in checked.findings {
     finding.replacement(choices) is none
       or (max(start, finding.place.start) >= min(end, finding.place.end)
-        and (finding.new_article(choices) is none or not (start <= finding.place.start - 2 < end)))
+        and (finding.new_article(choices) is none or not (start <= finding.article_at() < end)))
   }
 
   claim if 0 <= start <= end <= checked.draft.size and is_clear {

@@ -3,7 +3,7 @@ part of checker
 
 fn Checker.winning_matches(
   self,
-  setting: Context,
+  context: Context,
   keys: [Text],
   protected: [Match],
 ) -> List<Match> {
@@ -12,7 +12,7 @@ fn Checker.winning_matches(
     @wordings.is_match(keys, winner)
       and not protected.any(it => winner.overlaps(it))
       and not @has_own_advice_around(keys, winner)
-      and @suits_context(setting, winner)
+      and @suits_context(context, winner)
   }
 
   claim every later in 0..result.size {
@@ -24,18 +24,18 @@ fn Checker.winning_matches(
     if @wordings.is_match(keys, found)
         and not protected.any(it => found.overlaps(it))
         and not @has_own_advice_around(keys, found)
-        and @suits_context(setting, found) {
+        and @suits_context(context, found) {
       any winner in result { overlaps.prevails(winner, found) }
     }
   }
 
   overlaps.winners(@wordings.find_in(keys).filter(found => {
-    @is_contender(keys, protected, found) and @suits_context(setting, found)
+    @is_contender(keys, protected, found) and @suits_context(context, found)
   }))
 }
 
-fn Checker.suits_context(self, setting: Context, found: Match) -> Bool {
-  setting.allows(found, @rules[found.phrase].advice.avoid)
+fn Checker.suits_context(self, context: Context, found: Match) -> Bool {
+  context.allows(found, @rules[found.phrase].advice.avoid)
 }
 
 fn Checker.is_contender(self, keys: [Text], protected: [Match], found: Match) -> Bool {
@@ -66,13 +66,13 @@ fn is_inside(keys: [Text], found: Match, advised: [Text]) -> Bool {
 
 // A rule's wording occurs here, clear of every exception, not inside its own advice, and in a place
 // that allows it.
-spec fn Checker.takes_part(self, setting: Context, keys: [Text], found: Match) -> Bool {
+spec fn Checker.takes_part(self, context: Context, keys: [Text], found: Match) -> Bool {
   @wordings.is_match(keys, found)
     and every other: Match {
-      not (@exceptions.holds_at(setting.draft, other) and found.overlaps(other))
+      not (@exceptions.holds_at(context.draft, other) and found.overlaps(other))
     }
     and not @has_own_advice_around(keys, found)
-    and @suits_context(setting, found)
+    and @suits_context(context, found)
 }
 
 // One of the rule's recommended wordings is longer than the match, and occurs around it.
@@ -88,13 +88,13 @@ spec fn occurs_around(keys: [Text], found: Match, advised: [Text]) -> Bool {
 }
 
 // The winners take part and don't overlap, and every other match that takes part has lost to one.
-spec fn Checker.are_winners(self, setting: Context, keys: [Text], winners: [Match]) -> Bool {
+spec fn Checker.are_winners(self, context: Context, keys: [Text], winners: [Match]) -> Bool {
   every later in 0..winners.size {
-    @takes_part(setting, keys, winners[later])
+    @takes_part(context, keys, winners[later])
       and every earlier in 0..later { winners[earlier].end <= winners[later].start }
   }
     and every found: Match {
-      if @takes_part(setting, keys, found) {
+      if @takes_part(context, keys, found) {
         any winner in winners { overlaps.prevails(winner, found) }
       }
     }
