@@ -3,7 +3,7 @@ import icons { Icon }
 import widgets/tabs
 import widgets/toasts
 import ../../share/checker { Checker }
-import ../../share/report { Report }
+import ../../share/report { Choices, Report }
 import ../../src/checking
 import ./draft
 import ./layout { Heading, Shell }
@@ -36,7 +36,7 @@ view CheckScreen() at "/" in Shell {
     }
   }
 
-  // Picking the selected note again lets go of it.
+  // Pressing the selected note again lets go of it.
   fn show_mark(offset: Int) {
     @caret = if @checked.finding_at(offset, @choices) == @selected { none } else { offset }
     if @selected is some(index) { Window.scroll_into_view("mark-{index}") }
@@ -57,9 +57,9 @@ view CheckScreen() at "/" in Shell {
             selected={@side}
             on.select={@side = value}
           >
-            view label(choice) { {choice.label} }
+            view label(tab) { {tab.label} }
           </tabs.Tabs>
-          if not draft.text.is_empty() { <Tools checked={@checked}/> }
+          if not draft.text.is_empty() { <Tools checked={@checked} choices={@choices}/> }
         </div>
         <tabs.Panel id="side">
           // The editor is only hidden, so that Undo still works when she comes back to it.
@@ -77,17 +77,17 @@ view CheckScreen() at "/" in Shell {
       </div>
       <Margin
         checked={@checked}
+        choices={@choices}
         rule_count={@list.rules.size}
         selected={@selected}
-        on.pick={show_mark(value)}
+        on.show_mark={show_mark(value)}
       />
     </div>
   </main>
 }
 
-view Tools(checked: Report) {
+view Tools(checked: Report, choices: Choices) {
   fn copy_corrected() {
-    choices = draft.choices(checked)
     waiting_count = checked.waiting_count(choices)
     if await Clipboard.write(checked.corrected(choices)) {
       toasts.show(copied_message(waiting_count), kind: :success)

@@ -1,4 +1,4 @@
-// The writer's draft, and what she has decided about its matches. They're only ever here, in the
+// The writer's draft, and her choices for its matches. They're only ever here, in the
 // page's memory, so they last while she looks at other screens, and go when she reloads the page or
 // signs out.
 import browser
@@ -9,10 +9,11 @@ import ./offsets { Span, Untouched }
 
 pub var text = ""
 
-// A pick names its wording, and not its position, which an editor may change.
-type Decision = kept | picked(wording_id: Text)
+// A Choice as it's remembered from one check to the next. A pick names its wording, and not its
+// position, which an editor may change.
+type LastingChoice = kept | picked(wording_id: Text)
 
-var decisions: Map<Span, Decision> = Map()
+var remembered: Map<Span, LastingChoice> = Map()
 var edits = History()
 
 // router.ask_before_leaving would also ask at each link, though moving between screens loses
@@ -40,26 +41,26 @@ pub fn retrace(new_text: Str, direction: Direction) {
 }
 
 fn set_text(new_text: Str, untouched: Untouched) {
-  @decisions = offsets.after_edit(@decisions, @text, new_text, untouched)
+  @remembered = offsets.after_edit(@remembered, @text, new_text, untouched)
   @text = new_text
 }
 
 // Makes this her choice for the match, or takes it back if it already is.
 pub fn toggle(finding: Finding, choice: Choice) {
   if choice_for(finding) == choice {
-    @decisions.swap_remove(span_of(finding))
+    @remembered.swap_remove(span_of(finding))
     return
   }
 
-  @decisions[span_of(finding)] = match choice {
+  @remembered[span_of(finding)] = match choice {
     :kept => :kept
     :picked(index) => :picked(finding.rule.wording_ids()[index])
   }
 }
 
 // A pick counts for nothing once its wording has left the rule.
-pub fn choice_for(finding: Finding) -> Choice? {
-  match try @decisions.get(span_of(finding)) {
+fn choice_for(finding: Finding) -> Choice? {
+  match try @remembered.get(span_of(finding)) {
     :kept => :kept
     :picked(wording_id) => :picked(try finding.rule.wording_ids().find(wording_id))
   }

@@ -8,11 +8,16 @@ import ./layout { Empty }
 import ./propose_dialog { FalseAlarm, ProposeDialog }
 import ./surroundings
 
-// `on.pick` gives the offset of a match that the writer wants to see in her text.
-pub view Margin(checked: Report, rule_count: Int, selected: Size?, on.pick: Int) {
-  live choices = draft.choices(checked)
-  live waiting_count = checked.waiting_count(@choices)
-  live kept_count = @choices.count((_, choice) => choice == :kept)
+// `on.show_mark` gives the offset of a match that the writer wants to see in her text.
+pub view Margin(
+  checked: Report,
+  choices: Choices,
+  rule_count: Int,
+  selected: Size?,
+  on.show_mark: Int,
+) {
+  live waiting_count = checked.waiting_count(choices)
+  live kept_count = choices.count((_, choice) => choice == :kept)
   live all_rules = rule_count.with_noun("rule", "rules")
 
   <aside aria-label="Matches">
@@ -41,13 +46,18 @@ pub view Margin(checked: Report, rule_count: Int, selected: Size?, on.pick: Int)
           <small class="muted">", {@kept_count} kept as written"</small>
         }
       </h2>
-      <Notes checked={checked} choices={@choices} selected={selected} on.pick={on.pick(value)}/>
+      <Notes
+        checked={checked}
+        choices={choices}
+        selected={selected}
+        on.show_mark={on.show_mark(value)}
+      />
     }
     if not checked.protected.is_empty() { <LeftAlone phrases={checked.protected_phrases()}/> }
   </aside>
 }
 
-view Notes(checked: Report, choices: Choices, selected: Size?, on.pick: Int) {
+view Notes(checked: Report, choices: Choices, selected: Size?, on.show_mark: Int) {
   // Her waiting proposals only label the notes. They have no part in the check.
   live mine = Server.proposals.mine()
   live undecided =
@@ -59,11 +69,13 @@ view Notes(checked: Report, choices: Choices, selected: Size?, on.pick: Int) {
     for i, finding in checked.findings key i {
       <Note
         finding={finding}
+        choice={choices.get(finding.offset)}
+        is_waiting={finding.still_waits(choices)}
         new_article={finding.new_article(choices)}
         index={i}
         is_selected={i == selected}
         is_proposed={@proposed.any(place => place.overlaps(finding.place))}
-        on.pick={on.pick(finding.offset)}
+        on.show_mark={on.show_mark(finding.offset)}
         on.report={@alarm = FalseAlarm {
           rule: finding.rule,
           nearby: surroundings.around(checked.draft, finding.place),
@@ -76,16 +88,16 @@ view Notes(checked: Report, choices: Choices, selected: Size?, on.pick: Int) {
 
 view Note(
   finding: Finding,
+  choice: Choice?,
+  is_waiting: Bool,
   new_article: Text?,
   index: Size,
   is_selected: Bool,
   is_proposed: Bool,
-  on.pick,
+  on.show_mark,
   on.report,
 ) {
-  live choice = draft.choice_for(finding)
-  live is_kept = @choice == :kept
-  live is_waiting = finding.waits() and @choice is none
+  live is_kept = choice == :kept
   live number = index + 1
 
   <li
@@ -93,26 +105,26 @@ view Note(
     class="note"
     class.selected={is_selected}
     class.kept={@is_kept}
-    class.waiting={@is_waiting}
+    class.waiting={is_waiting}
   >
     <span class="note-number">"{@number}"</span>
-    <button class="plain change" on.click={on.pick()}>
+    <button class="plain change" on.click={on.show_mark()}>
       <span class="wording avoid">
         if new_article is not none and finding.article is some(article) { "{article.text} " }
         {finding.written}
       </span>
-      if @choice is some(:picked(position)) {
+      if choice is some(:picked(position)) {
         <Becomes article={new_article} wording={finding.offers[position]}/>
       } else if not finding.waits() {
         <Becomes article={new_article} wording={finding.offers[0]}/>
-      } else if @is_waiting {
+      } else if is_waiting {
         " " <span class="badge warning">"Waiting for you"</span>
       }
     </button>
     <p class="reason">{finding.rule.advice.reason}</p>
     if finding.is_quoted { <p class="quoted">"This is in a quotation."</p> }
     if finding.waits() and not finding.offers.is_empty() {
-      <Offers finding={finding} number={@number} choice={@choice}/>
+      <Offers finding={finding} number={@number} choice={choice}/>
     }
     <div class="row choices">
       <label>

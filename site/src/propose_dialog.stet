@@ -9,12 +9,12 @@ import ./surroundings { Surroundings }
 pub data FalseAlarm { rule: Rule, nearby: Surroundings }
 
 pub view ProposeDialog(alarm: FalseAlarm, on.close) {
-  var choice = alarm.nearby.likely_name()
+  var range = alarm.nearby.likely_name()
   var phrase = alarm.nearby.phrase(alarm.nearby.likely_name())
 
   fn toggle(index: Int) {
-    @choice = alarm.nearby.toggled(@choice, index)
-    @phrase = alarm.nearby.phrase(@choice)
+    @range = alarm.nearby.toggled(@range, index)
+    @phrase = alarm.nearby.phrase(@range)
   }
 
   <dialog.AlertDialog aria-label="Propose an exception" class="roomy" on.close={on.close()}>
@@ -42,7 +42,7 @@ pub view ProposeDialog(alarm: FalseAlarm, on.close) {
           } else {
             <button
               type="button"
-              aria-pressed={@choice.first <= i <= @choice.last}
+              aria-pressed={@range.first <= i <= @range.last}
               on.click={toggle(i)}
             >
               {word.label()}

@@ -1,4 +1,4 @@
-// The words around a match, from which a writer picks the phrase to propose.
+// The words around a match, from which a writer selects the phrase to propose.
 import ../../share/letters { is_capitalized }
 import ../../share/phrases { Match }
 import ../../share/sentences
@@ -16,7 +16,7 @@ pub data Word { joint: Text, text: Text, starts_sentence: Bool }
 pub data Surroundings { words: List<Word>, center: Size }
 
 // The positions of the first and last words of a phrase.
-pub data Choice { first: Int, last: Int }
+pub data WordRange { first: Int, last: Int }
 
 // A possessive's ending is a word of its own, and is shown with its apostrophe.
 pub fn Word.label(self) -> Text {
@@ -58,39 +58,39 @@ pub fn Surroundings.signs_before(self, index: Int) -> Text? {
   if index == 0 or is_in_label or signs.is_empty() { none } else { signs }
 }
 
-pub fn Surroundings.phrase(self, choice: Choice) -> Text {
-  rest = @words[choice.first + 1..choice.last + 1].map(word => word.joint + word.text)
-  tokens.tidy(@words[choice.first].text + rest.join(""))
+pub fn Surroundings.phrase(self, range: WordRange) -> Text {
+  rest = @words[range.first + 1..range.last + 1].map(word => word.joint + word.text)
+  tokens.tidy(@words[range.first].text + rest.join(""))
 }
 
-// Returns the choice with the word at `index` taken in, or left out if it was in. The match itself
+// Returns the range with the word at `index` taken in, or left out if it was in. The match itself
 // always stays.
-pub fn Surroundings.toggled(self, choice: Choice, index: Int) -> Choice {
+pub fn Surroundings.toggled(self, range: WordRange, index: Int) -> WordRange {
   if index < @center {
-    return Choice { ..choice, first: if index < choice.first { index } else { index + 1 } }
+    return WordRange { ..range, first: if index < range.first { index } else { index + 1 } }
   }
 
   if index > @center {
-    return Choice { ..choice, last: if index > choice.last { index } else { index - 1 } }
+    return WordRange { ..range, last: if index > range.last { index } else { index - 1 } }
   }
 
-  choice
+  range
 }
 
 // Guesses at the name that the match is part of, by following the capitals on each side of it.
-pub fn Surroundings.likely_name(self) -> Choice {
-  var choice = Choice { first: @center, last: @center }
+pub fn Surroundings.likely_name(self) -> WordRange {
+  var range = WordRange { first: @center, last: @center }
   for i in reverse 0..@center {
     if not @words[i + 1].follows_closely() or not @words[i].may_be_in_name() { break }
-    if @words[i].is_proper() { choice.first = i }
+    if @words[i].is_proper() { range.first = i }
   }
 
   for i in @center + 1..@words.size {
     if not @words[i].follows_closely() or not @words[i].may_be_in_name() { break }
-    if @words[i].is_proper() { choice.last = i }
+    if @words[i].is_proper() { range.last = i }
   }
 
-  choice
+  range
 }
 
 fn Word.follows_closely(self) -> Bool { @joint.trim() is "" | "-" | "&" and not @starts_sentence }
