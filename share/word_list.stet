@@ -49,11 +49,24 @@ pub data Addition { wording: Text, id: Text }
 
 pub data Rule { key id: Text, advice: Advice, additions: List<Addition> = [] }
 
-// Tells each recommended wording from any other, of this rule or another.
+// Tells each recommended wording from any other, of this rule or another. One with no Addition has
+// been there since the rule was made, or since before additions were saved. The rule's id and its
+// own spelling will do for that one, since it gets an Addition if it ever goes and comes back.
 pub fn Rule.wording_ids(self) -> List<Text> {
   @advice.prefer.map(wording => {
     @additions.first_where(it => it.wording == wording)?.id else "{@id} {wording}"
   })
+}
+
+// Returns the rule's additions once it's edited to give this advice. A wording that stays keeps its
+// id, wherever it moves.
+pub fn Rule.additions_after(self, edited: Advice, new_id: fn() -> Text) -> List<Addition> {
+  var additions = @additions.filter(it => edited.prefer.any(wording => wording == it.wording))
+  for wording in edited.prefer {
+    if not @advice.prefer.has(wording) { additions.push(Addition { wording, id: new_id() }) }
+  }
+
+  additions
 }
 
 // A phrase that an editor has approved, and that no rule may alter.

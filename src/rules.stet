@@ -2,7 +2,7 @@
 import calls { Edit, Seen }
 import server/backend { Staff, Tx, User }
 import ../share/tokens
-import ../share/word_list { Addition, Advice, Rule }
+import ../share/word_list { Advice, Rule }
 import ./access
 import ./account
 import ./state { SavedRule, State }
@@ -55,14 +55,7 @@ export mutation update(
   saved = access.rule(db, id)
   advice = checked(db, id, change.over(saved.advice))
   if advice != saved.advice {
-    var additions =
-      saved.additions.filter(it => advice.prefer.any(wording => wording == it.wording))
-    for wording in advice.prefer {
-      if not saved.advice.prefer.has(wording) {
-        additions.push(Addition { wording, id: tx.new_id() })
-      }
-    }
-
+    additions = access.shown_rule(id, saved).additions_after(advice, () => tx.new_id())
     db.rules.put(id, SavedRule { advice, editor_id: editor.id, edited_at: tx.now, additions })
   }
 
