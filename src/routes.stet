@@ -12,10 +12,10 @@ import ./review
 import ./rules
 import ./state { database }
 
-// To keep one user from filling the server, add `calls_per_tenant` (`stet doc OVERLOAD`).
+// Calls have no limit beyond Stet's own, since an editor can disable a writer.
 pub fn config() -> http.Config {
   http.Config {
-    logged_params: ["id"],  // The log shows each mutation's id, so it mustn't be a secret.
+    logged_params: ["id"],  // The log shows each mutation's id, and none is a secret.
   }
 }
 

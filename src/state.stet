@@ -84,7 +84,7 @@ pub ProposalIndexes is store.Indexes<Text, Private<SavedProposal>> {
 }
 
 pub type State {
-  // By user id. Show these to others, and not email addresses.
+  // By user id. Writers are shown these, and never each other's email addresses.
   pub names: store.Table<Text, UserName> = store.Table(),
   pub rules: store.Table<Text, SavedRule, store.InMemory, RuleIndexes> = store.Table(),  // by id
   // By `tokens.phrase_key`, so no phrase is here twice. Only approved exceptions are here.
@@ -104,7 +104,7 @@ pub const store_options: saved_state.Options = saved_state.Options {
     token_transport: :cookie,
     names: :confirmed_emails,
     // So that an admin who leaves can be removed by another. Any admin can then demote or disable
-    // the rest, so say that in your README.
+    // the rest.
     top_role: Role.admin.rank(),
   },
 }

@@ -1,5 +1,5 @@
-// The page. Each screen is a view with an address. To add one, write it in a file of its own and
-// import that file here.
+// The page. Each screen is a view with an address, and is only served because its file is imported
+// here.
 import calls { CallError }
 import site
 import ./layout { Layout }
@@ -22,7 +22,7 @@ claim never uses network except [Server]
 // Signing out clears the draft in every tab without asking, so it's only for views that say so.
 claim never uses Server.sign_out except [layout.AccountMenu, reset_screens.SignOutFirst]
 
-// The page's settings, which an ordinary app leaves as they are.
+// The page uses Stet's default settings.
 const config = site.Config {}
 
 // This takes a screen's place if there's no such address, or if a query that the screen awaits is

@@ -1,10 +1,10 @@
-// The writer's draft, and her choices for its matches. They're only ever here, in the
-// page's memory, so they last while she looks at other screens, and go when she reloads the page or
-// signs out.
+// The writer's draft, and her choices for its matches. They're only ever here, in the page's
+// memory, so they last while she looks at other screens, and go when she reloads it or signs out.
 import browser
 import unicode
 import ../../share/report { Choice, Choices, Finding, Report }
 import ./history { Direction, History }
+import ./layout { screen_id }
 import ./offsets { Span, Untouched }
 
 pub var text = ""
@@ -23,7 +23,7 @@ task ask_before_losing {
 
   window.on_beforeunload(event => {
     // A sign-out blanks each tab before reloading it. Staying then would leave the draft in memory.
-    if document.get_element_by_id("screen") is not none { event.prevent_default() }
+    if document.get_element_by_id(screen_id) is not none { event.prevent_default() }
   })
 
   await until false

@@ -10,13 +10,17 @@ import ../../src/account
 import ../../src/review
 import ./sign_in { SignInAgain }
 
+// Each outermost layout gives this id to what it draws. draft.stet only has the browser ask before
+// a draft is lost while it finds the id, since a page without it has been blanked by a sign-out.
+pub const screen_id = "screen"
+
 // Goes around the sign-in form, and every screen that's hidden when a session ends.
 pub view Layout(children: view()) {
   <title>"The House Word List"</title>
   if Server.session_ended { <SignInAgain/> }
 
-  // An invisible screen keeps its typing and its scroll position. draft.stet looks for this id.
-  <div id="screen" class.signed-out={Server.session_ended}>children()</div>
+  // An invisible screen keeps its typing and its scroll position.
+  <div id={screen_id} class.signed-out={Server.session_ended}>children()</div>
 
   // The last title wins, and the screen's may be private.
   if Server.session_ended { <title>"Sign in again"</title> }
@@ -84,9 +88,10 @@ view AccountMenu(me: account.Me) {
 }
 
 // Goes around the small forms that a visitor can reach. It's outside Layout, which would hide them
-// as soon as a new password ended the session.
+// as soon as a new password ended the session. So it needs `screen_id` itself, for a draft that's
+// still in this tab's memory.
 pub view VisitorLayout(children: view()) {
-  <main id="screen" class="flow narrow">children()</main>
+  <main id={screen_id} class="flow narrow">children()</main>
 }
 
 // A screen's title and what it's for. The children are its buttons.
