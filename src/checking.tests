@@ -3,6 +3,10 @@ import test_tabs { BrowserTab, css }
 import server/scenarios { TestClient, becomes_true, wait }
 import ../share/word_list { Advice }
 import ./account { joined, sign_in_by_form, signed_in }
+import ./check_helpers {
+  article_rules, corrected_copy, editor_with, heading, is_on_device, mixed_rules, notes, open_draft,
+  paste_over, recommend, sample_draft, sample_rules,
+}
 import ./exceptions
 import ./main { play }
 import ./proposals
@@ -10,38 +14,14 @@ import ./rules { add_rule, advice }
 
 with scenarios, test_tabs
 
-pub const sample_draft = "In order to keep order, Manpower Group needs manpower."
-
-// Returns the admin, who has added the rules that the sample draft trips.
-pub fn editor_with_rules() -> TestClient {
-  editor = signed_in("admin")
-  _ = add_rule(editor, "manpower", "staff")
-  _ = add_rule(editor, "order", "calm")
-  _ = add_rule(editor, "in order to", "to")
-  editor
-}
-
-pub fn open_draft(writer: TestClient, text: Str = sample_draft) -> BrowserTab {
-  tab = writer.open_tab("/")
-  tab.type("Draft", text)
-  tab
-}
-
-pub fn corrected_copy(tab: BrowserTab) -> Text? {
-  tab.click("Copy corrected text")
-  tab.copied()
-}
-
 test "a writer sees each match with its reason, and a corrected copy" {
   play(() => {
-    editor_with_rules().send(Server.exceptions.add("manpower group"))
+    _ = editor_with(sample_rules, ["manpower group"])
     tab = open_draft(joined("wren"))
     expect tab.texts(css("mark")) == ["In order to", "order", "manpower"]
-    expect tab.texts(css(".note .change"))
-      == ["In order to → To", "order → calm", "manpower → staff"]
+    expect notes(tab) == ["In order to → To", "order → calm", "manpower → staff"]
     expect tab.texts(css(".note .reason")) == ["Say to.", "Say calm.", "Say staff."]
-    expect tab.texts(css("aside h2")) == ["3 matches"]
-      and tab.texts(css(".word-count")) == ["9 words"]
+    expect heading(tab) == "3 matches" and tab.texts(css(".word-count")) == ["9 words"]
     expect tab.texts(css(".note-number")) == ["1", "2", "3"]
     expect tab.attribute(css("mark", text: "manpower"), "data-number") == "3"
     expect tab.texts(css(".protected")) == ["Manpower Group"]
@@ -56,12 +36,12 @@ test "a writer sees each match with its reason, and a corrected copy" {
 
 test "a match that she keeps stays kept while she edits around it" {
   play(() => {
-    _ = editor_with_rules()
+    _ = editor_with(sample_rules)
     tab = open_draft(joined("wren"), "order, order, order")
     tab.click("Keep as written, match 2")
     tab.press_in("Draft", "home")
     tab.paste("Draft", "Café ")
-    expect tab.texts(css("aside h2")) == ["3 matches, 1 kept as written"]
+    expect heading(tab) == "3 matches, 1 kept as written"
     expect corrected_copy(tab) == "Café calm, order, calm"
     tab.click("Corrected copy")
     expect tab.texts(css(".corrected")) == ["Café calm, order, calm"]
@@ -72,7 +52,7 @@ test "a match that she keeps stays kept while she edits around it" {
 
 test "a kept match stays kept when she types its own first letter in front of it" {
   play(() => {
-    _ = editor_with_rules()
+    _ = editor_with(sample_rules)
     tab = open_draft(joined("wren"), "Manpower Group")
     tab.click("Keep as written, match 1")
     tab.press_in("Draft", "home")
@@ -83,7 +63,7 @@ test "a kept match stays kept when she types its own first letter in front of it
 
 test "a new draft doesn't inherit a choice that she made about another word" {
   play(() => {
-    _ = add_rule(editor_with_rules(), "mankind", "people")
+    _ = editor_with(sample_rules + ["mankind>people"])
     tab = open_draft(joined("wren"), "Manpower Group")
     tab.click("Keep as written, match 1")
     tab.type("Draft", "Mankind will agree")
@@ -95,8 +75,7 @@ test "a new draft doesn't inherit a choice that she made about another word" {
 test "whatever she types or deletes, and wherever, just the match that she ticked is kept" {
   set_time_limit(2m)
   play(() => {
-    editor = signed_in("admin")
-    _ = (add_rule(editor, "a", "x"), add_rule(editor, "aa", "y"))
+    editor = editor_with(["a>x", "aa>y"])
     (tab, stroke) = (editor.open_tab("/"), each("a", " ", "a ", " a", "backspace", "delete"))
     for caret in 0..=5 {
       for text in ["", "a a a"] { tab.type("Draft", text) }
@@ -128,13 +107,11 @@ fn model_copy(left: Str, stroke: Str, right: Str) -> Text {
 
 test "the tab and the copied text have the same full stops, and keeping a match restores hers" {
   play(() => {
-    editor = signed_in("admin")
-    _ = (add_rule(editor, "etc.", "and so on"), add_rule(editor, "USA", "U.S."))
-    _ = add_rule(editor, "Dr.", "Dr")
+    _ = editor_with(["etc.>and so on", "USA>U.S.", "Dr.>Dr"])
     draft = "Ask the Dr. She has pens, etc. They are from the USA."
     tab = open_draft(joined("wren"), draft)
     expect tab.texts(css("mark")) == ["etc.", "USA"]
-    expect tab.texts(css(".note .change")) == ["etc. → and so on.", "USA → U.S."]
+    expect notes(tab) == ["etc. → and so on.", "USA → U.S."]
 
     tab.click("Corrected copy")
     corrected = "Ask the Dr. She has pens, and so on. They are from the U.S."
@@ -150,22 +127,16 @@ test "an open draft follows the word list, and says when there's nothing to repo
   play(() => {
     tab = open_draft(joined("wren"), "We need manpower.")
     expect tab.is_visible("There are no rules yet")
-    _ = editor_with_rules()
-    expect becomes_true(15s, () => tab.texts(css("aside h2")) == ["1 match"])
+    _ = editor_with(sample_rules)
+    expect becomes_true(15s, () => heading(tab) == "1 match")
     tab.type("Draft", "We need staff.")
     expect tab.is_visible("Your draft was checked against 3 rules.")
   })
 }
 
-fn is_on_device(tab: BrowserTab, text: Str) -> Bool {
-  test_tabs.TabStorageArea.all.any(area => {
-    tab.stored_keys(area).any(key => tab.stored(area, key)?.contains(text) == true)
-  })
-}
-
 test "a draft is checked with no network, and isn't stored on the device" {
   play(() => {
-    _ = editor_with_rules()
+    _ = editor_with(sample_rules)
     tab = joined("wren").open_tab("/")
     tab.set_network(:offline)
     tab.type("Draft", "Secret manpower")
@@ -179,7 +150,7 @@ test "a draft is checked with no network, and isn't stored on the device" {
 // test/private_draft.py reads the requests themselves, which a scene can't.
 test "proposing leaves no more of a draft anywhere, even if the call has to be sent again" {
   play(() => {
-    editor = editor_with_rules()
+    editor = editor_with(sample_rules)
     (tab, since) = (joined("wren").open_tab("/"), scenarios.checkpoint())
     tab.type("Draft", "We tell zanzibar Manpower Group zanzibar needs manpower.")
     tab.click("False alarm, match 1")
@@ -205,7 +176,7 @@ test "proposing leaves no more of a draft anywhere, even if the call has to be s
 
 test "the browser is told not to send a draft off for spelling, or to remember it" {
   play(() => {
-    _ = editor_with_rules()
+    _ = editor_with(sample_rules)
     tab = open_draft(joined("wren"))
     expect tab.attribute("Draft", "spellcheck") == "false"
     expect tab.attribute("Draft", "autocomplete") == "off"
@@ -301,7 +272,7 @@ test "once her session has ended, she gets her draft back by signing in, and nob
 
 test "putting the caret in a match picks out its note" {
   play(() => {
-    _ = editor_with_rules()
+    _ = editor_with(sample_rules)
     tab = open_draft(joined("wren"), "“Éé” order, manpower and more")
     (mark, field) = (tab.bounding_box(css("#mark-1")), tab.bounding_box("Draft"))
     tab.point_at("Draft", mark.x - field.x + 15.0, mark.y - field.y + 10.0)
@@ -316,12 +287,11 @@ test "putting the caret in a match picks out its note" {
 test "a draft of 9,000 words is checked against 2,000 rules" {
   set_time_limit(2m)
   play(() => {
-    editor = editor_with_rules()
+    editor = editor_with(sample_rules, ["Manpower Group"])
     _ = editor.send(Server.rules.add_many(List.filled_by(1_997, i => advice("word{i}", "term{i}"))))
-    editor.send(Server.exceptions.add("Manpower Group"))
     tab = editor.open_tab("/")
     tab.paste("Draft", "{sample_draft}\n".repeat(1_000))
-    expect tab.texts(css("aside h2")) == ["3,000 matches"]
+    expect heading(tab) == "3,000 matches"
     expect corrected_copy(tab) == "To keep calm, Manpower Group needs staff.\n".repeat(1_000)
   })
 }
@@ -329,7 +299,7 @@ test "a draft of 9,000 words is checked against 2,000 rules" {
 test "no screen breaks under random use" {
   set_time_limit(2m)
   play(() => {
-    editor = editor_with_rules()
+    editor = editor_with(sample_rules)
     editor.send(Server.proposals.propose(add_rule(editor, "calm", "order").id, "Keep Calm", ""))
     tab = open_draft(editor)
     tab.click(css("nav [href='{each("/", "/rules", "/exceptions", "/review", "/conflicts")}']"))
@@ -339,29 +309,9 @@ test "no screen breaks under random use" {
 
 // ## Matches that wait
 
-// Returns the admin, whose rules have one wording, several or none.
-fn editor_with_choices() -> TestClient {
-  editor = signed_in("admin")
-  _ = editor.send(Server.rules.add_many([
-    advice("manpower", "staff"),
-    advice("prior", "earlier"),
-    advice("prior to", "before|until"),
-    advice("biweekly", "twice a week|every two weeks"),
-    advice("etc.", "and so on|and more"),
-    advice("Internet", "internet|web"),
-    advice("obviously", ""),
-    advice("manpower shortage", ""),
-  ]))
-
-  editor.send(Server.exceptions.add("Manpower Group"))
-  editor
-}
-
-fn heading(tab: BrowserTab) -> Text { tab.texts(css("aside h2")).join("") }
-
 test "a match with several wordings or none waits for her, and she may change her mind" {
   play(() => {
-    _ = editor_with_choices()
+    _ = editor_with(mixed_rules)
     tab = open_draft(joined("wren"), "Biweekly, the desk obviously needs manpower.")
     expect heading(tab) == "3 matches, 2 waiting"
     expect corrected_copy(tab) == "Biweekly, the desk obviously needs staff."
@@ -374,8 +324,7 @@ test "a match with several wordings or none waits for her, and she may change he
     tab.click("Every two weeks, match 1")
     tab.click("Keep as written, match 2")
     expect heading(tab) == "3 matches, 1 kept as written"
-    expect tab.texts(css(".note .change"))
-      == ["Biweekly → Every two weeks", "obviously", "manpower → staff"]
+    expect notes(tab) == ["Biweekly → Every two weeks", "obviously", "manpower → staff"]
     expect corrected_copy(tab) == "Every two weeks, the desk obviously needs staff."
     expect tab.is_visible("The corrected copy is on your clipboard.")
 
@@ -393,7 +342,7 @@ test "a match with several wordings or none waits for her, and she may change he
 
 test "both tabs mark the matches that still wait, and any match can be reported" {
   play(() => {
-    editor = editor_with_choices()
+    editor = editor_with(mixed_rules)
     tab = open_draft(joined("wren"), "Biweekly, Obviously Ltd, biweekly, manpower, “prior”")
     tab.click("every two weeks, match 3")
     tab.click("Keep as written, match 1")
@@ -416,7 +365,7 @@ test "both tabs mark the matches that still wait, and any match can be reported"
 
 test "a waiting match wins by its length, and a picked wording is fitted to its place" {
   play(() => {
-    _ = editor_with_choices()
+    _ = editor_with(mixed_rules)
     draft = "Prior to the manpower shortage, prior plans used the internet, etc. Then we stopped."
     tab = open_draft(joined("wren"), draft)
     expect tab.texts(css("mark")) == ["Prior to", "manpower shortage", "prior", "etc."]
@@ -431,7 +380,7 @@ test "a waiting match wins by its length, and a picked wording is fitted to its 
 
 test "a speaker's words wait for her, and an exception still silences them" {
   play(() => {
-    _ = editor_with_choices()
+    _ = editor_with(mixed_rules, ["Manpower Group"])
     middle = "she told Manpower Group. \"Ask Manpower Group for prior\nplans.\""
     tab = open_draft(joined("wren"), "“We need manpower,” {middle} Our manpower grew.")
     expect heading(tab) == "3 matches, 2 waiting"
@@ -445,7 +394,7 @@ test "a speaker's words wait for her, and an exception still silences them" {
 
 test "an inch mark and single marks make no quotation, and a blank line ends one" {
   play(() => {
-    _ = editor_with_choices()
+    _ = editor_with(mixed_rules)
     middle = "He said, “More manpower.\n\n“Prior plans failed,” and"
     tab = open_draft(joined("wren"), "A 12\" pipe needs manpower. {middle} ‘manpower’ fell.")
     expect tab.texts(css(".note.waiting .note-number")) == ["2", "3"]
@@ -453,15 +402,9 @@ test "an inch mark and single marks make no quotation, and a blank line ends one
   })
 }
 
-fn recommend(editor: TestClient, avoid: Str, prefer: Str) {
-  rule = editor.send(Server.rules.list()).first_where(it => it.advice.avoid == avoid) else never
-  _ = editor.send(Server.rules.update(rule.id, Edit.of(rule.advice, advice(avoid, prefer))))
-  wait(15s)  // Each open page has heard of it by then.
-}
-
 test "a pick follows her edits and its wording, and is hers alone" {
   play(() => {
-    (editor, draft) = (editor_with_choices(), "We meet biweekly and pay biweekly.")
+    (editor, draft) = (editor_with(mixed_rules), "We meet biweekly and pay biweekly.")
     (tab, other) = (open_draft(joined("wren"), draft), open_draft(joined("will"), draft))
     tab.click("twice a week, match 1")
     tab.click("every two weeks, match 2")
@@ -484,7 +427,7 @@ test "a pick follows her edits and its wording, and is hers alone" {
 
 test "a pick doesn't come back with its wording, whether or not her page saw that go" {
   play(() => {
-    (editor, has_been_edited) = (editor_with_choices(), each(false, true))
+    (editor, has_been_edited) = (editor_with(mixed_rules), each(false, true))
     wordings = if has_been_edited {
       "twice weekly|fortnightly"
     } else {
@@ -526,7 +469,7 @@ test "a pick outlasts a change to its rule's reason, but only a kept match outla
 
 test "an open draft follows a rule that's left with one wording, and then with none" {
   play(() => {
-    editor = editor_with_choices()
+    editor = editor_with(mixed_rules)
     tab = open_draft(joined("wren"), "biweekly, biweekly, “biweekly”")
     tab.click("every two weeks, match 1")
     for number in [2, 3] { tab.click("twice a week, match {number}") }
@@ -544,7 +487,7 @@ test "an open draft follows a rule that's left with one wording, and then with n
 
 test "a pick lasts while she looks at the rules, and goes when its match changes" {
   play(() => {
-    _ = editor_with_choices()
+    _ = editor_with(mixed_rules)
     tab = joined("wren").open_tab("/")
     tab.set_network(:offline)
     tab.type("Draft", "We pay biweekly")
@@ -565,7 +508,8 @@ test "a pick lasts while she looks at the rules, and goes when its match changes
 test "deciding doesn't break under random use" {
   set_time_limit(2m)
   play(() => {
-    tab = open_draft(editor_with_choices(), "Biweekly, “manpower” obviously, etc.")
+    editor = editor_with(mixed_rules, ["Manpower Group"])
+    tab = open_draft(editor, "Biweekly, “manpower” obviously, etc.")
     if each(false, true) {
       for button in ["Word list", "Edit biweekly"] { tab.click(button) }
     }
@@ -576,23 +520,9 @@ test "deciding doesn't break under random use" {
 
 // ## Articles
 
-fn editor_with_nouns() -> TestClient {
-  editor = signed_in("admin")
-  _ = editor.send(Server.rules.add_many([
-    advice("prior", "earlier"),
-    advice("whitelist", "allowlist"),
-    advice("additional", "further"),
-    advice("impact", "effect|result"),
-  ]))
-
-  editor
-}
-
-fn notes(tab: BrowserTab) -> List<Text> { tab.texts(css(".note .change")) }
-
 test "a changed article is in its match's note and both of its marks, until she keeps the match" {
   play(() => {
-    _ = editor_with_nouns()
+    _ = editor_with(article_rules)
     tab = open_draft(joined("wren"), "We had a prior engagement, so send an additional whitelist.")
     expect heading(tab) == "3 matches"
     expect corrected_copy(tab) == "We had an earlier engagement, so send a further allowlist."
@@ -613,7 +543,7 @@ test "a changed article is in its match's note and both of its marks, until she 
 
 test "an article follows the wording that she picks, through her edits and an editor's" {
   play(() => {
-    editor = editor_with_nouns()
+    editor = editor_with(article_rules)
     tab = open_draft(joined("wren"), "It had an impact.")
     tab.click("result, match 1")
     expect corrected_copy(tab) == "It had a result." and notes(tab) == ["an impact → a result"]
@@ -632,7 +562,7 @@ test "an article follows the wording that she picks, through her edits and an ed
 
 test "her pick lasts when she mends the article herself" {
   play(() => {
-    _ = editor_with_nouns()
+    _ = editor_with(article_rules)
     tab = open_draft(joined("wren"), "An impact")
     tab.click("result, match 1")
     tab.press_in("Draft", "home")
@@ -643,7 +573,7 @@ test "her pick lasts when she mends the article herself" {
 
 test "a speaker's article waits with its match" {
   play(() => {
-    _ = editor_with_nouns()
+    _ = editor_with(article_rules)
     draft = "“It was a prior claim,” he said."
     tab = open_draft(joined("wren"), draft)
     expect corrected_copy(tab) == draft and tab.texts(css("mark")) == ["prior"]
@@ -655,7 +585,7 @@ test "a speaker's article waits with its match" {
 
 test "an article goes back once an editor makes it part of an exception" {
   play(() => {
-    (editor, writer) = (editor_with_nouns(), joined("wren"))
+    (editor, writer) = (editor_with(article_rules), joined("wren"))
     tab = open_draft(writer, "See the Plan A whitelist.")
     tab.click("False alarm, match 1")
     tab.type("Phrase", "Plan A whitelist")
@@ -671,7 +601,7 @@ test "an article goes back once an editor makes it part of an exception" {
 test "a draft of 9,000 words has 2,000 of its articles mended" {
   set_time_limit(2m)
   play(() => {
-    tab = editor_with_nouns().open_tab("/")
+    tab = editor_with(article_rules).open_tab("/")
     tab.paste("Draft", "We had a prior engagement, so send an additional\n".repeat(1_000))
     expect heading(tab) == "2,000 matches"
     expect corrected_copy(tab) == "We had an earlier engagement, so send a further\n".repeat(1_000)
@@ -680,7 +610,7 @@ test "a draft of 9,000 words has 2,000 of its articles mended" {
 
 test "the caret picks out a match's note from its article, just while that's changed" {
   play(() => {
-    _ = editor_with_nouns()
+    _ = editor_with(article_rules)
     tab = open_draft(joined("wren"), "a prior claim")
     tab.press_in("Draft", "home")
     expect tab.texts(css(".note.selected .change")) == ["a prior → an earlier"]
@@ -692,14 +622,9 @@ test "the caret picks out a match's note from its article, just while that's cha
 
 // ## A choice through her edits
 
-fn paste_over(tab: BrowserTab, text: Str) {
-  tab.press_in("Draft", "ctrl+a")
-  tab.paste("Draft", text)
-}
-
 test "pasting a revision over the draft leaves a choice with its unchanged sentence, and no other" {
   play(() => {
-    _ = add_rule(editor_with_nouns(), "manpower", "staff")
+    _ = editor_with(article_rules + ["manpower>staff"])
     tab = open_draft(joined("wren"), "Hi. We hired Manpower. It had an impact. Bye.")
     tab.click("Keep as written, match 1")
     tab.click("result, match 2")
@@ -714,7 +639,7 @@ test "pasting a revision over the draft leaves a choice with its unchanged sente
 
 test "for a choice, an abbreviation's stop ends a sentence, and a tab doesn't" {
   play(() => {
-    _ = editor_with_rules()
+    _ = editor_with(sample_rules)
     (draft, revision, expected) = each(
       (
         "Hi. Ask Acme Inc. Manpower is hiring. Bye.",
@@ -738,7 +663,7 @@ test "for a choice, an abbreviation's stop ends a sentence, and a tab doesn't" {
 
 test "a choice lasts through Undo and Redo of a deletion straight after its match" {
   play(() => {
-    _ = editor_with_rules()
+    _ = editor_with(sample_rules)
     tab = open_draft(joined("wren"), "We hired Manpower for the job.")
     tab.click("Keep as written, match 1")
     tab.press_in("Draft", "home")
@@ -754,7 +679,7 @@ test "a choice lasts through Undo and Redo of a deletion straight after its matc
 
 test "a pasted draft that begins alike doesn't give her choice to a new match" {
   play(() => {
-    _ = editor_with_rules()
+    _ = editor_with(sample_rules)
     tab = open_draft(joined("wren"), "Manpower is hiring. Bye.")
     tab.click("Keep as written, match 1")
     paste_over(tab, "Manpower is short. Manpower is hiring. Thanks.")
@@ -764,7 +689,7 @@ test "a pasted draft that begins alike doesn't give her choice to a new match" {
 
 test "a choice lasts when text that begins with an invisible character is pasted after its match" {
   play(() => {
-    _ = editor_with_rules()
+    _ = editor_with(sample_rules)
     tab = open_draft(joined("wren"), "Manpower")
     tab.click("Keep as written, match 1")
     tab.press_in("Draft", "end")
@@ -792,9 +717,7 @@ table Stroke      | caret: Int | keys: Str {
 test "however she edits one side of a kept match, undoes that and redoes it, just that one is kept" {
   set_time_limit(2m)
   play(() => {
-    editor = signed_in("admin")
-    _ = add_rule(editor, "a", "x")
-    tab = editor.open_tab("/")
+    tab = editor_with(["a>x"]).open_tab("/")
     for stroke in Stroke.all {
       for text in ["b", "a a a a a"] { paste_over(tab, text) }
       tab.click("Keep as written, match 3")

@@ -4,7 +4,8 @@ import unicode
 import server/scenarios { TestClient, becomes_true, wait, kill, start }
 import ../share/word_list { Rule }
 import ./account { joined, signed_in }
-import ./checking { corrected_copy, open_draft }
+import ./check_helpers { corrected_copy, heading, open_draft }
+import ./checking
 import ./exceptions { approved_phrases }
 import ./main { play }
 import ./people { invited }
@@ -228,7 +229,7 @@ test "a writer reports a false alarm, and her results change only when it's appr
     [sent] = editor.send(Server.proposals.queue()).waiting else never
     expect (sent.phrase, sent.note, sent.writer) == ("Manpower Group plc", "A company.", "wren")
     editor.send(Server.proposals.decide(Seen.of(sent), :approved, ""))
-    expect becomes_true(15s, () => tab.texts(css("aside h2")) == ["1 match"])
+    expect becomes_true(15s, () => heading(tab) == "1 match")
     expect corrected_copy(tab) == "We buy Manpower Group plc for its staff."
   })
 }
@@ -241,7 +242,7 @@ test "README.md's example goes from the common rules to an approved exception" w
     }
 
     tab = open_draft(joined("wren"), "Prior to the merger, Manpower Group was short of manpower.")
-    expect tab.texts(css("aside h2")) == ["3 matches"]
+    expect heading(tab) == "3 matches"
     expect corrected_copy(tab) == "Before the merger, Staff Group was short of staff."
     tab.click("False alarm, match 2")
     expect tab.value("Phrase") == "Manpower Group"
@@ -251,7 +252,7 @@ test "README.md's example goes from the common rules to an approved exception" w
 
     office.click(css("nav [href='/review']"))
     office.click("Approve Manpower Group")
-    expect becomes_true(15s, () => tab.texts(css("aside h2")) == ["2 matches"])
+    expect becomes_true(15s, () => heading(tab) == "2 matches")
     expect corrected_copy(tab) == "Before the merger, Manpower Group was short of staff."
   })
 }

@@ -1,9 +1,8 @@
 import test_tabs { BrowserTab, css, open_tab }
 import server/scenarios { TestClient, anonymous, checkpoint, wait }
 import ./account { joined, mailed_code, sign_in_by_form, signed_in }
-import ./checking { corrected_copy, open_draft }
+import ./check_helpers { corrected_copy, editor_with, open_draft }
 import ./main { play }
-import ./rules { add_rule }
 
 with scenarios, test_tabs
 
@@ -30,7 +29,7 @@ test "a mailed link replaces a forgotten password, and works once" {
 
 // Returns a tab with a draft whose match is kept.
 fn with_draft(writer: TestClient) -> BrowserTab {
-  _ = add_rule(signed_in("admin"), "manpower", "staff")
+  _ = editor_with(["manpower>staff"])
   tab = open_draft(writer, "We hired Manpower.")
   tab.click("Keep as written, match 1")
   tab
