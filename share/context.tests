@@ -48,9 +48,10 @@ test "a line that ends at a word's hyphen is no heading" {
 
 // ## Cells and paragraphs
 
-test "a pasted table keeps its columns" {
+test "a pasted table keeps its columns, and each cell its capital" {
   draft = "Item\tPrior\tTo date\nA\tPrior approval\tInternet\nB\tManpower\tGroup"
-  expect in_house_style(draft) == draft.replace("Prior", "Earlier")
+  checked = Checker(list_of(house_rules + ["Internet>internet"], ["Manpower Group"])).check(draft)
+  expect checked.corrected() == draft.replace("Prior", "Earlier") and checked.findings.size == 2
 }
 
 test "paragraphs aren't run together, but an indented line still goes on" {
