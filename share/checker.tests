@@ -116,8 +116,28 @@ fn word(letters: Letters) -> Text {
   "{letters.0.name}{letters.1?.name else ""}{letters.2?.name else ""}"
 }
 
+// A draft and a word list, with one letter for each word.
+data Sample { text: Text, wordings: List<Text>, exceptions: List<Text> }
+
+fn Sample.new(draft: [Letters], avoided: [Letters], excepted: [Letters?]) -> Sample {
+  Sample {
+    text: draft.map(word).join(""),
+    wordings: Set.of(avoided.map(word)).keys(),
+    exceptions: excepted.filter_map(it => it.map(word)),
+  }
+}
+
+// What the real checker finds. `prefer` is given a rule's number, and returns its wordings.
+fn Sample.checked(self, opening: Str, prefer: fn(Int) -> Text) -> Report {
+  rules = List.filled_by(@wordings.size, i => "{spaced(@wordings[i])}>{prefer(i)}")
+  approved = @exceptions.map(it => spaced(it))
+  Checker(list_of(rules.map(it => it[..]), approved.map(it => it[..])))
+    .check(opening + spaced(@text))
+}
+
 // `write` is given a winner's rule and its position, and returns none if it stays as it is.
-fn model(text: Str, wordings: [Text], exceptions: [Text], write: fn(Int, Int) -> Text?) -> Text {
+fn model(sample: Sample, write: fn(Int, Int) -> Text?) -> Text {
+  Sample { text, wordings, exceptions } = sample
   var words = text.bytes.map(letter => "{Char(letter)}"), is_taken = List.filled(text.size, false)
   for phrase in exceptions {
     for at in 0..text.size {
@@ -152,13 +172,9 @@ test "the corrected copy is the model's" (
   excepted: Letters?,
   also_excepted: Letters?,
 ) {
-  text = draft.map(word).join("")
-  wordings = Set.of(avoided.map(word)).keys()
-  exceptions = [excepted, also_excepted].filter_map(it => it.map(word))
-  rules = List.filled_by(wordings.size, i => "{spaced(wordings[i])}>{i}")
-  phrases = exceptions.map(it => spaced(it))
-  expect correct(spaced(text), rules.map(it => it[..]), phrases.map(it => it[..]))
-    == model(text, wordings, exceptions, (number, _) => some("{number}"))
+  sample = Sample(draft, avoided, [excepted, also_excepted])
+  expect sample.checked("", number => "{number}").corrected()
+    == model(sample, (number, _) => some("{number}"))
 }
 
 fn offered(number: Int, offer: Int) -> Text { "{["o", "x", "e", "u", ""][offer]}{number}x{offer}" }
@@ -173,17 +189,11 @@ test "so it is with any number of wordings, in a quotation or not, and whatever 
   is_quoted: Bool,
   moves: (Move, Move, Move),
 ) {
-  text = draft.map(word).join("")
-  wordings = Set.of(avoided.map(word)).keys()
-  exceptions = [excepted].filter_map(it => it.map(word))
-  rules = List.filled_by(wordings.size, i => {
-    "{spaced(wordings[i])}>{List.filled_by(i % 6, offer => offered(i, offer)).join("|")}"
-  })
-
-  phrases = exceptions.map(it => spaced(it))
+  sample = Sample(draft, avoided, [excepted])
   opening = if is_quoted { "“" } else { "" }
-  checked = Checker(list_of(rules.map(it => it[..]), phrases.map(it => it[..])))
-    .check(opening + spaced(text))
+  checked = sample.checked(opening, number => {
+    List.filled_by(number % 6, offer => offered(number, offer)).join("|")
+  })
 
   cycle = [moves.0, moves.1, moves.2]
   var choices: Choices = Map()
@@ -196,7 +206,7 @@ test "so it is with any number of wordings, in a quotation or not, and whatever 
     }
   }
 
-  expected = model(text, wordings, exceptions, (number, at) => match cycle[at % 3] {
+  expected = model(sample, (number, at) => match cycle[at % 3] {
     :pick(offer) if number % 6 > 0 => some(offered(number, Int(offer) % (number % 6)))
     :leave if number % 6 == 1 and not is_quoted => some(offered(number, 0))
     else => none
