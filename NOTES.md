@@ -31,7 +31,7 @@ SPEC.md and README.md give the rest.
 ### Matching
 - A rule or an exception matches whole words, which are told apart by spaces and punctuation. So "chairman" is found in "chairman's" and "vice-chairman", but not in "chairmen", and "Manpower Group" doesn't protect "Manpower Groups". Languages that are written without spaces aren't supported.
 - Capitals, the width of a space, single line breaks, curly quotes and invisible characters make no difference, so "US" → "U.S." also corrects "let us go". Accents, hyphens and a missing space do, so "J.P. Morgan" isn't "J. P. Morgan". Nothing matches across a blank line.
-- No rule matches across a heading's end or a cell's edge, or begins with a contraction's ending, or takes only part of an address or of a run of initials. One whose wording has the apostrophe, such as "'ve", or the whole address does apply. None of this limits an exception.
+- No rule matches across a heading's end or a cell's edge, or begins with a contraction's ending, or takes only part of an address, or only some letters of initials such as "U.S.S.R." One whose wording has the apostrophe, such as "'ve", or the whole address does apply. None of this limits an exception.
 - A match that's ruled out in that way, or has lost to a longer one or to an exception, doesn't hide a shorter one.
 - A line break after a word's hyphen ends no heading. It counts as no space, unless the next word is "and", "or" or "to" on its own. An exception also holds where it stands for one, so "Vice- Chairman" protects those words wrapped after "Vice-".
 - An email address ends with its domain. So does a web address that's only known by its ".com" or the like, unless a "/" follows, and its words may be joined by dots or hyphens. Otherwise a web address runs to the next space, double quotation mark, angle bracket or em dash, less the sentence's punctuation. A comma or a semicolon ends it straight after its domain or its port, but not in its path.
