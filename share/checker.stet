@@ -207,7 +207,7 @@ spec fn has_its_article(
   protected: [Match],
   findings: [Finding],
 ) -> Bool {
-  at = finding.article_at()
+  at = finding.article_position()
   is_taken = any place in protected { place.has(at) }
     or any other in findings { other.place.has(at) or other.place.has(at + 1) }
 

@@ -111,10 +111,6 @@ pub proof fn matches_become_their_wordings(
   }
 }
 
-// One token of white space lies between an article and its match. This doesn't call the code's own
-// Finding.article_at, so that a slip there would fail the proofs below.
-spec fn article_position(finding: Finding) -> Int { finding.place.start - 2 }
-
 // Outside the matches, only an "a" or an "an" ever changes, and only into the other one. Just
 // spaces lie between it and a match that's corrected.
 pub proof fn articles_change_only_with_their_corrections(
@@ -132,7 +128,7 @@ pub proof fn articles_change_only_with_their_corrections(
         or (token.key == "an" and corrected[at] is "a" | "A"))
       and checked.draft[at + 1].kind == :space
       and any finding in checked.findings {
-        at == article_position(finding) and finding.replacement(choices) is not none
+        at == finding.article_position() and finding.replacement(choices) is not none
       }
   }
 }
@@ -145,7 +141,7 @@ pub proof fn articles_suit_their_corrections(
   choices: Choices,
   finding: Finding,
 ) {
-  spec at = article_position(finding)
+  spec at = finding.article_position()
   claim if checker.check(text) returns checked
       and checked.corrected_tokens(choices) returns corrected
       and checked.findings.has(finding)
@@ -163,7 +159,8 @@ pub proof fn matches_stay_in_their_cells(checker: Checker, text: Str, finding: F
   claim if checker.check(text) returns checked
       and checked.findings.has(finding)
       and (finding.place.has(at)
-        or (finding.article is not none and article_position(finding) < at < finding.place.start)) {
+        or (finding.article is not none
+          and finding.article_position() < at < finding.place.start)) {
     not is_divider(checked.draft[at])
   }
 }

@@ -38,28 +38,29 @@ pub fn Finding.replacement(self, choices: Choices) -> Text? {
   }
 }
 
-// The position of its article in the draft, if it has one.
-pub fn Finding.article_at(self) -> Int { articles.position_before(@place) }
-
 // Returns none if the match has no article, or that stays as it was written.
 pub fn Finding.new_article(self, choices: Choices) -> Text? {
   articles.suited(try @article, @written, try @replacement(choices))
 }
 
+// Where its article is, if it has one, with one token of white space between them. The claims use
+// this, and the code uses articles.position_before, so that a slip in either fails a proof.
+pub spec fn Finding.article_position(self) -> Int { @place.start - 2 }
+
 // The first token that its correction could change.
 spec fn Finding.first(self) -> Int {
-  if @article is none { @place.start } else { @article_at() }
+  if @article is none { @place.start } else { @article_position() }
 }
 
 // Neither the match nor its article is among the tokens from `start` up to `end`.
 pub spec fn Finding.is_clear_of(self, start: Int, end: Int) -> Bool {
   (@place.end <= start or end <= @place.start)
-    and (@article is none or not (start <= @article_at() < end))
+    and (@article is none or not (start <= @article_position() < end))
 }
 
 // The position of the match's first token, or of its article while that's changed.
 pub fn Finding.marked_start(self, choices: Choices) -> Int {
-  if @new_article(choices) is none { @place.start } else { @article_at() }
+  if @new_article(choices) is none { @place.start } else { articles.position_before(@place) }
 }
 
 pub type Report {
@@ -144,12 +145,14 @@ pub fn Report.corrected_tokens(self, choices: Choices) -> List<Text> {
   claim every at, token in @draft {
     result[at] == token.text or any finding in @findings {
       (finding.place.start <= at < finding.place.end and finding.replacement(choices) is not none)
-        or (at == finding.article_at() and finding.new_article(choices) is not none)
+        or (at == finding.article_position() and finding.new_article(choices) is not none)
     }
   }
 
   claim every finding in @findings {
-    if finding.new_article(choices) is some(article) { result[finding.article_at()] == article }
+    if finding.new_article(choices) is some(article) {
+      result[finding.article_position()] == article
+    }
   }
 
   claim every finding in @findings {
@@ -173,7 +176,9 @@ pub fn Report.corrected_tokens(self, choices: Choices) -> List<Text> {
       texts[at] = if at == finding.place.start { replacement } else { "" }
     }
 
-    if finding.new_article(choices) is some(article) { texts[finding.article_at()] = article }
+    if finding.new_article(choices) is some(article) {
+      texts[articles.position_before(finding.place)] = article
+    }
   }
 
   texts
@@ -234,7 +239,8 @@ pub proof fn only_matches_change(
   spec is_clear = every finding in checked.findings {
     finding.replacement(choices) is none
       or (max(start, finding.place.start) >= min(end, finding.place.end)
-        and (finding.new_article(choices) is none or not (start <= finding.article_at() < end)))
+        and (finding.new_article(choices) is none
+          or not (start <= finding.article_position() < end)))
   }
 
   claim if 0 <= start <= end <= checked.draft.size and is_clear {
