@@ -109,6 +109,10 @@ pub proof fn matches_become_their_wordings(
     replacements.is_fitting_of(finding.offers[index], wording)
       and report.is_replaced(checked.draft, finding.place, finding.offers[index], corrected)
   }
+
+  if checker.check(text) returns checked and checked.findings.has(finding) {
+    prove checker.is_right(checked.draft, finding)
+  }
 }
 
 // Outside the matches, only an "a" or an "an" ever changes, and only into the other one. Just

@@ -246,6 +246,14 @@ pub proof fn only_matches_change(
   claim if 0 <= start <= end <= checked.draft.size and is_clear {
     checked.leaves_alone(text, choices, start, end)
   }
+
+  if 0 <= start <= end <= checked.draft.size
+      and is_clear
+      and checked.corrected_tokens(choices) returns texts {
+    prove every at in start..end { texts[at] == checked.draft[at].text }
+    prove joined(texts[start..end]) == tokens.text_of(checked.draft[start..end])
+    prove joined(texts) == joined(texts[..start]) + joined(texts[start..end]) + joined(texts[end..])
+  }
 }
 
 spec fn joined(texts: [Text]) -> [u8] { texts.flat_map(text => text.bytes) }
